@@ -1,0 +1,70 @@
+const today = 100
+
+fn span(first: Day, last: Day) -> Span { Span { first, last } }
+
+test "an entry covers its own days and its own subject, and nothing else" {
+  var diary = Diary {}
+  expect diary.add(span(3, 4), :hours(5.5), today) == 1
+  expect diary.records().on(each(3, 4)) == DayRecord { hours: 5.5 }
+  expect diary.records().on(each(2, 5)) == DayRecord {}
+}
+
+test "today can be recorded, and tomorrow can't" {
+  var diary = Diary {}
+  expect diary.add(span(99, 101), :nights(:home), today) fails :in_future(101)
+  expect diary.add(span(99, 100), :nights(:home), today) == 1
+}
+
+test "an entry may repeat another, but only replaces it on request" {
+  (first, second) = each(
+    (Fact.hours(5), Fact.hours(6)),
+    (Fact.earned(0), Fact.earned(40)),
+    (Fact.nights(:hospital), Fact.nights(:home)),
+  )
+  var diary = Diary {}
+  _ = diary.add(span(3, 5), first, today)
+  before = diary.records()
+  _ = diary.add(span(3, 5), first, today)
+  expect diary.add(span(1, 3), second, today) fails :clash(3, _)
+  expect diary.records() == before
+
+  number = diary.add(span(1, 3), second, today, may_replace: true)
+  expect diary.records().on(3) != before.on(3)
+  expect diary.records().on(4) == before.on(4)
+
+  _ = diary.remove(number)
+  expect diary.records() == before
+}
+
+test "the same pay twice is refused, and not counted once" {
+  var diary = Diary {}
+  _ = diary.add(span(1, 7), :earned(70), today)
+  expect diary.add(span(1, 7), :earned(70), today) fails :clash(1, _)
+}
+
+test "only an entry that exists can be removed" {
+  var diary = Diary {}
+  _ = diary.add(span(1, 1), :hours(1), today)
+  expect diary.remove(each(-1, 0, 2)) fails :no_such_entry(_)
+}
+
+test "extra pay adds up, and doesn't stand in for a missing entry" {
+  var diary = Diary {}
+  _ = diary.add(span(1, 2), :extra(10), today)
+  _ = diary.add(span(2, 2), :extra(1), today)
+  expect diary.records().on(2) == DayRecord { extra: 6 }
+}
+
+test "spreading pay loses no penny" (total: Money, last: u8) {
+  days = span(0, last)
+  var sum: Amount = 0
+  for day in 0..=days.last { sum += share(total, days, day) }
+  expect sum == total
+}
+
+test "any seven days of four weeks' pay hold exactly a quarter of it" {
+  first = each(0..22)
+  var sum: Amount = 0
+  for day in first..first + 7 { sum += share(604, span(0, 27), day) }
+  expect sum == 151
+}
