@@ -1,0 +1,37 @@
+// The words and tables that the commands print.
+import unicode
+import ./calendar { date_of }
+import ./diary { Diary, Entry }
+
+pub fn entry(entry: Entry) -> Text {
+  days = entry.days.size().with_noun("day", "days")
+  fact = match entry.fact {
+    :hours(hours) => "{hours.text().without_trailing_zeros()}h of care a day"
+    :earned(total) => "earned {total} over {days}"
+    :extra(total) => "earned an extra {total} over {days}"
+    :nights(place) => "{entry.days.size().with_noun("night", "nights")} {place.phrase}"
+  }
+
+  "{entry.days}: {fact}"
+}
+
+pub fn entries(book: Diary) -> Text {
+  var rows = List<List<Text>>()
+  for index, each_entry in book.entries {
+    if not each_entry.is_removed { rows.push(["{index + 1}", entry(each_entry)]) }
+  }
+
+  if rows.is_empty() { "The diary has no entries.\n" } else { unicode.format_table(rows, [:right]) }
+}
+
+pub fn entry_refusal(refusal: diary.Refusal) -> Text {
+  match refusal {
+    :in_future(day) => "{date_of(day)} hasn't come yet"
+    :clash(day, :earned(_)) => "the diary already has earnings for {date_of(day)}. "
+      + "Use --replace to correct them, or --extra to add to them"
+    :clash(day, :nights(_)) => "the diary has another place for the night of {date_of(day)}. "
+      + "Use --replace to correct it"
+    :clash(day, _) => "the diary has other hours for {date_of(day)}. Use --replace to correct them"
+    :no_such_entry(number) => "there's no entry {number}"
+  }
+}
