@@ -1,0 +1,88 @@
+const heading = "[Care]\nfirst week = 1970-01-04\nreport changes = 14 days\n"
+
+test "every condition is read" {
+  [scheme] = parse(
+    heading + """
+      min hours = 35  # a week
+      break weeks = 4 in 26
+
+      Max  Earnings=196.50
+      max earnings from 1970-01-11 = 204
+      max nights away = 28
+      link within = 1 day
+      places = hospital, Care-Home
+      report stay start = 7 days
+      report stay end = never
+      """
+  ) else panic("there's one scheme")
+  expect Scheme { ..scheme, days_to_report: Map() } == Scheme {
+    name: "Care",
+    start: 3,
+    min_hours: 35,
+    breaks: BreakRule { allowed: 4, window: 26 },
+    max_earnings: 196.5,
+    new_limits: [NewLimit { from: 10, limit: 204 }],
+    places: [:hospital, :care_home],
+    max_nights: 28,
+    link_within: 1,
+  }
+
+  expect scheme.days_to_report.get(:stay_start) == 7
+  expect scheme.days_to_report.get(:stay_end) is none
+  expect scheme.days_to_report.get(:low_hours) == 14
+}
+
+test "a night anywhere but home counts, unless places are named" {
+  scheme = parse(heading + "max nights away = 28\nlink within = 0 days")[0]
+  expect scheme.places == [:hospital, :care_home, :holiday, :elsewhere]
+}
+
+test "a file from a Windows editor is read" {
+  text = heading + "min hours = 35\n"
+  expect parse("\u{FEFF}" + text.replace("\n", "\r\n")) == parse(text)
+}
+
+test "a new earnings limit leaves earlier weeks alone" {
+  scheme = parse(
+    heading + """
+      max earnings from 1970-01-21 = 300
+      max earnings from 1970-01-11 = 200
+      max earnings = 100
+      """
+  )[0]
+  (week_start, limit) = each((9, 100), (10, 200), (19, 200), (20, 300))
+  expect scheme.earnings_limit(week_start) == Amount.units(limit * 100)
+}
+
+test "a mistake is refused, with its line" {
+  (rest, line, words) = each(
+    ("", 1, "needs a condition"),
+    ("min hours 35", 4, "expected `condition = value`"),
+    ("min hours = 169", 4, "`min hours = 35`"),
+    ("min hours = 35\nmin hours = 20", 5, "given twice"),
+    ("min hours = 35\nmax earning = 196", 5, "isn't a known condition"),
+    ("min hours = 35\nbreak weeks = 26 in 4", 5, "4 in 26"),
+    ("min hours = 35\nreport stay start = 7 days", 1, "the condition that"),
+    ("min hours = 35\n[care]", 5, "a name of its own"),
+    ("max earnings = 1\nmax earnings from april = 2", 5, "isn't a known condition"),
+    ("max earnings from 2027-04-04 = 2", 1, "needs `max earnings`"),
+    ("break weeks = 4 in 26", 1, "needs `min hours`"),
+    ("max nights away = 28", 1, "needs `link within`"),
+    ("link within = 4 weeks", 4, "28 days"),
+    ("places = hospital, home", 4, "expected something like"),
+  )
+  _ = parse(heading + rest) catch mistake {
+    expect mistake.line == line and mistake.problem.contains(words)
+    return
+  }
+
+  panic("it was accepted")
+}
+
+expect parse("# nothing yet") fails Mistake { line: 1, .. }
+expect parse("\nmin hours = 35") fails Mistake { line: 2, .. }
+
+test "no value makes the reader panic" (value: Text) {
+  key = each("min hours", "max earnings", "break weeks", "places", "link within")
+  _ = parse("{heading}{key} = {value}") catch _ { return }
+}

@@ -1,0 +1,57 @@
+// The conditions of an allowance.
+import ./calendar { Day }
+import ./diary { Amount, Money, Place }
+
+// A number of days, nights or weeks. The bound keeps a date that's moved by one in the calendar.
+pub type Count = Int where 0 <= it <= 9999
+pub type WeeklyHours = Amount where 0 <= it <= 168
+
+// Up to `allowed` break weeks in any `window` weeks in a row.
+pub data BreakRule { allowed: Count, window: Count } where window >= 1, allowed <= window
+
+pub data NewLimit { from: Day, limit: Money }
+
+// The kinds of change that a scheme may want to be told of.
+pub table Event  | words: Str {
+  stay_start     | "stay start"
+  stay_end       | "stay end"
+  nights_used_up | "nights used up"
+  low_hours      | "low hours"
+  enough_hours   | "enough hours"
+  breaks_used_up | "breaks used up"
+  high_earnings  | "high earnings"
+  lower_earnings | "lower earnings"
+}
+
+pub data Scheme {
+  name: Text,
+  start: Day,  // the first day of its first week
+  min_hours: WeeklyHours? = none,
+  breaks: BreakRule = BreakRule { allowed: 0, window: 1 },
+  max_earnings: Money? = none,
+  new_limits: List<NewLimit> = [],  // later values of max_earnings, in any order
+  places: List<Place> = [],         // where a night counts as away
+  max_nights: Count? = none,        // in one linked absence
+  link_within: Count = 0,           // the most nights between two stays that are linked
+  days_to_report: Map<Event, Count> = Map(),
+}
+
+// A new limit applies to the weeks that begin on or after its date.
+pub fn Scheme.earnings_limit(self, week_start: Day) -> Money? {
+  first_limit = try @max_earnings
+  latest = @new_limits.filter(new => new.from <= week_start).max_by(new => new.from)
+  latest?.limit else first_limit
+}
+
+pub fn Scheme.counts_nights(self) -> Bool { not @places.is_empty() }
+
+// Whether the scheme has the condition that this event is about.
+pub fn Scheme.can_have(self, event: Event) -> Bool {
+  match event {
+    :stay_start | :stay_end => @counts_nights()
+    :nights_used_up => @max_nights is not none
+    :low_hours | :enough_hours => @min_hours is not none
+    :breaks_used_up => @breaks.allowed > 0
+    :high_earnings | :lower_earnings => @max_earnings is not none
+  }
+}
