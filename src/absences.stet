@@ -1,0 +1,111 @@
+// Joins his nights away into absences, as one scheme counts them.
+import ./calendar { Day }
+import ./diary { Records }
+import ./schemes { Count, Scheme }
+
+// One stay, or several that are linked. The nights between linked stays aren't in it.
+pub data Absence { nights: List<Day> } where nights.size > 0
+
+pub fn Absence.first(self) -> Day { @nights[0] }
+pub fn Absence.last(self) -> Day { @nights[@nights.size - 1] }
+
+// What to suppose of the nights that have no entry. One more night away can only lengthen or join
+// absences, so the truth lies between the answers for these two.
+pub type Unrecorded = at_home | away
+
+pub fn is_away(scheme: Scheme, records: Records, night: Day, unrecorded: Unrecorded) -> Bool {
+  match records.on(night).night {
+    some(place) => scheme.places.has(place)
+    none => unrecorded == :away and night >= scheme.start
+  }
+}
+
+fn nights_away(
+  scheme: Scheme,
+  records: Records,
+  through: Day,
+  unrecorded: Unrecorded,
+) -> List<Day> {
+  claim every night: Day {
+    result.count(each => each == night)
+      == if night <= through and is_away(scheme, records, night, unrecorded) { 1 } else { 0 }
+  }
+
+  claim every i in 1..result.size { result[i - 1] < result[i] }
+
+  // A stay from before the scheme's first week can still link to a later one.
+  earliest = min(scheme.start, records.by_day.keys().min() else scheme.start)
+  var nights = List<Day>()
+  for day in earliest..through + 1 {
+    if is_away(scheme, records, day, unrecorded) { nights.push(day) }
+  }
+
+  nights
+}
+
+spec fn nights_between(earlier: Int, later: Int) -> Int { later - earlier - 1 }
+
+// No gap inside an absence is longer than `within`, and every gap between two of them is.
+spec fn are_linked(absences: [Absence], within: Int) -> Bool {
+  (every absence in absences {
+    every i in 1..absence.nights.size {
+      0 <= nights_between(absence.nights[i - 1], absence.nights[i]) <= within
+    }
+  })
+    and every i in 1..absences.size {
+      nights_between(absences[i - 1].last(), absences[i].first()) > within
+    }
+}
+
+spec fn times_counted(absences: [Absence], night: Int) -> Int {
+  absences.sum(absence => absence.nights.count(each => each == night))
+}
+
+fn link(nights: [Day], within: Count) -> List<Absence> {
+  proved require every i in 1..nights.size { nights[i - 1] < nights[i] }
+  claim every night: Day {
+    times_counted(result, night) == nights.count(each => each == night)
+  }
+
+  claim are_linked(result, within)
+
+  var absences = List<Absence>()
+  for night in nights {
+    if edit absences.last() is some(latest) and night <= latest.last() + within + 1 {
+      latest.nights.push(night)
+    } else {
+      absences.push(Absence { nights: [night] })
+    }
+  }
+
+  absences
+}
+
+// Returns the absences up to and including the night of `through`, oldest first.
+pub fn find(
+  scheme: Scheme,
+  records: Records,
+  through: Day,
+  unrecorded: Unrecorded,
+) -> List<Absence> {
+  // Each night away counts once, and no other night counts.
+  claim every night: Day {
+    times_counted(result, night)
+      == if night <= through and is_away(scheme, records, night, unrecorded) { 1 } else { 0 }
+  }
+
+  claim are_linked(result, scheme.link_within)
+
+  link(nights_away(scheme, records, through, unrecorded), scheme.link_within)
+}
+
+// Returns the nights that come after their absence has used all that the scheme allows.
+pub fn nights_over_limit(scheme: Scheme, absences: [Absence]) -> Set<Day> {
+  var over = Set<Day>()
+  limit = scheme.max_nights else return over
+  for absence in absences {
+    if absence.nights.size > limit { over.extend(absence.nights[limit..]) }
+  }
+
+  over
+}
