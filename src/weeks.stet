@@ -1,0 +1,186 @@
+// Decides which of a scheme's weeks qualify.
+import ./absences
+import ./answers { Answer, both, opposite }
+import ./calendar { Day }
+import ./diary { Amount, DayRecord, Records }
+import ./schemes { BreakRule, Scheme }
+
+// What's recorded for a week, and which of the entries that the scheme needs are missing.
+pub data Totals {
+  hours: Amount,
+  earned: Amount,
+  nights_away: Int,
+  lacks_hours: Bool,
+  lacks_earnings: Bool,
+  lacks_nights: Bool,
+}
+
+pub fn Totals.is_complete(self) -> Bool { not (@lacks_hours or @lacks_earnings or @lacks_nights) }
+
+pub data Week {
+  first: Day,
+  totals: Totals,
+  is_short_of_hours: Answer,
+  earns_too_much: Answer,
+  is_away_too_long: Answer,
+  has_break_left: Answer,
+}
+
+pub type Verdict = qualifies | break_week | lost | unknown
+
+fn Week.is_within_limits(self) -> Answer {
+  both(opposite(@earns_too_much), opposite(@is_away_too_long))
+}
+
+// A break week only excuses hours, so none is spent on a week that's lost anyway.
+fn Week.needs_break(self) -> Answer { both(@is_short_of_hours, @is_within_limits()) }
+
+pub fn Week.uses_break(self) -> Answer { both(@needs_break(), @has_break_left) }
+pub fn Week.is_out_of_breaks(self) -> Answer { both(@is_short_of_hours, opposite(@has_break_left)) }
+
+pub fn Week.verdict(self) -> Verdict {
+  if not @totals.is_complete() { return :unknown }
+
+  match both(@is_within_limits(), opposite(@is_out_of_breaks())) {
+    :no => :lost
+    :maybe => :unknown
+    :yes => if @is_short_of_hours == :no { :qualifies } else { :break_week }
+  }
+}
+
+// A number that missing entries may leave uncertain.
+pub data Bounds { least: Int, most: Int }
+
+// The weeks whose breaks count against the week that follows `earlier`.
+pub fn break_window(rule: BreakRule, earlier: [Week]) -> [Week] {
+  earlier.last_items(rule.window - 1)
+}
+
+pub fn breaks_used(rule: BreakRule, earlier: [Week]) -> Bounds {
+  window = break_window(rule, earlier)
+  Bounds {
+    least: window.count(week => week.uses_break() == :yes),
+    most: window.count(week => week.uses_break() != :no),
+  }
+}
+
+// Whether the day has every entry that the scheme's conditions ask about.
+spec fn is_filled_in(scheme: Scheme, records: Records, day: Day) -> Bool {
+  record = records.on(day)
+  (scheme.min_hours is none or record.hours is not none)
+    and (scheme.max_earnings is none or record.earned is not none)
+    and (scheme.places.is_empty() or record.night is not none)
+}
+
+// These four are in hundredths.
+spec fn hours_of(record: DayRecord) -> Int { record.hours?.units else 0 }
+spec fn pay_of(record: DayRecord) -> Int { (record.earned?.units else 0) + record.extra.units }
+
+spec fn hours_in_week(records: Records, first: Day) -> Int {
+  [0, 1, 2, 3, 4, 5, 6].sum(offset => hours_of(records.on(first + offset)))
+}
+
+spec fn pay_in_week(records: Records, first: Day) -> Int {
+  [0, 1, 2, 3, 4, 5, 6].sum(offset => pay_of(records.on(first + offset)))
+}
+
+fn add_up(scheme: Scheme, records: Records, first: Day) -> Totals {
+  claim result.hours.units == hours_in_week(records, first)
+  claim result.earned.units == pay_in_week(records, first)
+  claim result.is_complete() == every day in first..first + 7 { is_filled_in(scheme, records, day) }
+
+  days = List.filled_by(7, offset => records.on(first + offset))
+  Totals {
+    hours: days.sum(day => day.hours else 0),
+    earned: days.sum(day => (day.earned else 0) + day.extra),
+    nights_away: days.count(day => day.night is some(place) and scheme.places.has(place)),
+    lacks_hours: scheme.min_hours is not none and days.any(day => day.hours is none),
+    lacks_earnings: scheme.max_earnings is not none and days.any(day => day.earned is none),
+    lacks_nights: scheme.counts_nights() and days.any(day => day.night is none),
+  }
+}
+
+fn is_short_of_hours(scheme: Scheme, totals: Totals) -> Answer {
+  is_short_so_far = scheme.min_hours is some(needed) and totals.hours < needed
+  Answer.between(surely: is_short_so_far and not totals.lacks_hours, possibly: is_short_so_far)
+}
+
+fn earns_too_much(scheme: Scheme, first: Day, totals: Totals) -> Answer {
+  is_over_so_far = scheme.earnings_limit(first) is some(limit) and totals.earned > limit
+  Answer.between(surely: is_over_so_far, possibly: totals.lacks_earnings)
+}
+
+// The nights that are past the scheme's limit, and those that unrecorded nights could put past it.
+data LateNights { surely: Set<Day>, possibly: Set<Day> }
+
+fn LateNights.new(scheme: Scheme, records: Records, through: Day) -> LateNights {
+  LateNights {
+    surely: absences.nights_over_limit(scheme, absences.find(scheme, records, through, :at_home)),
+    possibly: absences.nights_over_limit(scheme, absences.find(scheme, records, through, :away)),
+  }
+}
+
+fn LateNights.fall_in_week(self, first: Day) -> Answer {
+  nights: List<Day> = List.filled_by(7, offset => first + offset)
+  Answer.between(
+    surely: nights.any(night => @surely.has(night)),
+    possibly: nights.any(night => @possibly.has(night)),
+  )
+}
+
+// Judges the week that follows `earlier`.
+fn next_week(scheme: Scheme, records: Records, late_nights: LateNights, earlier: [Week]) -> Week {
+  first: Day = scheme.start + 7 * earlier.size
+  totals = add_up(scheme, records, first)
+  used = breaks_used(scheme.breaks, earlier)
+  allowed = scheme.breaks.allowed
+  Week {
+    first,
+    totals,
+    is_short_of_hours: is_short_of_hours(scheme, totals),
+    earns_too_much: earns_too_much(scheme, first, totals),
+    is_away_too_long: late_nights.fall_in_week(first),
+    has_break_left: Answer.between(surely: used.most < allowed, possibly: used.least < allowed),
+  }
+}
+
+// Returns the scheme's weeks, from its first to the one that has `today` in it.
+pub fn assess(scheme: Scheme, records: Records, today: Day) -> List<Week> {
+  // No week is left out.
+  claim every i, week in result { week.first == scheme.start + 7 * i and week.first <= today }
+  claim today < scheme.start + 7 * result.size
+
+  // A week with a missing entry is unknown.
+  claim every week in result {
+    week.verdict() == :unknown
+      or every day in week.first..week.first + 7 { is_filled_in(scheme, records, day) }
+  }
+
+  // A week only qualifies on hours that were recorded, and never with earnings over the limit.
+  claim every week in result {
+    if week.verdict() == :qualifies and scheme.min_hours is some(needed) {
+      hours_in_week(records, week.first) >= needed.units
+    }
+  }
+
+  claim every week in result {
+    if week.verdict() is :qualifies | :break_week
+        and scheme.earnings_limit(week.first) is some(limit) {
+      pay_in_week(records, week.first) <= limit.units
+    }
+  }
+
+  // No run of weeks has more break weeks than the scheme allows.
+  claim every end in 0..=result.size {
+    result[max(end - scheme.breaks.window, 0)..end].count(week => week.verdict() == :break_week)
+      <= scheme.breaks.allowed
+  }
+
+  late_nights = LateNights(scheme, records, today + 6)
+  var weeks = List<Week>()
+  while scheme.start + 7 * weeks.size <= today {
+    weeks.push(next_week(scheme, records, late_nights, weeks))
+  }
+
+  weeks
+}

@@ -1,0 +1,82 @@
+import ./diary { Entry, Fact }
+import ./fixtures { entry, records_of }
+
+const carers = Scheme {
+  name: "C",
+  start: 0,
+  min_hours: 35,
+  breaks: BreakRule { allowed: 1, window: 3 },
+  max_earnings: 100,
+  places: [:hospital],
+  max_nights: 7,
+  link_within: 7,
+}
+
+fn in_week(week: Int, fact: Fact) -> Entry { entry(7 * week, 7 * week + 6, fact) }
+
+// Five weeks that only just qualify, and then these entries on top.
+fn five_weeks(entries: [Entry]) -> Records {
+  usual: List<Entry> = [
+    entry(0, 34, :hours(5)),
+    entry(0, 34, :earned(500)),
+    entry(0, 34, :nights(:home)),
+  ]
+  records_of(usual + entries)
+}
+
+fn verdicts(records: Records, scheme: Scheme = carers) -> Text {
+  assess(scheme, records, 34).map(week => week.verdict().name).join(" ")
+}
+
+test "a week qualifies at the limits, and not just past them" {
+  records = five_weeks([entry(7, 7, :extra(0.01)), entry(20, 20, :hours(4.99))])
+  expect verdicts(records) == "qualifies lost break_week qualifies qualifies"
+}
+
+test "one missing entry makes a week unknown, even if it has hours to spare" {
+  var records = five_weeks([in_week(1, :hours(24))])
+  edit record = records.by_day.get(each(7, 13)) else panic("it's recorded")
+  match each(0..3) {
+    0 => record.hours = none
+    1 => record.earned = none
+    else => record.night = none
+  }
+
+  expect verdicts(records) == "qualifies unknown qualifies qualifies qualifies"
+}
+
+test "a scheme doesn't need entries that it has no condition on" {
+  hours_only = Scheme { name: "H", start: 3, min_hours: 35 }
+  expect verdicts(records_of([entry(0, 34, :hours(5))]), hours_only)
+    == "qualifies qualifies qualifies qualifies unknown"
+}
+
+test "a break week comes back when it leaves the window" {
+  expect verdicts(five_weeks([entry(0, 34, :hours(0))])) == "break_week lost lost break_week lost"
+}
+
+test "a week that's lost to earnings uses no break week" {
+  records = five_weeks([entry(0, 13, :hours(0)), in_week(0, :earned(101))])
+  expect verdicts(records) == "lost break_week qualifies qualifies qualifies"
+}
+
+test "an unknown week may have used the last break week" {
+  var records = five_weeks([in_week(2, :hours(0))])
+  _ = records.by_day.swap_remove(0)
+  expect verdicts(records) == "unknown qualifies unknown qualifies qualifies"
+}
+
+test "linked stays lose the week in which they pass the limit" {
+  stay = in_week(0, :nights(:hospital))
+  expect verdicts(five_weeks([stay, entry(14, 14, :nights(:hospital))]))
+    == "qualifies qualifies lost qualifies qualifies"
+  expect not verdicts(five_weeks([stay, entry(15, 15, :nights(:hospital))])).contains("lost")
+}
+
+test "an unrecorded night may have linked two stays" {
+  var records = five_weeks([in_week(0, :nights(:hospital)), entry(15, 15, :nights(:hospital))])
+  _ = records.by_day.swap_remove(10)
+  expect verdicts(records) == "qualifies unknown unknown qualifies qualifies"
+}
+
+expect assess(carers, Records {}, -1).is_empty()
