@@ -1,5 +1,7 @@
+import random
 import ./diary { Entry, Fact }
 import ./fixtures { entry, records_of }
+import ./model { Life }
 
 const carers = Scheme {
   name: "C",
@@ -80,3 +82,25 @@ test "an unrecorded night may have linked two stays" {
 }
 
 expect assess(carers, Records {}, -1).is_empty()
+
+test "a full diary, entered in any order, agrees with the model" (seed: u64) {
+  var rng = random.new(seed)
+  life = Life(edit rng)
+  var entries = life.entries()
+  rng.shuffle(edit entries)
+  found = assess(life.scheme(), records_of(entries), life.days.size - 1)
+  expect found.map(week => week.verdict()) == life.verdicts()
+}
+
+test "with entries missing, a week is either unknown or what it truly was" (seed: u64) {
+  var rng = random.new(seed)
+  life = Life(edit rng)
+  truth = life.verdicts()
+  var entries = life.entries()
+  for _ in 0..12 {
+    _ = entries.swap_remove(rng.below(entries.size))
+    for index, week in assess(life.scheme(), records_of(entries), life.days.size - 1) {
+      expect week.verdict() == :unknown or week.verdict() == truth[index]
+    }
+  }
+}
