@@ -6,11 +6,13 @@ import zone
 import ./calendar { Day }
 import ./commands
 import ./diary
+import ./scheme_file
 import ./storage
 import ./views
 
 // Keeps a caregiver's diary against the conditions of her allowances.
 data Options {
+  schemes: cli.File?,     // where the conditions are, if not in schemes.txt
   diary: cli.File?,       // where the diary is kept, if not in diary.json
   today: calendar.Date?,  // today's date, if not this computer's
   command: commands.Command,
@@ -24,11 +26,12 @@ fn local_today() -> Day {
 
 fn run(options: Options) -> Text {
   today = options.today?.day_number() else local_today()
+  conditions = scheme_file.parse(io.read_text(options.schemes?.path() else "schemes.txt"))
   path = options.diary?.path() else "diary.json"
 
   // A mistyped name mustn't look like a diary with nothing in it.
   if options.command is not :add(_, _) and not io.exists(path) { fail io.error(path, :missing) }
-  storage.update(path, (edit saved) => commands.run(edit saved, options.command, today))
+  storage.update(path, (edit saved) => commands.run(edit saved, conditions, options.command, today))
 }
 
 // Prints the message on standard error, with any control characters escaped, and returns the code.
@@ -41,6 +44,10 @@ fn main() -> u8 {
   output = run(options) catch failure {
     return match failure {
       diary.Refusal(refusal) => report_error(1, views.entry_refusal(refusal))
+      scheme_file.Mistake(mistake) => {
+        name = options.schemes?.text() else "schemes.txt"
+        report_error(2, "{name}, line {mistake.line}: {mistake.problem}")
+      }
       storage.Damaged(damaged) => report_error(2, "the diary can't be read: {damaged.reason}")
       io.Error(e) => report_error(2, "{e}")
       zone.UnknownZone(_) => report_error(2, "the time zone is unknown, so give --today")

@@ -3,7 +3,11 @@ import server/scenarios {
   CommandResult, check_all_or_nothing, check_concurrent, read_file, run_command, write_file,
 }
 
-fn with_tool(scene: fn()) { scenarios.run(main, autostart: false, scene) }
+const example_schemes: [u8] = embed "../example/schemes.txt"
+
+fn with_tool(scene: fn()) {
+  scenarios.run(main, autostart: false, files: [("schemes.txt", example_schemes)], scene)
+}
 
 fn dated(arguments: Str) -> Text { "--today 2027-01-08 {arguments}" }
 
@@ -70,6 +74,60 @@ test "a damaged diary is left as it is" with scenarios {
     outcome = run_command(dated("add 2027-01-03 --hours 5"))
     expect outcome.exit_code == 2 and outcome.stderr.contains("the diary can't be read")
     expect read_file("diary.json") == contents
+  })
+}
+
+test "a mistake in the conditions is reported with its line" with scenarios {
+  with_tool(() => {
+    write_file("mine.txt", "[Care]\nfirst week = soon")
+    expect run_command(dated("weeks --schemes mine.txt"))
+      == failure(2, "mine.txt, line 2: expected something like `first week = 2027-01-03`")
+  })
+}
+
+// A month with two stays away, a bonus, and a day that she forgot.
+fn record_december() {
+  for entry in [
+    "2026-11-29..2026-12-05 --hours 6 --nights home",
+    "2026-12-06..2026-12-15 --hours 1 --nights hospital",
+    "2026-12-16..2026-12-26 --hours 8 --nights home",
+    "2026-12-28..2027-01-04 --hours 6 --nights home",
+    "2027-01-05..2027-01-07 --hours 2 --nights care-home",
+    "2026-11-29..2027-01-02 --earned 750",
+    "2026-12-23 --extra 50",
+  ] {
+    _ = output_of("add {entry}")
+  }
+}
+
+test "weeks and absences are shown for each scheme" with scenarios {
+  with_tool(() => {
+    record_december()
+    expect output_of("weeks --from 2026-12-12") == """
+      Carer's Allowance
+        Week of     Care  Earned  Verdict
+        2026-12-06    7h  150.00  qualifies as a break week
+        2026-12-13   35h  150.00  qualifies
+        2026-12-20   56h  200.00  doesn't qualify: earnings over the limit
+        2026-12-27   36h  150.00  unknown: no hours for 2026-12-27
+        2027-01-03   18h    0.00  unknown: no hours for 2027-01-08..2027-01-09; no earnings for 2027-01-03..2027-01-09
+
+      Attendance Allowance
+        Week of     Nights away  Verdict
+        2026-12-07            7  qualifies
+        2026-12-14            2  qualifies
+        2026-12-21            0  unknown: no nights for 2026-12-27
+        2026-12-28            0  qualifies
+        2027-01-04            3  unknown: no nights for 2027-01-08..2027-01-10
+      """
+    expect output_of("absences") == """
+      Carer's Allowance
+        It doesn't count nights away.
+
+      Attendance Allowance
+          Nights  Stays that count as one
+        13 of 28  2026-12-06..2026-12-15, 2027-01-05..2027-01-07
+      """
   })
 }
 

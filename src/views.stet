@@ -1,12 +1,20 @@
 // The words and tables that the commands print.
+import printf
 import unicode
 import ./calendar { date_of }
-import ./diary { Diary, Entry }
+import ./diary { Amount, Diary, Entry }
+
+pub fn hours(amount: Amount) -> Text { "{amount.text().without_trailing_zeros()}h" }
+
+// A title with an indented body, and a blank line to part it from the next.
+pub fn section(title: Str, body: Str) -> Text {
+  "{printf.replace_control_chars(title)}\n  {body.trim_end().replace("\n", "\n  ")}\n\n"
+}
 
 pub fn entry(entry: Entry) -> Text {
   days = entry.days.size().with_noun("day", "days")
   fact = match entry.fact {
-    :hours(hours) => "{hours.text().without_trailing_zeros()}h of care a day"
+    :hours(daily) => "{hours(daily)} of care a day"
     :earned(total) => "earned {total} over {days}"
     :extra(total) => "earned an extra {total} over {days}"
     :nights(place) => "{entry.days.size().with_noun("night", "nights")} {place.phrase}"
