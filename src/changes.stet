@@ -1,0 +1,91 @@
+// Finds the changes in the diary that a scheme has to be told of.
+import time
+import ./absences
+import ./answers { Answer }
+import ./calendar { Day, date_of }
+import ./diary { Place, Records }
+import ./schemes { Event, Scheme }
+import ./weeks { Week }
+
+// `place` is only for the start or the end of a stay.
+pub data Change { scheme: Text, event: Event, date: time.Date, place: Place? = none }
+
+pub data Due { change: Change, deadline: time.Date }
+
+data Happening { event: Event, day: Day, place: Place? = none }
+
+// After an unrecorded night, a stay may be a new one, so it's taken to be. One whose end wasn't
+// recorded is dated as early as it could have ended.
+fn stays(scheme: Scheme, records: Records) -> List<Happening> {
+  var found = List<Happening>(), previous: (Day, Place)? = none
+  for day in records.by_day.keys().sorted() {
+    place = records.on(day).night else continue
+    if previous is some((last_night, left)) and left != place and scheme.places.has(left) {
+      found.push(Happening { event: :stay_end, day: last_night + 1, place: left })
+    }
+
+    is_same_stay = previous is some((night, at)) and night + 1 == day and at == place
+    if scheme.places.has(place) and not is_same_stay {
+      found.push(Happening { event: :stay_start, day, place })
+    }
+
+    previous = (day, place)
+  }
+
+  found
+}
+
+fn limits_passed(scheme: Scheme, records: Records, through: Day) -> List<Happening> {
+  limit = scheme.max_nights else return []
+  absences.find(scheme, records, through, :at_home)
+    .filter(absence => absence.nights.size > limit)
+    .map(absence => Happening { event: :nights_used_up, day: absence.nights[limit] })
+}
+
+// A run of weeks in which something holds is one change, and its end may be another. A week that
+// leaves it open may have ended the run, so the next one starts a new run.
+fn runs(
+  all_weeks: [Week],
+  start: Event,
+  end: Event?,
+  holds: fn(Week) -> Answer,
+) -> List<Happening> {
+  var found = List<Happening>(), previous = Answer.no, last_known = Answer.no
+  for week in all_weeks {
+    answer = holds(week)
+    if answer == :yes and previous != :yes {
+      found.push(Happening { event: start, day: week.first })
+    }
+
+    if answer == :no and last_known == :yes and end is some(event) {
+      found.push(Happening { event, day: week.first })
+    }
+
+    previous = answer
+    if answer != :maybe { last_known = answer }
+  }
+
+  found
+}
+
+// This depends on the entries and not on today's date, so a wrong clock can't hide a change.
+pub fn find(scheme: Scheme, records: Records) -> List<Due> {
+  last_day = records.by_day.keys().max() else return []
+  all_weeks = weeks.assess(scheme, records, last_day)
+  happenings = stays(scheme, records)
+    + limits_passed(scheme, records, last_day)
+    + runs(all_weeks, :low_hours, :enough_hours, week => week.is_short_of_hours)
+    + runs(all_weeks, :breaks_used_up, none, week => week.is_out_of_breaks())
+    + runs(all_weeks, :high_earnings, :lower_earnings, week => week.earns_too_much)
+
+  var found = List<Due>()
+  for happening in happenings.sorted_by(each => each.day) {
+    Happening { event, day, place } = happening
+    days_allowed = scheme.days_to_report.get(event) else continue
+    if day < scheme.start { continue }
+    change = Change { scheme: scheme.name, event, date: date_of(day), place }
+    found.push(Due { change, deadline: date_of(day + days_allowed) })
+  }
+
+  found
+}
