@@ -1,0 +1,94 @@
+// The list of changes to report. It's saved, and not worked out afresh, so that no edit to the
+// diary or to the conditions can make a change drop off it.
+import json { Json }
+import time
+import ./changes { Change, Due }
+
+pub type State = open | reported(time.Date) | dismissed
+
+pub data Item { change: Change, deadline: time.Date, state: State }
+
+// An item's number is its position, counted from 1.
+pub type Checklist { pub readonly items: List<Item> }
+  claim every method { keeps_items(old @items, @items) }
+
+pub Checklist is Json
+
+pub type Refusal = no_such_change(Int) | in_future | still_shown(Int) | already_reported(Int)
+
+// No change is removed or renumbered, and no deadline is put off.
+pub spec fn keeps_items(before: [Item], after: [Item]) -> Bool {
+  before.size <= after.size and every i, item in before {
+    after[i].change == item.change and after[i].deadline <= item.deadline
+  }
+}
+
+spec fn only_alters(before: [Item], after: [Item], number: Int) -> Bool {
+  before.size == after.size and every i, item in before { i == number - 1 or after[i] == item }
+}
+
+pub fn Checklist.new() -> Checklist { Checklist { items: [] } }
+
+// Whether she has reported the change, or else is being told to by its deadline.
+pub spec fn is_listed(items: [Item], due: Due) -> Bool {
+  any item in items {
+    item.change == due.change and item.deadline <= due.deadline and item.state != :dismissed
+  }
+}
+
+// Adds the changes that the diary shows. One that was dismissed and is shown again is reopened.
+pub fn Checklist.note(edit self, shown: [Due]) {
+  claim every due in shown { is_listed(@items, due) }
+  claim every i, item in @items {
+    if (old @items).get(i) is some(was) and was.state != :dismissed {
+      item.state == was.state
+    } else {
+      item.state is not :reported(_)
+    }
+  }
+
+  for due in shown {
+    if edit @items.first_where(item => item.change == due.change) is some(listed) {
+      if due.deadline < listed.deadline { listed.deadline = due.deadline }
+      if listed.state == :dismissed { listed.state = :open }
+    } else {
+      @items.push(Item { change: due.change, deadline: due.deadline, state: :open })
+    }
+  }
+}
+
+pub fn Checklist.item(self, number: Int) -> Item {
+  if not (1 <= number <= @items.size) { fail Refusal.no_such_change(number) }
+  @items[number - 1]
+}
+
+pub fn Checklist.mark_reported(edit self, number: Int, on: time.Date, today: time.Date) {
+  claim only_alters(old @items, @items, number)
+  claim if succeeds { @items[number - 1].state == :reported(on) }
+
+  item = @item(number)
+  if on > today { fail Refusal.in_future }
+  @items[number - 1] = Item { ..item, state: :reported(on) }
+}
+
+// Closes a change that came from a mistake which has since been corrected.
+pub fn Checklist.dismiss(edit self, number: Int, shown: [Due]) {
+  claim only_alters(old @items, @items, number)
+  claim if succeeds {
+    every due in shown { due.change != @items[number - 1].change }
+  }
+
+  item = @item(number)
+  if item.state is :reported(_) { fail Refusal.already_reported(number) }
+  if item.is_among(shown) { fail Refusal.still_shown(number) }
+  @items[number - 1] = Item { ..item, state: :dismissed }
+}
+
+pub fn Checklist.reopen(edit self, number: Int) {
+  claim only_alters(old @items, @items, number)
+
+  item = @item(number)
+  @items[number - 1] = Item { ..item, state: :open }
+}
+
+pub fn Item.is_among(self, shown: [Due]) -> Bool { shown.any(due => due.change == @change) }
