@@ -1,7 +1,10 @@
 // What each command does to the diary, and what it answers. Nothing here uses a port.
 import cli
 import ./absences
-import ./calendar { Day, Span }
+import ./calendar { Day, Span, date_of }
+import ./change_views
+import ./changes { Due }
+import ./checklist
 import ./diary { DailyHours, Diary, Entry, Fact, Money, Place, Records }
 import ./schemes { Scheme }
 import ./storage { Saved }
@@ -10,11 +13,15 @@ import ./week_views
 import ./weeks
 
 pub type Command =
-  | add(dates: Span, Additions)  // record a day, or a range such as 2027-01-03..2027-01-09
-  | entries                      // list the diary's entries
-  | remove(entry: Int)           // take out a mistaken entry
-  | weeks(Period)                // show which weeks qualify
-  | absences                     // show his stays away, joined as each scheme links them
+  | add(dates: Span, Additions)    // record a day, or a range such as 2027-01-03..2027-01-09
+  | entries                        // list the diary's entries
+  | remove(entry: Int)             // take out a mistaken entry
+  | weeks(Period)                  // show which weeks qualify
+  | absences                       // show his stays away, joined as each scheme links them
+  | changes(Listing)               // list the changes that haven't been reported
+  | reported(change: Int, Report)  // record having reported a change
+  | dismiss(change: Int)           // close a change that came from a mistake, once that's corrected
+  | reopen(change: Int)            // put a change back on the list
 
 pub Command is cli.Cli
 
@@ -23,6 +30,18 @@ pub data Period {
 }
 
 pub Period is cli.Cli { from as "--from DATE" }
+
+pub data Listing {
+  all: Bool,  // include those that were reported or dismissed
+}
+
+pub Listing is cli.Cli
+
+pub data Report {
+  on: calendar.Date?,  // when it was reported, if not today
+}
+
+pub Report is cli.Cli { on as "--on DATE" }
 
 pub data Additions {
   hours: DailyHours?,  // hours of care on each of the days, such as 5 or 5.5
@@ -79,12 +98,76 @@ fn each_scheme(conditions: [Scheme], describe: fn(Scheme) -> Text) -> Text {
   conditions.map(scheme => views.section(scheme.name, describe(scheme))).join("")
 }
 
-pub fn run(edit saved: Saved, conditions: [Scheme], command: Command, today: Day) -> Text {
+fn changes_shown(diary: Diary, conditions: [Scheme]) -> List<Due> {
+  records = diary.records()
+  conditions.flat_map(scheme => changes.find(scheme, records))
+}
+
+// Makes the command's own edit, if it has one, and says what was done.
+fn apply(edit saved: Saved, conditions: [Scheme], command: Command, today: Day) -> Text {
   match command {
     :add(days, additions) => add(edit saved.diary, days, additions, today)
-    :entries => views.entries(saved.diary)
     :remove(number) => "Removed entry {number}, {views.entry(saved.diary.remove(number))}\n"
+    :reported(number, report) => {
+      saved.changes.mark_reported(number, report.on else date_of(today), date_of(today))
+      change_views.summary(saved.changes, number, today)
+    }
+    :dismiss(number) => {
+      saved.changes.dismiss(number, changes_shown(saved.diary, conditions))
+      change_views.summary(saved.changes, number, today)
+    }
+    :reopen(number) => {
+      saved.changes.reopen(number)
+      change_views.summary(saved.changes, number, today)
+    }
+    :entries | :weeks(_) | :absences | :changes(_) => ""
+  }
+}
+
+fn to_report(saved: Saved, shown: [Due], today: Day) -> Text {
+  views.section("To report", change_views.listing(saved.changes, shown, today))
+}
+
+fn show(saved: Saved, conditions: [Scheme], command: Command, shown: [Due], today: Day) -> Text {
+  match command {
+    :entries => views.entries(saved.diary)
     :weeks(period) => show_weeks(conditions, saved.diary.records(), period, today)
     :absences => show_absences(conditions, saved.diary.records(), today)
+    :changes(listing) => change_views.listing(saved.changes, shown, today, with_closed: listing.all)
+    :add(_, _) | :remove(_) => {
+      has_open = saved.changes.items.any(item => item.state == :open)
+      if has_open { "\n{to_report(saved, shown, today)}" } else { "" }
+    }
+    :reported(_, _) | :dismiss(_) | :reopen(_) => ""
   }
+}
+
+spec fn closes(command: Command, number: Int) -> Bool {
+  match command {
+    :reported(named, _) | :dismiss(named) => named == number
+    else => false
+  }
+}
+
+pub fn run(edit saved: Saved, conditions: [Scheme], command: Command, today: Day) -> Text {
+  // Whatever the command, no change is lost or has its deadline put off, and an open one stays open
+  // unless she closes it by its number.
+  claim checklist.keeps_items(old saved.changes.items, saved.changes.items)
+  claim every i, item in old saved.changes.items {
+    if item.state == :open and not closes(command, i + 1) { saved.changes.items[i].state == :open }
+  }
+
+  // Every change that's found in the diary is then open or reported.
+  claim if succeeds {
+    every due in changes_shown(saved.diary, conditions) {
+      checklist.is_listed(saved.changes.items, due)
+    }
+  }
+
+  done = apply(edit saved, conditions, command, today)
+
+  // Even a command that only shows things does this, since the conditions may have been edited.
+  shown = changes_shown(saved.diary, conditions)
+  saved.changes.note(shown)
+  done + show(saved, conditions, command, shown, today)
 }

@@ -4,6 +4,8 @@ import io
 import system
 import zone
 import ./calendar { Day }
+import ./change_views
+import ./checklist
 import ./commands
 import ./diary
 import ./scheme_file
@@ -44,6 +46,7 @@ fn main() -> u8 {
   output = run(options) catch failure {
     return match failure {
       diary.Refusal(refusal) => report_error(1, views.entry_refusal(refusal))
+      checklist.Refusal(refusal) => report_error(1, change_views.refusal(refusal))
       scheme_file.Mistake(mistake) => {
         name = options.schemes?.text() else "schemes.txt"
         report_error(2, "{name}, line {mistake.line}: {mistake.problem}")

@@ -25,16 +25,16 @@ fn failure(exit_code: u8, message: Str) -> CommandResult {
 test "entries are added, listed and removed" with scenarios {
   with_tool(() => {
     expect run_command(dated("entries")) == failure(2, `"diary.json": no such file or folder`)
-    expect output_of("add 2027-01-03..2027-01-05 --hours 5.5 --earned 90 --nights care-home") == """
+    expect output_of("add 2027-01-03..2027-01-05 --hours 5.5 --earned 90 --nights holiday") == """
       Added entry 1, 2027-01-03..2027-01-05: 5.5h of care a day
       Added entry 2, 2027-01-03..2027-01-05: earned 90.00 over 3 days
-      Added entry 3, 2027-01-03..2027-01-05: 3 nights in a care home
+      Added entry 3, 2027-01-03..2027-01-05: 3 nights on holiday
       """
     expect output_of("remove 2")
       == "Removed entry 2, 2027-01-03..2027-01-05: earned 90.00 over 3 days"
     expect output_of("entries") == """
       1  2027-01-03..2027-01-05: 5.5h of care a day
-      3  2027-01-03..2027-01-05: 3 nights in a care home
+      3  2027-01-03..2027-01-05: 3 nights on holiday
       """
   })
 }
@@ -131,10 +131,62 @@ test "weeks and absences are shown for each scheme" with scenarios {
   })
 }
 
+test "a change stays on the list until it's reported" with scenarios {
+  with_tool(() => {
+    expect output_of("add 2026-12-25 --nights hospital") == """
+      Added entry 1, 2026-12-25: 1 night in hospital
+
+      To report
+        No.  Deadline               Scheme                Change
+          1  2027-01-08  DUE TODAY  Attendance Allowance  a stay in hospital began on 2026-12-25
+      """
+    expect run_command("changes --today 2028-01-08").stdout
+      .contains("2027-01-08  OVERDUE by 365 days")
+    expect run_command(dated("dismiss 1"))
+      == failure(1, "the diary still shows change 1, so it has to be reported")
+    expect run_command(dated("reported 2")) == failure(1, "there's no change 2")
+
+    expect output_of("reported 1 --on 2027-01-04")
+      == "Change 1 for Attendance Allowance, a stay in hospital began on 2026-12-25: reported 2027-01-04"
+    _ = output_of("add 2026-12-26..2026-12-31 --nights hospital")
+    expect output_of("changes") == "Nothing in the diary needs reporting."
+    expect output_of("changes --all").contains("reported 2027-01-04")
+
+    _ = output_of("reopen 1")
+    expect output_of("changes").contains("DUE TODAY")
+  })
+}
+
+test "a change outlasts its entry and its scheme, until it's dismissed" with scenarios {
+  drops_scheme = each(false, true)
+  with_tool(() => {
+    _ = output_of("add 2026-12-26 --nights hospital")
+    if drops_scheme {
+      write_file(
+        "schemes.txt",
+        "[Other]\nfirst week = 2027-01-03\nmin hours = 1\nreport changes = never",
+      )
+    } else {
+      _ = output_of("remove 1")
+    }
+
+    expect output_of("changes") == """
+      No.  Deadline                Scheme                Change
+        1  2027-01-09  1 day left  Attendance Allowance  a stay in hospital began on 2026-12-26 *
+      * The diary no longer shows this. If it was a mistake, use `dismiss`.
+      """
+    _ = output_of("dismiss 1")
+    expect output_of("changes") == "Nothing in the diary needs reporting."
+  })
+}
+
 table Concurrent | arguments: Str {
   home           | "add 2027-01-03..2027-01-04 --hours 5 --nights home"
   away           | "add 2027-01-04 --nights hospital"
   remove         | "remove 1"
+  reported       | "reported 1"
+  dismiss        | "dismiss 1"
+  changes        | "changes"
 }
 
 test "two commands at once act as if one ran after the other" (

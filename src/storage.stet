@@ -1,9 +1,10 @@
 // The diary's file. Every command that writes goes through `update`.
 import io
 import json { Json }
+import ./checklist { Checklist }
 import ./diary { Diary }
 
-pub data Saved { diary: Diary }
+pub data Saved { diary: Diary, changes: Checklist }
 
 Saved is Json { is_saved = true }
 
@@ -11,7 +12,7 @@ pub data Damaged { reason: Text }
 
 // A damaged file is never taken for an empty one, since the next save would erase it.
 fn decode(contents: [u8]?) -> Saved {
-  bytes = contents else return Saved { diary: Diary {} }
+  bytes = contents else return Saved { diary: Diary {}, changes: Checklist() }
   json.decode_saved<Saved>(bytes) catch e { fail Damaged { reason: "{e}" } }
 }
 
