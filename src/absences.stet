@@ -9,6 +9,9 @@ pub data Absence { nights: List<Day> } where nights.size > 0
 pub fn Absence.first(self) -> Day { @nights[0] }
 pub fn Absence.last(self) -> Day { @nights[@nights.size - 1] }
 
+// The last night on which a new stay would still join this absence.
+pub fn Absence.links_through(self, within: Count) -> Int { @last() + within + 1 }
+
 // What to suppose of the nights that have no entry. One more night away can only lengthen or join
 // absences, so the truth lies between the answers for these two.
 pub type Unrecorded = at_home | away
@@ -71,7 +74,7 @@ fn link(nights: [Day], within: Count) -> List<Absence> {
 
   var absences = List<Absence>()
   for night in nights {
-    if edit absences.last() is some(latest) and night <= latest.last() + within + 1 {
+    if edit absences.last() is some(latest) and night <= latest.links_through(within) {
       latest.nights.push(night)
     } else {
       absences.push(Absence { nights: [night] })

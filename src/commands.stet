@@ -7,6 +7,7 @@ import ./changes { Due }
 import ./checklist
 import ./diary { DailyHours, Diary, Entry, Fact, Money, Place, Records }
 import ./schemes { Scheme }
+import ./status_view
 import ./storage { Saved }
 import ./views
 import ./week_views
@@ -16,6 +17,7 @@ pub type Command =
   | add(dates: Span, Additions)    // record a day, or a range such as 2027-01-03..2027-01-09
   | entries                        // list the diary's entries
   | remove(entry: Int)             // take out a mistaken entry
+  | status                         // show the leeway that remains, and what to report
   | weeks(Period)                  // show which weeks qualify
   | absences                       // show his stays away, joined as each scheme links them
   | changes(Listing)               // list the changes that haven't been reported
@@ -79,6 +81,10 @@ fn add(edit diary: Diary, days: Span, additions: Additions, today: Day) -> Text 
   output
 }
 
+fn show_leeway(conditions: [Scheme], records: Records, today: Day) -> Text {
+  each_scheme(conditions, scheme => status_view.standing(scheme, records, today))
+}
+
 fn show_weeks(conditions: [Scheme], records: Records, period: Period, today: Day) -> Text {
   each_scheme(conditions, scheme => {
     from = period.from?.day_number() else scheme.start
@@ -120,7 +126,7 @@ fn apply(edit saved: Saved, conditions: [Scheme], command: Command, today: Day) 
       saved.changes.reopen(number)
       change_views.summary(saved.changes, number, today)
     }
-    :entries | :weeks(_) | :absences | :changes(_) => ""
+    :entries | :status | :weeks(_) | :absences | :changes(_) => ""
   }
 }
 
@@ -131,6 +137,8 @@ fn to_report(saved: Saved, shown: [Due], today: Day) -> Text {
 fn show(saved: Saved, conditions: [Scheme], command: Command, shown: [Due], today: Day) -> Text {
   match command {
     :entries => views.entries(saved.diary)
+    :status =>
+      show_leeway(conditions, saved.diary.records(), today) + to_report(saved, shown, today)
     :weeks(period) => show_weeks(conditions, saved.diary.records(), period, today)
     :absences => show_absences(conditions, saved.diary.records(), today)
     :changes(listing) => change_views.listing(saved.changes, shown, today, with_closed: listing.all)

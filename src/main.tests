@@ -131,6 +131,33 @@ test "weeks and absences are shown for each scheme" with scenarios {
   })
 }
 
+test "the status gives the leeway, and the nearest deadline first" with scenarios {
+  with_tool(() => {
+    record_december()
+    for number in [1, 2, 3] { _ = output_of("reported {number}") }
+    expect output_of("status") == """
+      Carer's Allowance
+        Weeks: 3 qualifying (with 1 break week), 1 not qualifying, 2 unknown
+        Care this week: 18h recorded, 17h short of the 35h needed
+        Earnings this week: 0.00 recorded, 196.00 under the limit, with days still to enter
+        Break weeks left from 2027-01-03: 3 of 4
+        A used break week comes back on 2027-06-06
+
+      Attendance Allowance
+        Weeks: 4 qualifying, 0 not qualifying, 2 unknown
+        Nights away left from 2027-01-08: 14 of 28 for certain, and up to 15 once the gaps are filled in
+        If the next night away is on or after 2027-02-06, the count starts afresh
+
+      To report
+        No.  Deadline                  Scheme                Change
+          4  2027-01-13  5 days left   Attendance Allowance  a stay in hospital ended on 2026-12-16
+          6  2027-01-17  9 days left   Carer's Allowance     earnings over the limit from the week of 2026-12-20
+          5  2027-01-19  11 days left  Attendance Allowance  a stay in a care home began on 2027-01-05
+          7  2027-01-24  16 days left  Carer's Allowance     earnings within the limit from the week of 2026-12-27
+      """
+  })
+}
+
 test "a change stays on the list until it's reported" with scenarios {
   with_tool(() => {
     expect output_of("add 2026-12-25 --nights hospital") == """

@@ -93,3 +93,23 @@ pub fn Life.verdicts(self) -> List<Verdict> {
 
   verdicts
 }
+
+// How many nights in a row he could now spend away within the limit, found by trying them.
+pub fn Life.nights_left(self) -> Int {
+  var future = copy self, nights = 0
+  loop {
+    future.days.push(TrueDay { hours: 0, pay: 0, place: :hospital })
+    if future.is_past_limit(future.days.size - 1) { return nights }
+    nights += 1
+  }
+}
+
+// How many break weeks the window that ends with next week still has room for.
+pub fn Life.breaks_left(self) -> Int {
+  var left = @breaks
+  for week, verdict in @verdicts() {
+    if verdict == :break_week and week_count - week < @window { left -= 1 }
+  }
+
+  left
+}
