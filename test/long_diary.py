@@ -1,0 +1,35 @@
+#!/usr/bin/env python3
+# Runs each command on forty years of daily entries, with one night in hospital every week.
+import datetime
+import json
+import os
+import pathlib
+import subprocess
+
+WEEKS = 40 * 52
+SCHEMES = pathlib.Path(__file__).parent.parent / "example" / "schemes.txt"
+days = [datetime.date(2026, 11, 29) + datetime.timedelta(n) for n in range(7 * WEEKS)]
+
+entries = [
+    {"days": str(day), "fact": fact}
+    for day in days
+    for fact in [{"hours": 5}, {"earned": 20}, {"nights": "hospital" if day.weekday() == 2 else "home"}]
+]
+saved = {"diary": {"entries": entries}, "changes": {"items": []}}
+pathlib.Path("diary.json").write_text(json.dumps(saved))
+
+
+def run(*arguments):
+    command = [os.environ["PROGRAM"], "--schemes", SCHEMES, "--today", str(days[-1]), *arguments]
+    return subprocess.check_output(command, text=True, timeout=60)
+
+
+assert f"Weeks: {WEEKS} qualifying, 0 not qualifying, 0 unknown" in run("status")
+assert run("weeks").count("away past the limit") == WEEKS - 28
+assert f"{WEEKS} of 28" in run("absences")
+assert len(run("entries").splitlines()) == len(entries)
+assert run("changes").count("a stay in hospital began") == WEEKS
+
+run("reported", "1")
+run("add", f"{days[0]}..{days[-1]}", "--nights", "home", "--replace")
+assert run("changes").count("a stay in hospital began") == WEEKS - 1
