@@ -22,6 +22,8 @@ data Options {
 
 Options is cli.Cli { today as "--today DATE", command as "COMMAND" }
 
+data NoDiary {}
+
 fn local_today() -> Day {
   zone.local(system.time_zone()).to_local(Clock.now()).date.day_number()
 }
@@ -32,7 +34,7 @@ fn run(options: Options) -> Text {
   path = options.diary?.path() else "diary.json"
 
   // A mistyped name mustn't look like a diary with nothing in it.
-  if options.command is not :add(_, _) and not io.exists(path) { fail io.error(path, :missing) }
+  if options.command is not :add(_, _) and not io.exists(path) { fail NoDiary {} }
   storage.update(path, (edit saved) => commands.run(edit saved, conditions, options.command, today))
 }
 
@@ -50,6 +52,10 @@ fn main() -> u8 {
       scheme_file.Mistake(mistake) => {
         name = options.schemes?.text() else "schemes.txt"
         report_error(2, "{name}, line {mistake.line}: {mistake.problem}")
+      }
+      NoDiary(_) => {
+        name = options.diary?.text() else "diary.json"
+        report_error(2, "there's no diary in {name}. Use `add` to start one")
       }
       storage.Damaged(damaged) => report_error(2, "the diary can't be read: {damaged.reason}")
       io.Error(e) => report_error(2, "{e}")

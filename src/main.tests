@@ -24,7 +24,8 @@ fn failure(exit_code: u8, message: Str) -> CommandResult {
 
 test "entries are added, listed and removed" with scenarios {
   with_tool(() => {
-    expect run_command(dated("entries")) == failure(2, `"diary.json": no such file or folder`)
+    expect run_command(dated("entries"))
+      == failure(2, "there's no diary in diary.json. Use `add` to start one")
     expect output_of("add 2027-01-03..2027-01-05 --hours 5.5 --earned 90 --nights holiday") == """
       Added entry 1, 2027-01-03..2027-01-05: 5.5h of care a day
       Added entry 2, 2027-01-03..2027-01-05: earned 90.00 over 3 days
