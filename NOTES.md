@@ -17,3 +17,20 @@ SPEC.md leaves these open. Each has the answer that the program gives today.
 5. I'm never given more break weeks than the scheme allows.
 6. A reportable change stays on the list, with its deadline, until I record having reported it.
 7. A crash, or a second command at the same time, never loses what I've recorded.
+
+## Other rules
+- A week needs an entry for every day, but only of the kinds that its scheme has a condition on. `--extra` doesn't stand in for `--earned`.
+- A week with a missing entry is unknown even if it's already over a limit. That's shown beside it, and the change is listed at once.
+- A full week is unknown too if earlier gaps may have used its break week, or linked its nights past the limit. This errs toward unknown.
+- Break weeks go to the earliest short weeks.
+- No entry or report can be dated after today, so pay for a period that hasn't ended is entered for the days so far.
+- Hours or a place can be entered again unchanged. Pay can't, unless it's 0, since it might be a second job's.
+- `--replace` only affects the days that it names. Removing the new entry brings back what it replaced.
+- A run of short weeks, or of weeks over the earnings limit, is one change. After a gap in the entries, the run or the stay is listed as a new one.
+- A move between two places that count ends one stay and starts another. A stay ends on the day after its last recorded night.
+- A change is known by its scheme's name, its kind, its date and its place. If a correction alters one of those, it's listed as a new change, and the old one stays too.
+- A shorter time to report brings listed deadlines forward. A longer one leaves them alone.
+- A dismissed change reopens if the diary shows it again.
+- Changes from before a scheme's first week aren't listed.
+- Any command may save newly found changes, but only `add` creates a diary. A damaged diary is never written over.
+- Dates have to be before the year 9000, counts in the conditions at most 9999, and an amount of money at most a billion.
