@@ -6,8 +6,7 @@ import ./schemes { Count, Scheme }
 // One stay, or several that are linked. The nights between linked stays aren't in it.
 pub data Absence { nights: List<Day> } where nights.size > 0
 
-pub fn Absence.first(self) -> Day { @nights[0] }
-pub fn Absence.last(self) -> Day { @nights[@nights.size - 1] }
+fn Absence.last(self) -> Day { @nights[@nights.size - 1] }
 
 // The last night on which a new stay would still join this absence.
 pub fn Absence.links_through(self, within: Count) -> Int { @last() + within + 1 }
@@ -16,7 +15,14 @@ pub fn Absence.links_through(self, within: Count) -> Int { @last() + within + 1 
 // absences, so the truth lies between the answers for these two.
 pub type Unrecorded = at_home | away
 
-pub fn is_away(scheme: Scheme, records: Records, night: Day, unrecorded: Unrecorded) -> Bool {
+fn is_away(scheme: Scheme, records: Records, night: Day, unrecorded: Unrecorded) -> Bool {
+  // A recorded night counts by its place alone, and no night is made up unless that's asked for.
+  claim if records.by_day.get(night)?.night is some(place) {
+    result == any counted in scheme.places { counted == place }
+  } else {
+    unrecorded == :away or not result
+  }
+
   match records.on(night).night {
     some(place) => scheme.places.has(place)
     none => unrecorded == :away and night >= scheme.start
@@ -56,7 +62,8 @@ spec fn are_linked(absences: [Absence], within: Int) -> Bool {
     }
   })
     and every i in 1..absences.size {
-      nights_between(absences[i - 1].last(), absences[i].first()) > within
+      absences[i - 1].nights.last() is some(end)
+        and nights_between(end, absences[i].nights[0]) > within
     }
 }
 
