@@ -9,11 +9,13 @@ fn with_tool(scene: fn()) {
   scenarios.run(main, autostart: false, files: [("schemes.txt", example_schemes)], scene)
 }
 
-fn dated(arguments: Str) -> Text { "--today 2027-01-08 {arguments}" }
+const usual_today = "2027-01-08"
+
+fn dated(arguments: Str, today: Str = usual_today) -> Text { "--today {today} {arguments}" }
 
 // Returns the output of a command that has to succeed.
-fn output_of(arguments: Str) -> Text {
-  outcome = run_command(dated(arguments))
+fn output_of(arguments: Str, today: Str = usual_today) -> Text {
+  outcome = run_command(dated(arguments, today))
   expect (outcome.exit_code, outcome.stderr) == (0, "")
   outcome.stdout.trim_suffix("\n")
 }
@@ -205,6 +207,121 @@ test "a change outlasts its entry and its scheme, until it's dismissed" with sce
       """
     _ = output_of("dismiss 1")
     expect output_of("changes") == "Nothing in the diary needs reporting."
+  })
+}
+
+const earnings_scheme = """
+  [Carer]
+  first week = 2027-01-03
+  max earnings = 196.00
+  report changes = 28 days
+  """
+
+// Starts with pay that was saved in the diary's first layout, which didn't mark corrections.
+fn with_saved_pay(pay: [(Str, Str, Int)], scene: fn()) {
+  entries = pay.map(
+    ((days, kind, total)) => `{"days": "`
+      + days
+      + `", "fact": {"`
+      + kind
+      + `": `
+      + "{total}.00"
+      + `}, "is_removed": false}`
+  )
+  with_tool(() => {
+    write_file("schemes.txt", earnings_scheme)
+    write_file(
+      "diary.json",
+      `{"diary": {"entries": [` + entries.join(", ") + `]}, "changes": {"items": []}}`,
+    )
+    scene()
+  })
+}
+
+// Runs a command on the last day of that scheme's second week.
+fn after_two_weeks(arguments: Str) -> Text { output_of(arguments, today: "2027-01-16") }
+
+test "a corrected bonus counts once, until the correction is removed" with scenarios {
+  with_saved_pay([("2027-01-03..2027-01-09", "earned", 150), ("2027-01-05", "extra", 45)], () => {
+    added = after_two_weeks("add 2027-01-05 --extra 40 --replace")
+    expect after_two_weeks("weeks") == """
+      Carer
+        Week of     Earned  Verdict
+        2027-01-03  190.00  qualifies
+        2027-01-10    0.00  unknown: no earnings for 2027-01-10..2027-01-16
+      """
+    expect added
+      == "Added entry 3, 2027-01-05: earned an extra 40.00 over 1 day, replacing earlier extra pay"
+
+    expect after_two_weeks("add 2027-01-05 --extra 5")
+      == "Added entry 4, 2027-01-05: earned an extra 5.00 over 1 day"
+    expect after_two_weeks("weeks").contains("2027-01-03  195.00  qualifies")
+
+    expect after_two_weeks("remove 3") == """
+      Removed entry 3, 2027-01-05: earned an extra 40.00 over 1 day, replacing earlier extra pay
+
+      To report
+        No.  Deadline                  Scheme  Change
+          1  2027-01-31  15 days left  Carer   earnings over the limit from the week of 2027-01-03
+      """
+    expect after_two_weeks("weeks").contains("2027-01-03  200.00  doesn't qualify")
+  })
+}
+
+test "correcting pay leaves other days, and the other kind of pay, alone" with scenarios {
+  fortnight = "2027-01-03..2027-01-16"
+  pay = [(fortnight, "earned", 200), (fortnight, "extra", 140), ("2027-01-08", "extra", 20)]
+  with_saved_pay(pay, () => {
+    added = after_two_weeks("add 2027-01-08..2027-01-10 --extra 6 --replace")
+    expect after_two_weeks("weeks") == """
+      Carer
+        Week of     Earned  Verdict
+        2027-01-03  154.00  qualifies
+        2027-01-10  162.00  qualifies
+      """
+    expect added
+      == "Added entry 4, 2027-01-08..2027-01-10: earned an extra 6.00 over 3 days, "
+        + "replacing earlier extra pay"
+
+    expect after_two_weeks("add 2027-01-03..2027-01-09 --earned 120 --replace")
+      == "Added entry 5, 2027-01-03..2027-01-09: earned 120.00 over 7 days"
+    expect after_two_weeks("weeks") == """
+      Carer
+        Week of     Earned  Verdict
+        2027-01-03  174.00  qualifies
+        2027-01-10  162.00  qualifies
+      """
+  })
+}
+
+test "an old diary keeps its totals, and a correction to 0 clears its extra pay" with scenarios {
+  pay = [
+    ("2027-01-03..2027-01-09", "earned", 150),
+    ("2027-01-05", "extra", 45),
+    ("2027-01-05", "extra", 40),
+  ]
+  with_saved_pay(pay, () => {
+    expect after_two_weeks("weeks").contains("2027-01-03  235.00  doesn't qualify")
+
+    _ = after_two_weeks("add 2027-01-05 --extra 0 --replace")
+    expect after_two_weeks("weeks").contains("2027-01-03  150.00  qualifies")
+
+    // The change that was listed stays until she dismisses it.
+    expect after_two_weeks("changes").contains("over the limit from the week of 2027-01-03 *")
+    _ = after_two_weeks("dismiss 1")
+    expect after_two_weeks("changes") == "Nothing in the diary needs reporting."
+  })
+}
+
+test "only corrected extra pay says so, even if there was none to replace" with scenarios {
+  with_tool(() => {
+    _ = output_of("add 2027-01-05 --hours 5 --earned 9 --extra 4 --nights home --replace")
+    expect output_of("entries") == """
+      1  2027-01-05: 5h of care a day
+      2  2027-01-05: earned 9.00 over 1 day
+      3  2027-01-05: earned an extra 4.00 over 1 day, replacing earlier extra pay
+      4  2027-01-05: 1 night at home
+      """
   })
 }
 
