@@ -35,3 +35,5 @@ pub fn parse_day(text: Str) -> Day? {
 }
 
 pub fn Span.size(self) -> Int { @last - @first + 1 }
+
+pub spec fn Span.has(self, day: Day) -> Bool { @first <= day <= @last }

@@ -68,12 +68,30 @@ pub type Refusal = in_future(Day) | clash(day: Day, fact: Fact) | no_such_entry(
 // An entry's number is its position, counted from 1. A removed entry keeps its place.
 pub data Diary { entries: List<Entry> = [] }
 
+// A day's record comes from the entries that name it, in the order that they were added. It's none
+// only if the day's extra pay overflows, in which case `records` panics.
+spec fn record_from(entries: [Entry], day: Day) -> DayRecord? {
+  entry = entries.last() else return DayRecord {}
+  before = try record_from(entries[..entries.size - 1], day)
+  if entry.is_removed or not entry.days.has(day) { return before }
+  if before.after(entry, day) returns record { return record }
+  none
+}
+
 // Where entries disagree about a day, the one that was added last holds.
 pub fn Diary.records(self) -> Records {
+  claim every day: Day { result.on(day) == record_from(@entries, day) }
+
   var records = Records {}
-  for entry in @entries {
+  for at, entry in @entries {
+    invariant every other: Day { records.on(other) == record_from(@entries[..at], other) }
+
     if entry.is_removed { continue }
     for day in entry.days.first..entry.days.last + 1 {
+      invariant every other: Day {
+        records.on(other) == record_from(@entries[..if other < day { at + 1 } else { at }], other)
+      }
+
       records.by_day[day] = records.on(day).after(entry, day)
     }
   }
@@ -81,8 +99,53 @@ pub fn Diary.records(self) -> Records {
   records
 }
 
+// Whether the day holds just what was entered for that kind, whatever it held before.
+spec fn holds_just(record: DayRecord, fact: Fact, days: Span, day: Day) -> Bool {
+  match fact {
+    :hours(hours) => record.hours == hours
+    :earned(total) => record.earned == share(total, days, day)
+    :extra(total) => record.extra == share(total, days, day)
+    :nights(place) => record.night == place
+  }
+}
+
+spec fn keeps_other_kinds(before: DayRecord, after: DayRecord, fact: Fact) -> Bool {
+  (fact is :hours(_) or after.hours == before.hours)
+    and (fact is :earned(_) or after.earned == before.earned)
+    and (fact is :extra(_) or after.extra == before.extra)
+    and (fact is :nights(_) or after.night == before.night)
+}
+
 // Returns the new entry's number.
 pub fn Diary.add(edit self, days: Span, fact: Fact, today: Day, may_replace: Bool = false) -> Int {
+  // A correction is only refused for a day that hasn't come, and leaves just what was entered.
+  claim if may_replace { fails == (days.last > today) }
+  claim if may_replace and succeeds and @records() returns records {
+    every day in days.first..=days.last { holds_just(records.on(day), fact, days, day) }
+  }
+
+  // Extra pay that isn't a correction goes on top.
+  claim if not may_replace and succeeds and fact is :extra(total) and @records() returns records {
+    every day in days.first..=days.last {
+      records.on(day).extra.units
+        == (old self).records().on(day).extra.units + share(total, days, day).units
+    }
+  }
+
+  // No entry alters another day, or another kind.
+  claim every day: Day {
+    days.has(day) or @records().on(day) == (old self).records().on(day)
+  }
+
+  claim every day: Day {
+    keeps_other_kinds((old self).records().on(day), @records().on(day), fact)
+  }
+
+  // The new entry is the last, so removing its number leaves those that were there before.
+  claim if succeeds {
+    result == @entries.size and @entries[..result - 1] == old @entries
+  }
+
   if days.last > today { fail Refusal.in_future(days.last) }
 
   if not may_replace {
@@ -97,7 +160,32 @@ pub fn Diary.add(edit self, days: Span, fact: Fact, today: Day, may_replace: Boo
 }
 
 pub fn Diary.remove(edit self, number: Int) -> Entry {
+  claim succeeds == (1 <= number <= @entries.size)
+
+  // Every day is then as if the entry had never been added, whatever has been added since.
+  claim if succeeds {
+    every day: Day {
+      @records().on(day)
+        == record_from((old @entries)[..number - 1] + (old @entries)[number..], day)
+    }
+  }
+
   if not (1 <= number <= @entries.size) { fail Refusal.no_such_entry(number) }
   @entries[number - 1].is_removed = true
+  prove every day: Day {
+    record_from(@entries, day) == record_from(@entries[..number - 1] + @entries[number..], day)
+  } by {
+    removed_is_ignored(@entries[..number - 1], @entries[number - 1], @entries[number..], day)
+  }
+
   @entries[number - 1]
+}
+
+proof fn removed_is_ignored(earlier: [Entry], entry: Entry, later: [Entry], day: Day) {
+  require entry.is_removed
+  claim record_from(earlier + [entry] + later, day) == record_from(earlier + later, day)
+
+  if later.size > 0 {
+    removed_is_ignored(earlier, entry, later[..later.size - 1], day)
+  }
 }
