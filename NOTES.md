@@ -17,6 +17,8 @@ SPEC.md leaves these open. Each has the answer that the program gives today.
 5. I'm never given more break weeks than the scheme allows.
 6. A reportable change stays on the list, with its deadline, until I record having reported it.
 7. A crash, or a second command at the same time, never loses what I've recorded.
+8. After a correction, the named days hold just what I entered for that kind, whatever they held before.
+9. A correction alters no other day and no other kind of entry, and removing it undoes it.
 
 ## Other rules
 - A week needs an entry for every day, but only of the kinds that its scheme has a condition on. `--extra` doesn't stand in for `--earned`.
@@ -25,7 +27,8 @@ SPEC.md leaves these open. Each has the answer that the program gives today.
 - Break weeks go to the earliest short weeks.
 - No entry or report can be dated after today, so pay for a period that hasn't ended is entered for the days so far.
 - Hours or a place can be entered again unchanged. Pay can't, unless it's 0, since it might be a second job's.
-- `--replace` only affects the days that it names. Removing the new entry brings back what it replaced.
+- Removing a correction restores the days, but a change that it put on the list stays there, as rule 6 says.
+- The text of an entry made with `--extra` and `--replace` ends with ", replacing earlier extra pay", even if there was none to replace. Saved extra pay without those words adds up.
 - A run of short weeks, or of weeks over the earnings limit, is one change. After a gap in the entries, the run or the stay is listed as a new one.
 - A move between two places that count ends one stay and starts another. A stay ends on the day after its last recorded night.
 - A change is known by its scheme's name, its kind, its date and its place. If a correction alters one of those, it's listed as a new change, and the old one stays too.

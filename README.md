@@ -54,7 +54,9 @@ The last command prints this. Leave out `--today` to use the real date.
 | `dismiss N` | Closes a change that came from a mistake. It's refused while the diary still shows the change. |
 | `reopen N` | Puts a change back on the list. |
 
-One `add` can take several of its options. To correct days that already have an entry, add `--replace`.
+One `add` can take several of its options. To correct days that already have an entry, add `--replace`. It corrects each kind that the command gives, and no other, on just the days that it names. Removing the correction brings back what it replaced.
+
+With `--replace`, the amount of `--extra` takes the place of all extra pay entered earlier for those days, and 0 clears it. Other days keep their shares, and a later `--extra` without `--replace` adds on top.
 
 The files are schemes.txt and diary.json in the current folder, unless `--schemes` or `--diary` names another. The exit code is 1 if a command was refused, and 2 for a bad command line or file.
 
@@ -77,6 +79,12 @@ Each scheme starts with its `[Name]`, and `#` starts a comment. It needs `first 
 
 ## What you can rely on
 
+Proved, for each entry:
+
+- After a correction, each named day holds just what was entered for that kind: the hours, the place, or its share of the pay. Extra pay that isn't a correction adds on top.
+- No entry alters another day, or another kind.
+- Removing an entry leaves every day as if it had never been added.
+
 Proved, starting from what the diary says about each day:
 
 - Every week is judged, from a scheme's first to today's. It's unknown if any of its days lacks an entry that the scheme needs.
@@ -90,7 +98,8 @@ Only tested:
 - That a week which should qualify does, and that the limit on nights loses the right weeks. These are compared with a plain model.
 - That a verdict other than unknown, and the range of break weeks and nights left, hold whatever the missing entries turn out to say. These are compared with the same model.
 - Finding the changes, and working out their deadlines.
-- Reading the conditions, choosing a week's earnings limit, turning entries into days, and all that's printed.
+- Turning a command's options into entries, working out each day's share of pay, and what an entry other than extra pay records or refuses without `--replace`.
+- Reading the conditions and the saved diary, choosing a week's earnings limit, and all that's printed.
 - That the diary survives a crash, a power cut or two commands at once.
 
 Numbers and dates are checked as they're read. Arithmetic that isn't proved safe is checked at run time.

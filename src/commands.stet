@@ -5,7 +5,7 @@ import ./calendar { Day, Span, date_of }
 import ./change_views
 import ./changes { Due }
 import ./checklist
-import ./diary { DailyHours, Diary, Entry, Fact, Money, Place, Records }
+import ./diary { DailyHours, Diary, Fact, Money, Place, Records }
 import ./schemes { Scheme }
 import ./status_view
 import ./storage { Saved }
@@ -75,7 +75,7 @@ fn add(edit diary: Diary, days: Span, additions: Additions, today: Day) -> Text 
   var output = ""
   for fact in additions.facts() {
     number = diary.add(days, fact, today, may_replace: additions.replace)
-    output += "Added entry {number}, {views.entry(Entry { days, fact })}\n"
+    output += "Added entry {number}, {views.entry(diary.entries[number - 1])}\n"
   }
 
   output

@@ -21,7 +21,12 @@ pub type Fact =
   | extra(Money)       // over all of the days, on top of what was earned
   | nights(Place)
 
-pub data Entry { days: Span, fact: Fact, is_removed: Bool = false }
+pub data Entry {
+  days: Span,
+  fact: Fact,
+  is_removed: Bool = false,
+  replaces_extra: Bool = false,  // Without this, extra pay adds up. The other kinds never do.
+}
 
 // What's known of one day. A none is a missing entry, which is not the same as a zero.
 pub data DayRecord {
@@ -48,7 +53,10 @@ fn DayRecord.after(self, entry: Entry, day: Day) -> DayRecord {
   match entry.fact {
     :hours(hours) => DayRecord { ..self, hours }
     :earned(total) => DayRecord { ..self, earned: share(total, entry.days, day) }
-    :extra(total) => DayRecord { ..self, extra: @extra + share(total, entry.days, day) }
+    :extra(total) => {
+      kept: Amount = if entry.replaces_extra { 0 } else { @extra }
+      DayRecord { ..self, extra: kept + share(total, entry.days, day) }
+    }
     :nights(place) => DayRecord { ..self, night: place }
   }
 }
@@ -78,7 +86,8 @@ spec fn record_from(entries: [Entry], day: Day) -> DayRecord? {
   none
 }
 
-// Where entries disagree about a day, the one that was added last holds.
+// Where entries disagree about a day, the one that was added last holds. Extra pay adds up, from
+// the day's last correction of it.
 pub fn Diary.records(self) -> Records {
   claim every day: Day { result.on(day) == record_from(@entries, day) }
 
@@ -155,7 +164,7 @@ pub fn Diary.add(edit self, days: Span, fact: Fact, today: Day, may_replace: Boo
     }
   }
 
-  @entries.push(Entry { days, fact })
+  @entries.push(Entry { days, fact, replaces_extra: may_replace and fact is :extra(_) })
   @entries.size
 }
 

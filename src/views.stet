@@ -20,7 +20,8 @@ pub fn entry(entry: Entry) -> Text {
     :nights(place) => "{entry.days.size().with_noun("night", "nights")} {place.phrase}"
   }
 
-  "{entry.days}: {fact}"
+  replacing = if entry.replaces_extra { ", replacing earlier extra pay" } else { "" }
+  "{entry.days}: {fact}{replacing}"
 }
 
 pub fn entries(book: Diary) -> Text {

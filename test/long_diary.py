@@ -33,3 +33,8 @@ assert run("changes").count("a stay in hospital began") == WEEKS
 run("reported", "1")
 run("add", f"{days[0]}..{days[-1]}", "--nights", "home", "--replace")
 assert run("changes").count("a stay in hospital began") == WEEKS - 1
+
+run("add", f"{days[0]}..{days[-1]}", "--extra", "1000000000")
+assert run("weeks").count("earnings over the limit") == WEEKS
+run("add", f"{days[0]}..{days[-1]}", "--extra", str(7 * WEEKS), "--replace")
+assert run("weeks").count("147.00  qualifies") == WEEKS
