@@ -1,13 +1,7 @@
 # Notes
 
 ## Open questions
-SPEC.md leaves these open. Each has the answer that the program gives today.
-
-- **What if a listed change came from a typing mistake?** It stays on the list after the correction, marked as no longer shown by the diary. Only then may she dismiss it, so that she needn't record a report that she never made.
-- **What does a break week excuse?** Only a shortfall in care hours. It doesn't excuse earnings or nights over their limits, and a week that's lost to those uses no break week.
-- **When does the time to report a week's hours or earnings start?** On the week's first day. An office may count from later, but an early deadline does less harm than a late one.
-- **How does monthly pay count?** It's spread evenly over the days that it was earned in. An office may average it in another way.
-- **What happened before a scheme's first week?** No break weeks were used. Nights away that are in the diary count toward a linked absence, and nights that aren't in it don't.
+None.
 
 ## Rules that must always hold
 1. A week with missing entries is shown as unknown, and is never assumed to qualify.
@@ -15,7 +9,7 @@ SPEC.md leaves these open. Each has the answer that the program gives today.
 3. Each night away counts once within a scheme.
 4. Stays that fall close enough together count as one absence, and no others do.
 5. I'm never given more break weeks than the scheme allows.
-6. A reportable change stays on the list, with its deadline, until I record having reported it.
+6. A reportable change stays on the list, with its deadline, until I record having reported it. The one exception is that I may dismiss a change that the diary no longer shows.
 7. A crash, or a second command at the same time, never loses what I've recorded.
 8. After a correction, the named days hold just what I entered for that kind, whatever they held before.
 9. A correction alters no other day and no other kind of entry, and removing it undoes it.
@@ -25,6 +19,9 @@ SPEC.md leaves these open. Each has the answer that the program gives today.
 - A week with a missing entry is unknown even if it's already over a limit. That's shown beside it, and the change is listed at once.
 - A full week is unknown too if earlier gaps may have used its break week, or linked its nights past the limit. This errs toward unknown.
 - Break weeks go to the earliest short weeks.
+- A break week excuses only a shortfall in care hours. It doesn't excuse earnings or nights over their limits, and a week that's lost to those uses no break week.
+- Before a scheme's first week, no break weeks were used. Nights away from then that are in the diary count toward a linked absence, and nights that aren't in it don't.
+- Pay for a longer period, such as a month, is spread evenly over the days that it was earned in.
 - No entry or report can be dated after today, so pay for a period that hasn't ended is entered for the days so far.
 - Hours or a place can be entered again unchanged. Pay can't, unless it's 0, since it might be a second job's.
 - Removing a correction restores the days, but a change that it put on the list stays there, as rule 6 says.
@@ -32,6 +29,8 @@ SPEC.md leaves these open. Each has the answer that the program gives today.
 - A run of short weeks, or of weeks over the earnings limit, is one change. After a gap in the entries, the run or the stay is listed as a new one.
 - A move between two places that count ends one stay and starts another. A stay ends on the day after its last recorded night.
 - A change is known by its scheme's name, its kind, its date and its place. If a correction alters one of those, it's listed as a new change, and the old one stays too.
+- A change that came from a typing mistake stays on the list after the correction, marked as no longer shown by the diary. Only then can it be dismissed.
+- The time to report a week's hours or earnings starts on the week's first day.
 - A shorter time to report brings listed deadlines forward. A longer one leaves them alone.
 - A dismissed change reopens if the diary shows it again.
 - Changes from before a scheme's first week aren't listed.
