@@ -41,9 +41,47 @@ pub data Records { by_day: Map<Day, DayRecord> = Map() }
 
 pub fn Records.on(self, day: Day) -> DayRecord { @by_day.get(day) else DayRecord {} }
 
+// What `share` has to give, in pennies. `pay_is_spread_evenly` says why that's fair.
+spec fn pennies_on(total: Money, days: Span, day: Int) -> Int {
+  day_count = days.last - days.first + 1
+  total.units * (day + 1 - days.first) / day_count - total.units * (day - days.first) / day_count
+}
+
+spec fn pennies_in(total: Money, days: Span, from: Int, to: Int) -> Int {
+  range_list(from, to).sum(day => pennies_on(total, days, day))
+}
+
+// No penny is lost or made up, and any run of the days, such as a week, is less than a penny from
+// its exact fraction of the total.
+pub proof fn pay_is_spread_evenly(total: Money, days: Span, from: Int, to: Int) {
+  require days.first <= from <= to <= days.last + 1
+
+  spec day_count = days.last - days.first + 1
+  claim pennies_in(total, days, days.first, days.last + 1) == total.units
+  claim -day_count
+    < pennies_in(total, days, from, to) * day_count - total.units * (to - from)
+    < day_count
+
+  shares_add_up(total, days, days.first, days.last + 1)
+  shares_add_up(total, days, from, to)
+}
+
+proof fn shares_add_up(total: Money, days: Span, from: Int, to: Int) {
+  require from <= to
+  decreases to - from
+
+  spec day_count = days.last - days.first + 1
+  claim pennies_in(total, days, from, to)
+    == total.units * (to - days.first) / day_count - total.units * (from - days.first) / day_count
+
+  if from < to { shares_add_up(total, days, from, to - 1) }
+}
+
 // The part of `total` that falls on `day`. Rounding the running total, and not each day's part,
 // loses no penny and doesn't heap the odd ones into one week.
 fn share(total: Money, days: Span, day: Day) -> Amount {
+  claim result.units == pennies_on(total, days, day)
+
   days_before = day - days.first
   through_day = total.units * (days_before + 1) / days.size()
   Amount.units(through_day - total.units * days_before / days.size())
@@ -112,8 +150,8 @@ pub fn Diary.records(self) -> Records {
 spec fn holds_just(record: DayRecord, fact: Fact, days: Span, day: Day) -> Bool {
   match fact {
     :hours(hours) => record.hours == hours
-    :earned(total) => record.earned == share(total, days, day)
-    :extra(total) => record.extra == share(total, days, day)
+    :earned(total) => record.earned is some(pay) and pay.units == pennies_on(total, days, day)
+    :extra(total) => record.extra.units == pennies_on(total, days, day)
     :nights(place) => record.night == place
   }
 }
@@ -137,7 +175,7 @@ pub fn Diary.add(edit self, days: Span, fact: Fact, today: Day, may_replace: Boo
   claim if not may_replace and succeeds and fact is :extra(total) and @records() returns records {
     every day in days.first..=days.last {
       records.on(day).extra.units
-        == (old self).records().on(day).extra.units + share(total, days, day).units
+        == (old self).records().on(day).extra.units + pennies_on(total, days, day)
     }
   }
 
