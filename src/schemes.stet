@@ -36,8 +36,20 @@ pub data Scheme {
   days_to_report: Map<Event, Count> = Map(),
 }
 
-// A new limit applies to the weeks that begin on or after its date.
+// A new limit applies to the weeks that begin on or after its date, until a newer one does.
+spec fn is_in_force(scheme: Scheme, new: NewLimit, week_start: Int) -> Bool {
+  new.from <= week_start
+    and not any newer in scheme.new_limits { new.from < newer.from <= week_start }
+}
+
+pub spec fn limit_in_force(scheme: Scheme, week_start: Int) -> Money? {
+  first_limit = try scheme.max_earnings
+  scheme.new_limits.first_where(new => is_in_force(scheme, new, week_start))?.limit else first_limit
+}
+
 pub fn Scheme.earnings_limit(self, week_start: Day) -> Money? {
+  claim result == limit_in_force(self, week_start)
+
   first_limit = try @max_earnings
   latest = @new_limits.filter(new => new.from <= week_start).max_by(new => new.from)
   latest?.limit else first_limit

@@ -3,7 +3,7 @@ import ./absences
 import ./answers { Answer, both, opposite }
 import ./calendar { Day }
 import ./diary { Amount, DayRecord, Records }
-import ./schemes { BreakRule, Scheme }
+import ./schemes { BreakRule, Scheme, limit_in_force }
 
 // What's recorded for a week, and which of the entries that the scheme needs are missing.
 pub data Totals {
@@ -165,7 +165,7 @@ pub fn assess(scheme: Scheme, records: Records, today: Day) -> List<Week> {
 
   claim every week in result {
     if week.verdict() is :qualifies | :break_week
-        and scheme.earnings_limit(week.first) is some(limit) {
+        and limit_in_force(scheme, week.first) is some(limit) {
       pay_in_week(records, week.first) <= limit.units
     }
   }
