@@ -39,7 +39,13 @@ pub data DayRecord {
 // There's one record for each day, however many entries mention it.
 pub data Records { by_day: Map<Day, DayRecord> = Map() }
 
-pub fn Records.on(self, day: Day) -> DayRecord { @by_day.get(day) else DayRecord {} }
+pub fn Records.on(self, day: Day) -> DayRecord {
+  // Nothing is assumed of a day that has no entry.
+  claim result
+    == (@by_day.get(day) else DayRecord { hours: none, earned: none, extra: 0, night: none })
+
+  @by_day.get(day) else DayRecord {}
+}
 
 // What `share` has to give, in pennies. `pay_is_spread_evenly` says why that's fair.
 spec fn pennies_on(total: Money, days: Span, day: Int) -> Int {
@@ -163,11 +169,32 @@ spec fn keeps_other_kinds(before: DayRecord, after: DayRecord, fact: Fact) -> Bo
     and (fact is :nights(_) or after.night == before.night)
 }
 
+// Whether the day can take the entry without a correction: it has none of that kind, or the entry
+// repeats it. Only pay of 0 can be repeated.
+spec fn has_room_for(record: DayRecord, fact: Fact) -> Bool {
+  match fact {
+    :hours(hours) => record.hours is none or record.hours == hours
+    :earned(total) => record.earned is none or record.earned?.units == 0 and total.units == 0
+    :extra(_) => true
+    :nights(place) => record.night is none or record.night == place
+  }
+}
+
 // Returns the new entry's number.
 pub fn Diary.add(edit self, days: Span, fact: Fact, today: Day, may_replace: Bool = false) -> Int {
-  // A correction is only refused for a day that hasn't come, and leaves just what was entered.
+  // A correction is only refused for a day that hasn't come. Any other entry also has to fit with
+  // what each of its days holds. One that's refused changes nothing.
   claim if may_replace { fails == (days.last > today) }
-  claim if may_replace and succeeds and @records() returns records {
+  claim if not may_replace and (old self).records() returns before {
+    succeeds
+      == (days.last <= today
+        and every day in days.first..=days.last { has_room_for(before.on(day), fact) })
+  }
+
+  claim if fails { @entries == old @entries }
+
+  // A correction leaves just what was entered, and so does any entry of hours, earnings or nights.
+  claim if (may_replace or fact is not :extra(_)) and succeeds and @records() returns records {
     every day in days.first..=days.last { holds_just(records.on(day), fact, days, day) }
   }
 
