@@ -5,7 +5,7 @@ import ./calendar { Day, Span, date_of }
 import ./change_views
 import ./changes { Due }
 import ./checklist
-import ./diary { DailyHours, Diary, Fact, Money, Place, Records }
+import ./diary { DailyHours, Diary, Entry, Fact, Money, Place, Records }
 import ./schemes { Scheme }
 import ./status_view
 import ./storage { Saved }
@@ -62,7 +62,20 @@ pub Additions is cli.Cli {
   nights as "--nights PLACE"
 }
 
+spec fn Additions.gives(self, fact: Fact) -> Bool {
+  match fact {
+    :hours(hours) => @hours == hours
+    :earned(total) => @earned == total
+    :extra(total) => @extra == total
+    :nights(place) => @nights == place
+  }
+}
+
 fn Additions.facts(self) -> List<Fact> {
+  claim every fact: Fact {
+    result.count_of(fact) == if @gives(fact) { 1 } else { 0 }
+  }
+
   var facts = List<Fact>()
   if @hours is some(hours) { facts.push(:hours(hours)) }
   if @earned is some(total) { facts.push(:earned(total)) }
@@ -71,13 +84,37 @@ fn Additions.facts(self) -> List<Fact> {
   facts
 }
 
+spec fn are_entries_for(added: [Entry], days: Span, additions: Additions) -> Bool {
+  (every entry in added { entry.is_for(days, entry.fact, additions.replace) })
+    and every fact: Fact {
+      added.map(entry => entry.fact).count_of(fact) == if additions.gives(fact) { 1 } else { 0 }
+    }
+}
+
 fn add(edit diary: Diary, days: Span, additions: Additions, today: Day) -> Text {
+  // Each option becomes one entry, for the days that she named, and nothing else does.
+  claim if succeeds {
+    (old diary.entries).is_prefix_of(diary.entries)
+      and are_entries_for(diary.entries[(old diary.entries).size..], days, additions)
+  }
+
   var output = ""
-  for fact in additions.facts() {
+  for at, fact in additions.facts() {
+    invariant diary.entries.size == (old diary.entries).size + at
+    invariant (old diary.entries).is_prefix_of(diary.entries)
+    invariant every i in 0..at {
+      diary.entries[(old diary.entries).size + i].is_for(
+        days,
+        additions.facts()[i],
+        additions.replace,
+      )
+    }
+
     number = diary.add(days, fact, today, may_replace: additions.replace)
     output += "Added entry {number}, {views.entry(diary.entries[number - 1])}\n"
   }
 
+  prove diary.entries[(old diary.entries).size..].map(entry => entry.fact) == additions.facts()
   output
 }
 

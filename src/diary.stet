@@ -28,6 +28,13 @@ pub data Entry {
   replaces_extra: Bool = false,  // Without this, extra pay adds up. The other kinds never do.
 }
 
+pub spec fn Entry.is_for(self, days: Span, fact: Fact, is_correction: Bool) -> Bool {
+  @days == days
+    and @fact == fact
+    and not @is_removed
+    and @replaces_extra == (is_correction and fact is :extra(_))
+}
+
 // What's known of one day. A none is a missing entry, which is not the same as a zero.
 pub data DayRecord {
   hours: DailyHours? = none,
@@ -217,7 +224,9 @@ pub fn Diary.add(edit self, days: Span, fact: Fact, today: Day, may_replace: Boo
 
   // The new entry is the last, so removing its number leaves those that were there before.
   claim if succeeds {
-    result == @entries.size and @entries[..result - 1] == old @entries
+    result == @entries.size
+      and @entries[..result - 1] == old @entries
+      and @entries[result - 1].is_for(days, fact, may_replace)
   }
 
   if days.last > today { fail Refusal.in_future(days.last) }
