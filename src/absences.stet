@@ -1,7 +1,10 @@
 // Joins his nights away into absences, as one scheme counts them.
 import ./calendar { Day }
 import ./diary { Records }
+import ./rules { Certainty, is_night_away, nights_used }
 import ./schemes { Count, Scheme }
+
+part proofs/absences
 
 // One stay, or several that are linked. The nights between linked stays aren't in it.
 pub data Absence { nights: List<Day> } where nights.size > 0
@@ -15,6 +18,10 @@ pub fn Absence.links_through(self, within: Count) -> Int { @last() + within + 1 
 // absences, so the truth lies between the answers for these two.
 pub type Unrecorded = at_home | away
 
+pub spec fn Unrecorded.certainty(self) -> Certainty {
+  if self == :away { :possibly } else { :surely }
+}
+
 fn is_away(scheme: Scheme, records: Records, night: Day, unrecorded: Unrecorded) -> Bool {
   // A recorded night counts by its place alone, and no night is made up unless that's asked for.
   claim if records.by_day.get(night)?.night is some(place) {
@@ -22,6 +29,8 @@ fn is_away(scheme: Scheme, records: Records, night: Day, unrecorded: Unrecorded)
   } else {
     unrecorded == :away or not result
   }
+
+  claim result == is_night_away(scheme, records, unrecorded.certainty(), night)
 
   match records.on(night).night {
     some(place) => scheme.places.has(place)
@@ -78,9 +87,22 @@ fn link(nights: [Day], within: Count) -> List<Absence> {
   }
 
   claim are_linked(result, within)
+  claim every absence in result { is_run_of(absence, nights, within) }
+  claim result.last()?.nights.last() == nights.last()
+
+  prove every i in 0..nights.size {
+    every j in i + 1..nights.size { nights[i] < nights[j] }
+  }
 
   var absences = List<Absence>()
-  for night in nights {
+  for at, night in nights {
+    invariant every absence in absences { is_run_of(absence, nights, within) }
+    invariant absences.last()?.nights.last() == nights[..at].last()
+    invariant are_linked(absences, within)
+    invariant every other: Day {
+      times_counted(absences, other) == nights[..at].count(each => each == other)
+    }
+
     if edit absences.last() is some(latest) and night <= latest.links_through(within) {
       latest.nights.push(night)
     } else {
@@ -89,6 +111,24 @@ fn link(nights: [Day], within: Count) -> List<Absence> {
   }
 
   absences
+}
+
+// Whether the absences hold just the nights away through that day, each at the position that the
+// rule gives it.
+pub spec fn follow_rules(
+  absences: [Absence],
+  scheme: Scheme,
+  records: Records,
+  how: Certainty,
+  through: Day,
+) -> Bool {
+  (every night: Day {
+    (any absence in absences { absence.nights.has(night) })
+      == (night <= through and is_night_away(scheme, records, how, night))
+  })
+    and every absence in absences {
+      every i, night in absence.nights { nights_used(scheme, records, how, night) == i }
+    }
 }
 
 // Returns the absences up to and including the night of `through`, oldest first.
@@ -105,12 +145,37 @@ pub fn find(
   }
 
   claim are_linked(result, scheme.link_within)
+  claim follow_rules(result, scheme, records, unrecorded.certainty(), through)
 
-  link(nights_away(scheme, records, through, unrecorded), scheme.link_within)
+  nights = nights_away(scheme, records, through, unrecorded)
+  absences = link(nights, scheme.link_within)
+  spec how = unrecorded.certainty()
+  prove every night: Day {
+    nights.has(night) == (night <= through and is_night_away(scheme, records, how, night))
+  }
+
+  prove every night: Day {
+    (any absence in absences { absence.nights.has(night) }) == nights.has(night)
+  }
+
+  prove every absence in absences {
+    every i, night in absence.nights { nights_used(scheme, records, how, night) == i }
+  } by {
+    position_is_nights_used(scheme, records, how, through, nights, absence, i)
+  }
+
+  absences
 }
 
 // Returns the nights that come after their absence has used all that the scheme allows.
 pub fn nights_over_limit(scheme: Scheme, absences: [Absence]) -> Set<Day> {
+  claim every night: Day {
+    result.has(night)
+      == (scheme.max_nights is some(limit) and any absence in absences {
+        any i, each in absence.nights { each == night and i >= limit }
+      })
+  }
+
   var over = Set<Day>()
   limit = scheme.max_nights else return over
   for absence in absences {
