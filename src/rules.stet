@@ -2,13 +2,18 @@
 // nothing here may call the code that it judges, or one slip would change both.
 import ./calendar { Day }
 import ./diary { DayRecord, Records }
-import ./schemes { Scheme }
+import ./schemes { Scheme, limit_in_force }
 
 part proofs/rules
 
 // With entries missing, a rule can be asked in two ways: whether it holds however they turn out,
 // and whether it may.
 pub type Certainty = surely | possibly
+
+// A rule surely fails unless it possibly holds, and the other way around.
+pub spec fn Certainty.other(self) -> Certainty {
+  if self == :surely { :possibly } else { :surely }
+}
 
 // The first day of the year 0.
 const earliest_day = -719_528
@@ -45,4 +50,91 @@ pub spec fn is_past_limit(scheme: Scheme, records: Records, how: Certainty, nigh
   scheme.max_nights is some(limit)
     and is_night_away(scheme, records, how, night)
     and nights_used(scheme, records, how, night) >= limit
+}
+
+// Whether the day has every entry that the scheme's conditions ask about.
+pub spec fn is_filled_in(scheme: Scheme, records: Records, day: Int) -> Bool {
+  record = record_on(records, day)
+  (scheme.min_hours is none or record.hours is not none)
+    and (scheme.max_earnings is none or record.earned is not none)
+    and (scheme.places.is_empty() or record.night is not none)
+}
+
+// These four are in hundredths.
+spec fn hours_of(record: DayRecord) -> Int { record.hours?.units else 0 }
+spec fn pay_of(record: DayRecord) -> Int { (record.earned?.units else 0) + record.extra.units }
+
+pub spec fn hours_in_week(records: Records, first: Int) -> Int {
+  [0, 1, 2, 3, 4, 5, 6].sum(offset => hours_of(record_on(records, first + offset)))
+}
+
+pub spec fn pay_in_week(records: Records, first: Int) -> Int {
+  [0, 1, 2, 3, 4, 5, 6].sum(offset => pay_of(record_on(records, first + offset)))
+}
+
+// A scheme's weeks are numbered from 0.
+pub spec fn first_day(scheme: Scheme, week: Int) -> Int { scheme.start + 7 * week }
+
+pub spec fn is_short(scheme: Scheme, records: Records, how: Certainty, week: Int) -> Bool {
+  first = first_day(scheme, week)
+  has_gap = any day in first..first + 7 { record_on(records, day).hours is none }
+  scheme.min_hours is some(needed)
+    and hours_in_week(records, first) < needed.units
+    and (how == :possibly or not has_gap)
+}
+
+pub spec fn is_overpaid(scheme: Scheme, records: Records, how: Certainty, week: Int) -> Bool {
+  first = first_day(scheme, week)
+  has_gap = any day in first..first + 7 { record_on(records, day).earned is none }
+  limit_in_force(scheme, first) is some(limit)
+    and (pay_in_week(records, first) > limit.units or how == :possibly and has_gap)
+}
+
+pub spec fn has_night_past_limit(
+  scheme: Scheme,
+  records: Records,
+  how: Certainty,
+  week: Int,
+) -> Bool {
+  first = first_day(scheme, week)
+  any night in first..first + 7 { is_past_limit(scheme, records, how, night) }
+}
+
+pub spec fn is_over_a_limit(scheme: Scheme, records: Records, how: Certainty, week: Int) -> Bool {
+  is_overpaid(scheme, records, how, week) or has_night_past_limit(scheme, records, how, week)
+}
+
+// The first of the earlier weeks whose breaks count against this one.
+pub spec fn window_start(scheme: Scheme, week: Int) -> Int {
+  max(week + 1 - scheme.breaks.window, 0)
+}
+
+// Counts the break weeks in from..to. One goes to each short week that isn't over a limit, for as
+// long as its window has one left.
+pub spec fn breaks_taken(
+  scheme: Scheme,
+  records: Records,
+  how: Certainty,
+  from: Int,
+  to: Int,
+) -> Int {
+  decreases to
+  claim result >= 0
+
+  if to <= max(from, 0) { return 0 }
+
+  week = to - 1
+  takes_one = is_short(scheme, records, how, week)
+    and not is_over_a_limit(scheme, records, how.other(), week)
+    and breaks_taken(scheme, records, how.other(), window_start(scheme, week), week)
+      < scheme.breaks.allowed
+  breaks_taken(scheme, records, how, from, week) + Int(takes_one)
+}
+
+pub spec fn breaks_before(scheme: Scheme, records: Records, how: Certainty, week: Int) -> Int {
+  breaks_taken(scheme, records, how, window_start(scheme, week), week)
+}
+
+pub spec fn has_break_left(scheme: Scheme, records: Records, how: Certainty, week: Int) -> Bool {
+  breaks_before(scheme, records, how.other(), week) < scheme.breaks.allowed
 }

@@ -2,8 +2,11 @@
 import ./absences
 import ./answers { Answer, both, opposite }
 import ./calendar { Day }
-import ./diary { Amount, DayRecord, Records }
+import ./diary { Amount, Records }
+import ./rules { Certainty, hours_in_week, is_filled_in, pay_in_week }
 import ./schemes { BreakRule, Scheme, limit_in_force }
+
+part proofs/weeks
 
 // What's recorded for a week, and which of the entries that the scheme needs are missing.
 pub data Totals {
@@ -64,30 +67,16 @@ pub fn breaks_used(rule: BreakRule, earlier: [Week]) -> Bounds {
   }
 }
 
-// Whether the day has every entry that the scheme's conditions ask about.
-spec fn is_filled_in(scheme: Scheme, records: Records, day: Day) -> Bool {
-  record = records.on(day)
-  (scheme.min_hours is none or record.hours is not none)
-    and (scheme.max_earnings is none or record.earned is not none)
-    and (scheme.places.is_empty() or record.night is not none)
-}
-
-// These four are in hundredths.
-spec fn hours_of(record: DayRecord) -> Int { record.hours?.units else 0 }
-spec fn pay_of(record: DayRecord) -> Int { (record.earned?.units else 0) + record.extra.units }
-
-spec fn hours_in_week(records: Records, first: Day) -> Int {
-  [0, 1, 2, 3, 4, 5, 6].sum(offset => hours_of(records.on(first + offset)))
-}
-
-spec fn pay_in_week(records: Records, first: Day) -> Int {
-  [0, 1, 2, 3, 4, 5, 6].sum(offset => pay_of(records.on(first + offset)))
-}
-
 fn add_up(scheme: Scheme, records: Records, first: Day) -> Totals {
   claim result.hours.units == hours_in_week(records, first)
   claim result.earned.units == pay_in_week(records, first)
   claim result.is_complete() == every day in first..first + 7 { is_filled_in(scheme, records, day) }
+  claim result.lacks_hours
+    == (scheme.min_hours is not none
+      and any day in first..first + 7 { rules.record_on(records, day).hours is none })
+  claim result.lacks_earnings
+    == (scheme.max_earnings is not none
+      and any day in first..first + 7 { rules.record_on(records, day).earned is none })
 
   days = List.filled_by(7, offset => records.on(first + offset))
   Totals {
@@ -113,7 +102,18 @@ fn earns_too_much(scheme: Scheme, first: Day, totals: Totals) -> Answer {
 // The nights that are past the scheme's limit, and those that unrecorded nights could put past it.
 data LateNights { surely: Set<Day>, possibly: Set<Day> }
 
+spec fn LateNights.are_right(self, scheme: Scheme, records: Records, through: Int) -> Bool {
+  every night: Day {
+    if night <= through {
+      @surely.has(night) == rules.is_past_limit(scheme, records, :surely, night)
+        and @possibly.has(night) == rules.is_past_limit(scheme, records, :possibly, night)
+    }
+  }
+}
+
 fn LateNights.new(scheme: Scheme, records: Records, through: Day) -> LateNights {
+  claim result.are_right(scheme, records, through)
+
   LateNights {
     surely: absences.nights_over_limit(scheme, absences.find(scheme, records, through, :at_home)),
     possibly: absences.nights_over_limit(scheme, absences.find(scheme, records, through, :away)),
@@ -128,12 +128,55 @@ fn LateNights.fall_in_week(self, first: Day) -> Answer {
   )
 }
 
+// Whether this says just what the rules do about the week with that number.
+pub spec fn Week.follows_rules(self, scheme: Scheme, records: Records, number: Int) -> Bool {
+  @first == rules.first_day(scheme, number)
+    and @totals.is_complete()
+      == (every day in @first..@first + 7 { is_filled_in(scheme, records, day) })
+    and @answers_as_rules(scheme, records, :surely, number)
+    and @answers_as_rules(scheme, records, :possibly, number)
+}
+
+pub spec fn Week.answers_as_rules(
+  self,
+  scheme: Scheme,
+  records: Records,
+  how: Certainty,
+  number: Int,
+) -> Bool {
+  @is_short_of_hours.holds(how) == rules.is_short(scheme, records, how, number)
+    and @earns_too_much.holds(how) == rules.is_overpaid(scheme, records, how, number)
+    and @is_away_too_long.holds(how) == rules.has_night_past_limit(scheme, records, how, number)
+    and @has_break_left.holds(how) == rules.has_break_left(scheme, records, how, number)
+}
+
+pub spec fn follow_rules(weeks: [Week], scheme: Scheme, records: Records) -> Bool {
+  every number, week in weeks { week.follows_rules(scheme, records, number) }
+}
+
 // Judges the week that follows `earlier`.
 fn next_week(scheme: Scheme, records: Records, late_nights: LateNights, earlier: [Week]) -> Week {
+  proved require follow_rules(earlier, scheme, records)
+  proved require late_nights.are_right(scheme, records, rules.first_day(scheme, earlier.size) + 6)
+  claim result.follows_rules(scheme, records, earlier.size)
+
   first: Day = scheme.start + 7 * earlier.size
   totals = add_up(scheme, records, first)
   used = breaks_used(scheme.breaks, earlier)
   allowed = scheme.breaks.allowed
+  spec number = earlier.size
+  proof counts_breaks(scheme, records, earlier, rules.window_start(scheme, number), number)
+  prove used.least == rules.breaks_before(scheme, records, :surely, number)
+  prove used.most == rules.breaks_before(scheme, records, :possibly, number)
+  prove used.least <= used.most
+  prove every night in first..first + 7 {
+    if rules.is_past_limit(scheme, records, :surely, night) {
+      rules.is_past_limit(scheme, records, :possibly, night)
+    }
+  } by {
+    rules.nights_used_are_ordered(scheme, records, night)
+  }
+
   Week {
     first,
     totals,
@@ -149,6 +192,8 @@ pub fn assess(scheme: Scheme, records: Records, today: Day) -> List<Week> {
   // No week is left out.
   claim every i, week in result { week.first == scheme.start + 7 * i and week.first <= today }
   claim today < scheme.start + 7 * result.size
+
+  claim follow_rules(result, scheme, records)
 
   // A week with a missing entry is unknown.
   claim every week in result {
@@ -179,6 +224,8 @@ pub fn assess(scheme: Scheme, records: Records, today: Day) -> List<Week> {
   late_nights = LateNights(scheme, records, today + 6)
   var weeks = List<Week>()
   while scheme.start + 7 * weeks.size <= today {
+    invariant follow_rules(weeks, scheme, records)
+
     weeks.push(next_week(scheme, records, late_nights, weeks))
   }
 

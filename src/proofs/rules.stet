@@ -15,3 +15,11 @@ pub proof fn gap_is_not_counted(
 
   if night > last + 1 { gap_is_not_counted(scheme, records, how, last, night - 1) }
 }
+
+pub proof fn nights_used_are_ordered(scheme: Scheme, records: Records, night: Int) {
+  decreases night - earliest_day
+  claim nights_used(scheme, records, :surely, night)
+    <= nights_used(scheme, records, :possibly, night)
+
+  if night > earliest_day { nights_used_are_ordered(scheme, records, night - 1) }
+}
