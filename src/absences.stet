@@ -34,7 +34,7 @@ fn is_away(scheme: Scheme, records: Records, night: Day, unrecorded: Unrecorded)
 
   match records.on(night).night {
     some(place) => scheme.places.has(place)
-    none => unrecorded == :away and night >= scheme.start
+    none => unrecorded == :away and night >= scheme.start and scheme.counts_nights()
   }
 }
 

@@ -22,11 +22,11 @@ pub spec fn record_on(records: Records, day: Int) -> DayRecord {
   if Day.of(day) is some(valid) { records.on(valid) } else { DayRecord {} }
 }
 
-// A night with no entry may have been spent away, from the scheme's first week on.
+// A night with no entry may have been at a place that counts, from the scheme's first week on.
 pub spec fn is_night_away(scheme: Scheme, records: Records, how: Certainty, night: Int) -> Bool {
   match record_on(records, night).night {
     some(place) => any counted in scheme.places { counted == place }
-    none => how == :possibly and night >= scheme.start
+    none => how == :possibly and night >= scheme.start and not scheme.places.is_empty()
   }
 }
 

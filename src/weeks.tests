@@ -53,6 +53,10 @@ test "a scheme doesn't need entries that it has no condition on" {
     == "qualifies qualifies qualifies qualifies unknown"
 }
 
+test "an unrecorded night can't be away if no place counts" {
+  expect verdicts(Records {}, Scheme { name: "N", start: 28, max_nights: 0 }) == "qualifies"
+}
+
 test "a break week comes back when it leaves the window" {
   expect verdicts(five_weeks([entry(0, 34, :hours(0))])) == "break_week lost lost break_week lost"
 }
