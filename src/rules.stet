@@ -75,6 +75,16 @@ pub spec fn pay_in_week(records: Records, first: Int) -> Int {
 // A scheme's weeks are numbered from 0.
 pub spec fn first_day(scheme: Scheme, week: Int) -> Int { scheme.start + 7 * week }
 
+pub spec fn is_week_filled_in(scheme: Scheme, records: Records, week: Int) -> Bool {
+  first = first_day(scheme, week)
+  every day in first..first + 7 { is_filled_in(scheme, records, day) }
+}
+
+// Whether no entry is missing from the scheme's first day until just before `end`.
+pub spec fn has_no_gaps(scheme: Scheme, records: Records, end: Int) -> Bool {
+  every day in scheme.start..end { is_filled_in(scheme, records, day) }
+}
+
 pub spec fn is_short(scheme: Scheme, records: Records, how: Certainty, week: Int) -> Bool {
   first = first_day(scheme, week)
   has_gap = any day in first..first + 7 { record_on(records, day).hours is none }
@@ -137,4 +147,8 @@ pub spec fn breaks_before(scheme: Scheme, records: Records, how: Certainty, week
 
 pub spec fn has_break_left(scheme: Scheme, records: Records, how: Certainty, week: Int) -> Bool {
   breaks_before(scheme, records, how.other(), week) < scheme.breaks.allowed
+}
+
+pub spec fn is_out_of_breaks(scheme: Scheme, records: Records, how: Certainty, week: Int) -> Bool {
+  is_short(scheme, records, how, week) and not has_break_left(scheme, records, how.other(), week)
 }

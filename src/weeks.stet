@@ -131,8 +131,7 @@ fn LateNights.fall_in_week(self, first: Day) -> Answer {
 // Whether this says just what the rules do about the week with that number.
 pub spec fn Week.follows_rules(self, scheme: Scheme, records: Records, number: Int) -> Bool {
   @first == rules.first_day(scheme, number)
-    and @totals.is_complete()
-      == (every day in @first..@first + 7 { is_filled_in(scheme, records, day) })
+    and @totals.is_complete() == rules.is_week_filled_in(scheme, records, number)
     and @answers_as_rules(scheme, records, :surely, number)
     and @answers_as_rules(scheme, records, :possibly, number)
 }
@@ -187,6 +186,18 @@ fn next_week(scheme: Scheme, records: Records, late_nights: LateNights, earlier:
   }
 }
 
+spec fn has_due_verdict(verdict: Verdict, scheme: Scheme, records: Records, number: Int) -> Bool {
+  is_short = rules.is_short(scheme, records, :surely, number)
+  is_within_limits = not rules.is_over_a_limit(scheme, records, :possibly, number)
+  has_break_left = rules.has_break_left(scheme, records, :surely, number)
+  is_lost = rules.is_over_a_limit(scheme, records, :surely, number)
+    or rules.is_out_of_breaks(scheme, records, :surely, number)
+
+  (verdict == :qualifies) == (is_within_limits and not is_short)
+    and (verdict == :break_week) == (is_within_limits and is_short and has_break_left)
+    and (verdict == :lost) == is_lost
+}
+
 // Returns the scheme's weeks, from its first to the one that has `today` in it.
 pub fn assess(scheme: Scheme, records: Records, today: Day) -> List<Week> {
   // No week is left out.
@@ -199,6 +210,31 @@ pub fn assess(scheme: Scheme, records: Records, today: Day) -> List<Week> {
   claim every week in result {
     week.verdict() == :unknown
       or every day in week.first..week.first + 7 { is_filled_in(scheme, records, day) }
+  }
+
+  // No week is unknown unless an entry is missing from it or from an earlier one.
+  claim every number, week in result {
+    if rules.has_no_gaps(scheme, records, week.first + 7) { week.verdict() != :unknown }
+  } by {
+    rules.full_week_is_certain(scheme, records, number)
+    rules.full_diary_has_certain_breaks(scheme, records, rules.window_start(scheme, number), number)
+  }
+
+  // A week that meets every condition qualifies, and so does one that only needs a break week and
+  // has one left. A week is only lost to a condition that it surely fails.
+  claim every number, week in result {
+    if rules.is_week_filled_in(scheme, records, number) {
+      has_due_verdict(week.verdict(), scheme, records, number)
+    }
+  }
+
+  // A week with a night past the limit never qualifies.
+  claim every week in result {
+    if any night in week.first..week.first + 7 {
+      rules.is_past_limit(scheme, records, :surely, night)
+    } {
+      week.verdict() is :lost | :unknown
+    }
   }
 
   // A week only qualifies on hours that were recorded, and never with earnings over the limit.
