@@ -43,6 +43,14 @@ pub data DayRecord {
   night: Place? = none,
 }
 
+// Whether this says all that `before` does, and only adds entries that were missing from it.
+pub spec fn DayRecord.fills_in(self, before: DayRecord) -> Bool {
+  (before.hours is none or @hours == before.hours)
+    and (@earned == before.earned or before.earned is none and (@earned?.units else 0) >= 0)
+    and @extra == before.extra
+    and (before.night is none or @night == before.night)
+}
+
 // There's one record for each day, however many entries mention it.
 pub data Records { by_day: Map<Day, DayRecord> = Map() }
 
@@ -203,6 +211,11 @@ pub fn Diary.add(edit self, days: Span, fact: Fact, today: Day, may_replace: Boo
   // A correction leaves just what was entered, and so does any entry of hours, earnings or nights.
   claim if (may_replace or fact is not :extra(_)) and succeeds and @records() returns records {
     every day in days.first..=days.last { holds_just(records.on(day), fact, days, day) }
+  }
+
+  // Without --replace, an entry of hours, earnings or nights only fills in what was missing.
+  claim if not may_replace and fact is not :extra(_) {
+    every day: Day { @records().on(day).fills_in((old self).records().on(day)) }
   }
 
   // Extra pay that isn't a correction goes on top.

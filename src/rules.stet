@@ -22,6 +22,17 @@ pub spec fn record_on(records: Records, day: Int) -> DayRecord {
   if Day.of(day) is some(valid) { records.on(valid) } else { DayRecord {} }
 }
 
+// Whether `fuller` is one way that some of the missing entries could turn out. The nights before
+// the first week aren't missing: they count as spent at home unless she enters them.
+pub spec fn fills_gaps(scheme: Scheme, records: Records, fuller: Records) -> Bool {
+  every day: Day {
+    record_on(fuller, day).fills_in(record_on(records, day))
+      and (day >= scheme.start
+        or is_night_away(scheme, fuller, :surely, day)
+          == is_night_away(scheme, records, :surely, day))
+  }
+}
+
 // A night with no entry may have been at a place that counts, from the scheme's first week on.
 pub spec fn is_night_away(scheme: Scheme, records: Records, how: Certainty, night: Int) -> Bool {
   match record_on(records, night).night {

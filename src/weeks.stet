@@ -267,3 +267,29 @@ pub fn assess(scheme: Scheme, records: Records, today: Day) -> List<Week> {
 
   weeks
 }
+
+// A verdict other than unknown stands, whatever the missing entries turn out to say and whenever
+// she looks again.
+pub proof fn verdict_stands(
+  scheme: Scheme,
+  records: Records,
+  fuller: Records,
+  today: Day,
+  later: Day,
+  number: Int,
+) {
+  require rules.fills_gaps(scheme, records, fuller), today <= later
+  claim if assess(scheme, records, today) returns told
+      and assess(scheme, fuller, later) returns settled
+      and told.get(number) is some(week)
+      and week.verdict() != :unknown {
+    number < settled.size and settled[number].verdict() == week.verdict()
+  }
+
+  rules.hours_narrow(scheme, records, fuller, number)
+  rules.limits_narrow(scheme, records, fuller, number)
+  rules.breaks_narrow(scheme, records, fuller, rules.window_start(scheme, number), number)
+  prove if rules.is_week_filled_in(scheme, records, number) {
+    rules.is_week_filled_in(scheme, fuller, number)
+  }
+}

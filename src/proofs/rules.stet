@@ -66,3 +66,103 @@ pub proof fn full_diary_has_certain_breaks(scheme: Scheme, records: Records, fro
     full_diary_has_certain_breaks(scheme, records, window_start(scheme, to - 1), to - 1)
   }
 }
+
+// Filling in gaps narrows each answer: what surely held still does, and nothing new is possible.
+
+proof fn away_nights_narrow(scheme: Scheme, records: Records, fuller: Records, night: Int) {
+  require fills_gaps(scheme, records, fuller)
+  claim if is_night_away(scheme, records, :surely, night) {
+    is_night_away(scheme, fuller, :surely, night)
+  }
+
+  claim if is_night_away(scheme, fuller, :possibly, night) {
+    is_night_away(scheme, records, :possibly, night)
+  }
+}
+
+pub proof fn nights_used_narrow(scheme: Scheme, records: Records, fuller: Records, night: Int) {
+  require fills_gaps(scheme, records, fuller)
+  decreases night - earliest_day
+  claim nights_used(scheme, records, :surely, night) <= nights_used(scheme, fuller, :surely, night)
+  claim nights_used(scheme, fuller, :possibly, night)
+    <= nights_used(scheme, records, :possibly, night)
+
+  if night > earliest_day {
+    nights_used_narrow(scheme, records, fuller, night - 1)
+    away_nights_narrow(scheme, records, fuller, night - 1)
+  }
+}
+
+pub proof fn hours_narrow(scheme: Scheme, records: Records, fuller: Records, week: Int) {
+  require fills_gaps(scheme, records, fuller)
+  claim if is_short(scheme, records, :surely, week) { is_short(scheme, fuller, :surely, week) }
+  claim if is_short(scheme, fuller, :possibly, week) { is_short(scheme, records, :possibly, week) }
+
+  spec first = first_day(scheme, week)
+  prove every day in first..first + 7 { record_on(fuller, day).fills_in(record_on(records, day)) }
+  prove every day in first..first + 7 {
+    hours_of(record_on(records, day)) <= hours_of(record_on(fuller, day))
+  }
+
+  prove hours_in_week(records, first) <= hours_in_week(fuller, first)
+}
+
+proof fn pay_narrows(scheme: Scheme, records: Records, fuller: Records, week: Int) {
+  require fills_gaps(scheme, records, fuller)
+  claim if is_overpaid(scheme, records, :surely, week) {
+    is_overpaid(scheme, fuller, :surely, week)
+  }
+
+  claim if is_overpaid(scheme, fuller, :possibly, week) {
+    is_overpaid(scheme, records, :possibly, week)
+  }
+
+  spec first = first_day(scheme, week)
+  prove every day in first..first + 7 { record_on(fuller, day).fills_in(record_on(records, day)) }
+  prove every day in first..first + 7 {
+    pay_of(record_on(records, day)) <= pay_of(record_on(fuller, day))
+  }
+
+  prove pay_in_week(records, first) <= pay_in_week(fuller, first)
+}
+
+pub proof fn limits_narrow(scheme: Scheme, records: Records, fuller: Records, week: Int) {
+  require fills_gaps(scheme, records, fuller)
+  claim if is_over_a_limit(scheme, records, :surely, week) {
+    is_over_a_limit(scheme, fuller, :surely, week)
+  }
+
+  claim if is_over_a_limit(scheme, fuller, :possibly, week) {
+    is_over_a_limit(scheme, records, :possibly, week)
+  }
+
+  pay_narrows(scheme, records, fuller, week)
+  spec first = first_day(scheme, week)
+  prove every night in first..first + 7 {
+    (if is_past_limit(scheme, records, :surely, night) {
+      is_past_limit(scheme, fuller, :surely, night)
+    })
+      and if is_past_limit(scheme, fuller, :possibly, night) {
+        is_past_limit(scheme, records, :possibly, night)
+      }
+  } by {
+    away_nights_narrow(scheme, records, fuller, night)
+    nights_used_narrow(scheme, records, fuller, night)
+  }
+}
+
+pub proof fn breaks_narrow(scheme: Scheme, records: Records, fuller: Records, from: Int, to: Int) {
+  require fills_gaps(scheme, records, fuller)
+  decreases to
+  claim breaks_taken(scheme, records, :surely, from, to)
+    <= breaks_taken(scheme, fuller, :surely, from, to)
+  claim breaks_taken(scheme, fuller, :possibly, from, to)
+    <= breaks_taken(scheme, records, :possibly, from, to)
+
+  if to > 0 {
+    hours_narrow(scheme, records, fuller, to - 1)
+    limits_narrow(scheme, records, fuller, to - 1)
+    breaks_narrow(scheme, records, fuller, from, to - 1)
+    breaks_narrow(scheme, records, fuller, window_start(scheme, to - 1), to - 1)
+  }
+}
