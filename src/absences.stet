@@ -146,10 +146,16 @@ pub fn find(
 
   claim are_linked(result, scheme.link_within)
   claim follow_rules(result, scheme, records, unrecorded.certainty(), through)
+  claim if result.last() is some(latest) {
+    every night in latest.last() + 1..through + 1 {
+      not is_night_away(scheme, records, unrecorded.certainty(), night)
+    }
+  }
 
   nights = nights_away(scheme, records, through, unrecorded)
   absences = link(nights, scheme.link_within)
   spec how = unrecorded.certainty()
+  prove every i in 0..nights.size { nights[i] <= nights[nights.size - 1] }
   prove every night: Day {
     nights.has(night) == (night <= through and is_night_away(scheme, records, how, night))
   }

@@ -2,6 +2,7 @@
 import ./absences { Absence, Unrecorded }
 import ./calendar { Day }
 import ./diary { Records }
+import ./rules { could_be_truth, has_no_gaps, is_night_away, nights_used }
 import ./schemes { Scheme }
 import ./weeks { Bounds, Week }
 
@@ -32,6 +33,18 @@ pub data Nights {
   fresh_from: Day?,  // the first night on which a new stay surely isn't linked, if that's later
 }
 
+spec fn is_last_before(
+  scheme: Scheme,
+  records: Records,
+  how: rules.Certainty,
+  last: Int,
+  night: Int,
+) -> Bool {
+  last < night
+    and is_night_away(scheme, records, how, last)
+    and every later in last + 1..night { not is_night_away(scheme, records, how, later) }
+}
+
 // The absence that `night` would join, if he spent it away.
 fn absence_to_join(
   scheme: Scheme,
@@ -39,13 +52,66 @@ fn absence_to_join(
   night: Day,
   unrecorded: Unrecorded,
 ) -> Absence? {
+  spec how = unrecorded.certainty()
+  claim (result?.nights.size else 0) == nights_used(scheme, records, how, night)
+  claim if result is some(absence) {
+    absence.nights.last() is some(last) and is_last_before(scheme, records, how, last, night)
+  }
+
   earlier = absences.find(scheme, records, try Day.of(night - 1), unrecorded)
   latest = try earlier.last()
+  spec last_night = latest.nights[latest.nights.size - 1]
+  prove is_last_before(scheme, records, how, last_night, night)
+  prove if night <= last_night + scheme.link_within + 1 {
+    nights_used(scheme, records, how, night) == latest.nights.size
+  } by {
+    rules.gap_is_not_counted(scheme, records, how, last_night, night)
+  }
+
   if night <= latest.links_through(scheme.link_within) { latest } else { none }
 }
 
 // Counts from tonight, or from tomorrow once tonight is recorded. Returns none if there's no limit.
 pub fn nights(scheme: Scheme, records: Records, today: Day) -> Nights? {
+  spec next = today + Int(rules.record_on(records, today).night is not none)
+  claim (result is none) == (scheme.max_nights is none)
+  claim if result is some(told) { told.night == next }
+
+  // The true number is in the range, whatever the missing entries turn out to say.
+  claim every truth: Records {
+    if result is some(told)
+        and scheme.max_nights is some(allowed)
+        and could_be_truth(scheme, records, truth, next) {
+      told.left.least
+        <= max(allowed - nights_used(scheme, truth, :surely, next), 0)
+        <= told.left.most
+    }
+  } by {
+    rules.nights_used_narrow(scheme, records, truth, next)
+    rules.full_diary_has_certain_nights(scheme, truth, next)
+  }
+
+  // Its ends are what's left if every unrecorded night was away, and if none was.
+  claim if result is some(told) and scheme.max_nights is some(allowed) {
+    told.left.least == max(allowed - nights_used(scheme, records, :possibly, next), 0)
+      and told.left.most == max(allowed - nights_used(scheme, records, :surely, next), 0)
+  }
+
+  claim if result is some(told) and has_no_gaps(scheme, records, next) {
+    told.left.least == told.left.most
+  } by {
+    rules.full_diary_has_certain_nights(scheme, records, next)
+  }
+
+  // The count starts afresh once the last night that may have been away is too far back to link.
+  claim if result is some(told) {
+    match told.fresh_from {
+      some(fresh) => fresh > next
+        and is_last_before(scheme, records, :possibly, fresh - scheme.link_within - 2, next)
+      none => nights_used(scheme, records, :possibly, next) == 0
+    }
+  }
+
   limit = try scheme.max_nights
   night: Day = if records.on(today).night is none { today } else { today + 1 }
   shortest = absence_to_join(scheme, records, night, :at_home)

@@ -96,6 +96,11 @@ pub spec fn has_no_gaps(scheme: Scheme, records: Records, end: Int) -> Bool {
   every day in scheme.start..end { is_filled_in(scheme, records, day) }
 }
 
+// Whether `truth` is one way that all the entries missing before `end` could turn out.
+pub spec fn could_be_truth(scheme: Scheme, records: Records, truth: Records, end: Int) -> Bool {
+  fills_gaps(scheme, records, truth) and has_no_gaps(scheme, truth, end)
+}
+
 pub spec fn is_short(scheme: Scheme, records: Records, how: Certainty, week: Int) -> Bool {
   first = first_day(scheme, week)
   has_gap = any day in first..first + 7 { record_on(records, day).hours is none }
