@@ -2,7 +2,9 @@
 import ./absences { Absence, Unrecorded }
 import ./calendar { Day }
 import ./diary { Records }
-import ./rules { could_be_truth, has_no_gaps, is_night_away, nights_used }
+import ./rules {
+  breaks_before, breaks_taken, could_be_truth, has_no_gaps, is_night_away, nights_used,
+}
 import ./schemes { Scheme }
 import ./weeks { Bounds, Week }
 
@@ -24,6 +26,67 @@ pub fn breaks(scheme: Scheme, all_weeks: [Week]) -> Breaks {
     // There may be more unknown weeks than break weeks for them to have used.
     left: Bounds { least: max(rule.allowed - used.most, 0), most: rule.allowed - used.least },
     next_return: if oldest is some(week) { week.first + 7 * rule.window } else { none },
+  }
+}
+
+// What `breaks` tells her, given the weeks from `assess`.
+pub proof fn breaks_left_are_right(
+  scheme: Scheme,
+  records: Records,
+  all_weeks: [Week],
+  truth: Records,
+) {
+  require weeks.follow_rules(all_weeks, scheme, records)
+  require breaks(scheme, all_weeks) returns _
+
+  spec told = breaks(scheme, all_weeks)
+  spec current = all_weeks.size - 1
+  spec next = if current < 0 or rules.is_week_filled_in(scheme, records, current) {
+    current + 1
+  } else {
+    current
+  }
+
+  spec window_start = rules.window_start(scheme, next)
+  spec allowed = scheme.breaks.allowed
+  claim told.week == rules.first_day(scheme, next)
+
+  // The true number is in the range, whatever the missing entries turn out to say.
+  claim if could_be_truth(scheme, records, truth, told.week) {
+    told.left.least <= allowed - breaks_before(scheme, truth, :surely, next) <= told.left.most
+  }
+
+  // Its ends are what's left after the breaks that may have been used, and those that surely were.
+  claim told.left.least == max(allowed - breaks_before(scheme, records, :possibly, next), 0)
+  claim told.left.most == allowed - breaks_before(scheme, records, :surely, next)
+  claim if has_no_gaps(scheme, records, told.week) { told.left.least == told.left.most }
+
+  // The first to come back is the oldest that was surely used.
+  claim match told.next_return {
+    some(day) => any oldest in window_start..next {
+      day == rules.first_day(scheme, oldest + scheme.breaks.window)
+        and breaks_taken(scheme, records, :surely, window_start, oldest) == 0
+        and breaks_taken(scheme, records, :surely, window_start, oldest + 1) == 1
+    }
+    none => breaks_before(scheme, records, :surely, next) == 0
+  }
+
+  weeks.counts_breaks(scheme, records, all_weeks, window_start, next)
+  if could_be_truth(scheme, records, truth, told.week) {
+    rules.breaks_narrow(scheme, records, truth, window_start, next)
+    rules.full_diary_has_certain_breaks(scheme, truth, window_start, next)
+    rules.full_diary_keeps_to_breaks(scheme, truth, window_start, next)
+  }
+
+  if has_no_gaps(scheme, records, told.week) {
+    rules.full_diary_has_certain_breaks(scheme, records, window_start, next)
+  }
+
+  if all_weeks[window_start..next].find_where(week => week.uses_break() == :yes) is some(offset) {
+    weeks.counts_breaks(scheme, records, all_weeks, window_start, window_start + offset)
+    weeks.counts_breaks(scheme, records, all_weeks, window_start, window_start + offset + 1)
+    prove told.next_return is some(day)
+      and day == rules.first_day(scheme, window_start + offset + scheme.breaks.window)
   }
 }
 

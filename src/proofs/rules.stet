@@ -67,6 +67,36 @@ pub proof fn full_diary_has_certain_breaks(scheme: Scheme, records: Records, fro
   }
 }
 
+pub proof fn full_diary_keeps_to_breaks(scheme: Scheme, records: Records, from: Int, to: Int) {
+  require has_no_gaps(scheme, records, first_day(scheme, to)),
+    from >= max(to - scheme.breaks.window, 0)
+  decreases to
+  claim breaks_taken(scheme, records, :surely, from, to) <= scheme.breaks.allowed
+
+  if to > from {
+    full_diary_keeps_to_breaks(scheme, records, from, to - 1)
+    full_diary_has_certain_breaks(scheme, records, window_start(scheme, to - 1), to - 1)
+    fewer_weeks_take_no_more(scheme, records, window_start(scheme, to - 1), from, to - 1)
+  }
+}
+
+proof fn fewer_weeks_take_no_more(
+  scheme: Scheme,
+  records: Records,
+  from: Int,
+  later: Int,
+  to: Int,
+) {
+  require from <= later
+  decreases to
+  claim breaks_taken(scheme, records, :surely, later, to)
+    <= breaks_taken(scheme, records, :surely, from, to)
+
+  if to > 0 {
+    fewer_weeks_take_no_more(scheme, records, from, later, to - 1)
+  }
+}
+
 // Filling in gaps narrows each answer: what surely held still does, and nothing new is possible.
 
 proof fn away_nights_narrow(scheme: Scheme, records: Records, fuller: Records, night: Int) {
