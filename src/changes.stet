@@ -4,8 +4,11 @@ import ./absences
 import ./answers { Answer }
 import ./calendar { Day, date_of }
 import ./diary { Place, Records }
+import ./rules
 import ./schemes { Event, Scheme }
 import ./weeks { Week }
+
+part proofs/changes
 
 // `place` is only for the start or the end of a stay.
 pub data Change { scheme: Text, event: Event, date: time.Date, place: Place? = none }
@@ -17,8 +20,40 @@ data Happening { event: Event, day: Day, place: Place? = none }
 // After an unrecorded night, a stay may be a new one, so it's taken to be. One whose end wasn't
 // recorded is dated as early as it could have ended.
 fn stays(scheme: Scheme, records: Records) -> List<Happening> {
+  claim every happening: Happening {
+    result.has(happening)
+      == (happening.place is some(place)
+        and (happening.event == :stay_start
+            and rules.stay_starts(scheme, records, happening.day, place)
+          or happening.event == :stay_end
+            and rules.stay_ends(scheme, records, happening.day, place)))
+  }
+
+  days = records.by_day.keys().sorted()
+  prove every i in 0..days.size {
+    every j in i + 1..days.size { days[i] < days[j] }
+  }
+
+  prove every day: Day { days.has(day) or rules.record_on(records, day).night is none }
   var found = List<Happening>(), previous: (Day, Place)? = none
-  for day in records.by_day.keys().sorted() {
+  for index, day in days {
+    invariant is_latest_night(records, previous, read_through(days, index))
+    invariant every happening: Happening {
+      found.has(happening) == is_stay_shown(scheme, records, happening, read_through(days, index))
+    }
+
+    prove every between in read_through(days, index) + 1..day {
+      rules.record_on(records, between).night is none
+    }
+
+    prove every happening: Happening {
+      is_stay_shown(scheme, records, happening, day)
+        == (is_stay_shown(scheme, records, happening, read_through(days, index))
+          or is_shown_by_night(scheme, records, happening, previous, day))
+    } by {
+      next_night_shows(scheme, records, happening, previous, read_through(days, index), day)
+    }
+
     place = records.on(day).night else continue
     if previous is some((last_night, left)) and left != place and scheme.places.has(left) {
       found.push(Happening { event: :stay_end, day: last_night + 1, place: left })
@@ -36,6 +71,14 @@ fn stays(scheme: Scheme, records: Records) -> List<Happening> {
 }
 
 fn limits_passed(scheme: Scheme, records: Records, through: Day) -> List<Happening> {
+  claim every happening: Happening {
+    result.has(happening)
+      == (happening.event == :nights_used_up
+        and happening.place is none
+        and happening.day <= through
+        and rules.passes_limit(scheme, records, happening.day))
+  }
+
   limit = scheme.max_nights else return []
   absences.find(scheme, records, through, :at_home)
     .filter(absence => absence.nights.size > limit)

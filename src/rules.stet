@@ -1,7 +1,7 @@
 // What a scheme's conditions mean, for the claims to judge the code by. Nothing here is built, and
 // nothing here may call the code that it judges, or one slip would change both.
 import ./calendar { Day }
-import ./diary { DayRecord, Records }
+import ./diary { DayRecord, Place, Records }
 import ./schemes { Scheme, limit_in_force }
 
 part proofs/rules
@@ -16,7 +16,7 @@ pub spec fn Certainty.other(self) -> Certainty {
 }
 
 // The first day of the year 0.
-const earliest_day = -719_528
+pub const earliest_day = -719_528
 
 pub spec fn record_on(records: Records, day: Int) -> DayRecord {
   if Day.of(day) is some(valid) { records.on(valid) } else { DayRecord {} }
@@ -167,4 +167,37 @@ pub spec fn has_break_left(scheme: Scheme, records: Records, how: Certainty, wee
 
 pub spec fn is_out_of_breaks(scheme: Scheme, records: Records, how: Certainty, week: Int) -> Bool {
   is_short(scheme, records, how, week) and not has_break_left(scheme, records, how.other(), week)
+}
+
+// A stay starts on a night at a place that counts, unless the night before is recorded there too.
+pub spec fn stay_starts(scheme: Scheme, records: Records, day: Int, place: Place) -> Bool {
+  scheme.places.has(place)
+    and record_on(records, day).night == place
+    and record_on(records, day - 1).night != place
+}
+
+// It ends on the day after its last night, once the next recorded night is somewhere else.
+pub spec fn stay_ends(scheme: Scheme, records: Records, day: Int, place: Place) -> Bool {
+  any next: Day { shows_end_of_stay(scheme, records, day, place, next) }
+}
+
+pub spec fn shows_end_of_stay(
+  scheme: Scheme,
+  records: Records,
+  day: Int,
+  place: Place,
+  next: Int,
+) -> Bool {
+  scheme.places.has(place)
+    and record_on(records, day - 1).night == place
+    and next >= day
+    and (record_on(records, next).night is some(other) and other != place)
+    and every between in day..next { record_on(records, between).night is none }
+}
+
+// Whether this is the first night that the recorded nights put past the limit, in its absence.
+pub spec fn passes_limit(scheme: Scheme, records: Records, night: Int) -> Bool {
+  scheme.max_nights is some(limit)
+    and is_night_away(scheme, records, :surely, night)
+    and nights_used(scheme, records, :surely, night) == limit
 }
