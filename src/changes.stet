@@ -93,8 +93,20 @@ fn runs(
   end: Event?,
   holds: fn(Week) -> Answer,
 ) -> List<Happening> {
+  claim every happening: Happening {
+    result.has(happening)
+      == any i in 0..all_weeks.size { is_turn(all_weeks, start, end, holds, i, happening) }
+  }
+
   var found = List<Happening>(), previous = Answer.no, last_known = Answer.no
-  for week in all_weeks {
+  for index, week in all_weeks {
+    invariant (previous == :yes) == (index > 0 and holds(all_weeks[index - 1]) == :yes)
+    invariant (last_known == :yes) == is_in_run(all_weeks, holds, index)
+    invariant every happening: Happening {
+      found.has(happening)
+        == any i in 0..index { is_turn(all_weeks, start, end, holds, i, happening) }
+    }
+
     answer = holds(week)
     if answer == :yes and previous != :yes {
       found.push(Happening { event: start, day: week.first })
@@ -111,18 +123,47 @@ fn runs(
   found
 }
 
-// This depends on the entries and not on today's date, so a wrong clock can't hide a change.
-pub fn find(scheme: Scheme, records: Records) -> List<Due> {
-  last_day = records.by_day.keys().max() else return []
+fn happenings(scheme: Scheme, records: Records) -> List<Happening> {
+  claim every each: Happening {
+    result.has(each) == rules.happens(scheme, records, each.event, each.day, each.place)
+  }
+
+  last_day = records.by_day.keys().max() else {
+    prove every each: Happening {
+      not rules.happens(scheme, records, each.event, each.day, each.place)
+    } by {
+      nothing_happens_after(scheme, records, rules.earliest_day - 1, each)
+    }
+
+    return []
+  }
+
+  prove every each: Happening {
+    if each.day > last_day {
+      not rules.happens(scheme, records, each.event, each.day, each.place)
+    }
+  } by {
+    nothing_happens_after(scheme, records, last_day, each)
+  }
+
   all_weeks = weeks.assess(scheme, records, last_day)
-  happenings = stays(scheme, records)
+  prove every each: Happening {
+    if each.day <= last_day { turns_are_right(scheme, records, all_weeks, each) }
+  } by {
+    turns_follow_rules(scheme, records, all_weeks, each)
+  }
+
+  stays(scheme, records)
     + limits_passed(scheme, records, last_day)
     + runs(all_weeks, :low_hours, :enough_hours, week => week.is_short_of_hours)
     + runs(all_weeks, :breaks_used_up, none, week => week.is_out_of_breaks())
     + runs(all_weeks, :high_earnings, :lower_earnings, week => week.earns_too_much)
+}
 
+// This depends on the entries and not on today's date, so a wrong clock can't hide a change.
+pub fn find(scheme: Scheme, records: Records) -> List<Due> {
   var found = List<Due>()
-  for happening in happenings.sorted_by(each => each.day) {
+  for happening in happenings(scheme, records).sorted_by(each => each.day) {
     Happening { event, day, place } = happening
     days_allowed = scheme.days_to_report.get(event) else continue
     if day < scheme.start { continue }

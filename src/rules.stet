@@ -2,7 +2,7 @@
 // nothing here may call the code that it judges, or one slip would change both.
 import ./calendar { Day }
 import ./diary { DayRecord, Place, Records }
-import ./schemes { Scheme, limit_in_force }
+import ./schemes { Event, Scheme, limit_in_force }
 
 part proofs/rules
 
@@ -200,4 +200,58 @@ pub spec fn passes_limit(scheme: Scheme, records: Records, night: Int) -> Bool {
   scheme.max_nights is some(limit)
     and is_night_away(scheme, records, :surely, night)
     and nights_used(scheme, records, :surely, night) == limit
+}
+
+// The ways in which a run of weeks can fail a condition.
+pub type Lapse = short | out_of_breaks | overpaid
+
+pub spec fn has_lapse(
+  scheme: Scheme,
+  records: Records,
+  lapse: Lapse,
+  how: Certainty,
+  week: Int,
+) -> Bool {
+  match lapse {
+    :short => is_short(scheme, records, how, week)
+    :out_of_breaks => is_out_of_breaks(scheme, records, how, week)
+    :overpaid => is_overpaid(scheme, records, how, week)
+  }
+}
+
+// A run starts in a week that surely has the lapse, unless the week before surely had it too.
+pub spec fn run_starts(scheme: Scheme, records: Records, lapse: Lapse, week: Int) -> Bool {
+  has_lapse(scheme, records, lapse, :surely, week)
+    and (week == 0 or not has_lapse(scheme, records, lapse, :surely, week - 1))
+}
+
+// It ends in the next week that surely doesn't have it.
+pub spec fn run_ends(scheme: Scheme, records: Records, lapse: Lapse, week: Int) -> Bool {
+  not has_lapse(scheme, records, lapse, :possibly, week) and any earlier in 0..week {
+    has_lapse(scheme, records, lapse, :surely, earlier) and every between in earlier + 1..week {
+      has_lapse(scheme, records, lapse, :possibly, between)
+    }
+  }
+}
+
+// Whether the diary shows this change. One in hours or earnings is dated on its week's first day.
+pub spec fn happens(
+  scheme: Scheme,
+  records: Records,
+  event: Event,
+  day: Int,
+  place: Place?,
+) -> Bool {
+  week = (day - scheme.start) / 7
+  begins_week = place is none and week >= 0 and day == first_day(scheme, week)
+  match event {
+    :stay_start => place is some(at) and stay_starts(scheme, records, day, at)
+    :stay_end => place is some(at) and stay_ends(scheme, records, day, at)
+    :nights_used_up => place is none and passes_limit(scheme, records, day)
+    :low_hours => begins_week and run_starts(scheme, records, :short, week)
+    :enough_hours => begins_week and run_ends(scheme, records, :short, week)
+    :breaks_used_up => begins_week and run_starts(scheme, records, :out_of_breaks, week)
+    :high_earnings => begins_week and run_starts(scheme, records, :overpaid, week)
+    :lower_earnings => begins_week and run_ends(scheme, records, :overpaid, week)
+  }
 }
