@@ -160,13 +160,48 @@ fn happenings(scheme: Scheme, records: Records) -> List<Happening> {
     + runs(all_weeks, :high_earnings, :lower_earnings, week => week.earns_too_much)
 }
 
+// Whether the scheme has to be told of this change, and by just this deadline.
+pub spec fn is_due(scheme: Scheme, records: Records, due: Due) -> Bool {
+  change = due.change
+  day = change.date.day_number()
+  change.scheme == scheme.name
+    and day >= scheme.start
+    and rules.happens(scheme, records, change.event, day, change.place)
+    and scheme.days_to_report.get(change.event) is some(days_allowed)
+    and due.deadline.day_number() == day + days_allowed
+}
+
 // This depends on the entries and not on today's date, so a wrong clock can't hide a change.
 pub fn find(scheme: Scheme, records: Records) -> List<Due> {
+  // No change is missed or made up, and each has the deadline that the scheme gives it.
+  claim every due: Due { result.has(due) == is_due(scheme, records, due) }
+
+  in_order = happenings(scheme, records).sorted_by(each => each.day)
+  prove every each: Happening {
+    in_order.has(each) == rules.happens(scheme, records, each.event, each.day, each.place)
+  }
+
   var found = List<Due>()
-  for happening in happenings(scheme, records).sorted_by(each => each.day) {
+  for index, happening in in_order {
+    invariant every due: Due {
+      found.has(due) == (is_due(scheme, records, due) and in_order[..index].has(happening_of(due)))
+    }
+
     Happening { event, day, place } = happening
     days_allowed = scheme.days_to_report.get(event) else continue
     if day < scheme.start { continue }
+    prove every date: time.Date { (date == date_of(day)) == (date.day_number() == day) } by {
+      dates_are_numbered(date, day)
+    }
+
+    prove every date: time.Date {
+      if Day.of(day + days_allowed) is some(last) {
+        (date == date_of(last)) == (date.day_number() == last)
+      }
+    } by {
+      dates_are_numbered(date, Day.of(day + days_allowed) else 0)
+    }
+
     change = Change { scheme: scheme.name, event, date: date_of(day), place }
     found.push(Due { change, deadline: date_of(day + days_allowed) })
   }

@@ -141,7 +141,16 @@ fn each_scheme(conditions: [Scheme], describe: fn(Scheme) -> Text) -> Text {
   conditions.map(scheme => views.section(scheme.name, describe(scheme))).join("")
 }
 
+spec fn is_due_to_any(conditions: [Scheme], records: Records, due: Due) -> Bool {
+  any scheme in conditions { changes.is_due(scheme, records, due) }
+}
+
 fn changes_shown(diary: Diary, conditions: [Scheme]) -> List<Due> {
+  claim diary.records() returns _
+  claim every due: Due {
+    result.has(due) == is_due_to_any(conditions, diary.records(), due)
+  }
+
   records = diary.records()
   conditions.flat_map(scheme => changes.find(scheme, records))
 }
@@ -202,10 +211,11 @@ pub fn run(edit saved: Saved, conditions: [Scheme], command: Command, today: Day
     if item.state == :open and not closes(command, i + 1) { saved.changes.items[i].state == :open }
   }
 
-  // Every change that's found in the diary is then open or reported.
-  claim if succeeds {
-    every due in changes_shown(saved.diary, conditions) {
-      checklist.is_listed(saved.changes.items, due)
+  // Every change that a scheme has to be told of is then open or reported, and its deadline isn't
+  // late.
+  claim if succeeds and saved.diary.records() returns records {
+    every due: Due {
+      if is_due_to_any(conditions, records, due) { checklist.is_listed(saved.changes.items, due) }
     }
   }
 

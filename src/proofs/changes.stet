@@ -192,3 +192,14 @@ proof fn nothing_happens_after(scheme: Scheme, records: Records, last_day: Int, 
   prove rules.hours_in_week(records, each.day) == 0
   prove rules.pay_in_week(records, each.day) == 0
 }
+
+spec fn happening_of(due: Due) -> Happening {
+  Happening { event: due.change.event, day: due.change.date.day_number(), place: due.change.place }
+}
+
+proof fn dates_are_numbered(date: time.Date, day: Day) {
+  claim (date == date_of(day)) == (date.day_number() == day)
+
+  time.epoch_day_round_trip(date)
+  time.date_round_trip_from_day(day)
+}
