@@ -8,6 +8,8 @@ pub type State = open | reported(time.Date) | dismissed
 
 pub data Item { change: Change, deadline: time.Date, state: State }
 
+pub spec fn Item.due(self) -> Due { Due { change: @change, deadline: @deadline } }
+
 // An item's number is its position, counted from 1.
 pub type Checklist { pub readonly items: List<Item> }
   claim every method { keeps_items(old @items, @items) }
@@ -47,6 +49,10 @@ pub fn Checklist.note(edit self, shown: [Due]) {
     }
   }
 
+  claim every i, item in @items {
+    (old @items).get(i)?.deadline == item.deadline or shown.has(item.due())
+  }
+
   for due in shown {
     if edit @items.first_where(item => item.change == due.change) is some(listed) {
       if due.deadline < listed.deadline { listed.deadline = due.deadline }
@@ -64,7 +70,8 @@ pub fn Checklist.item(self, number: Int) -> Item {
 
 pub fn Checklist.mark_reported(edit self, number: Int, on: time.Date, today: time.Date) {
   claim only_alters(old @items, @items, number)
-  claim if succeeds { @items[number - 1].state == :reported(on) }
+  claim succeeds == (1 <= number <= @items.size and on <= today)
+  claim if succeeds { @items[number - 1].state == :reported(on) } else { @items == old @items }
 
   item = @item(number)
   if on > today { fail Refusal.in_future }
@@ -74,6 +81,7 @@ pub fn Checklist.mark_reported(edit self, number: Int, on: time.Date, today: tim
 // Closes a change that came from a mistake which has since been corrected.
 pub fn Checklist.dismiss(edit self, number: Int, shown: [Due]) {
   claim only_alters(old @items, @items, number)
+  claim if succeeds { @items[number - 1].state == :dismissed } else { @items == old @items }
   claim if succeeds {
     every due in shown { due.change != @items[number - 1].change }
   }
@@ -86,6 +94,7 @@ pub fn Checklist.dismiss(edit self, number: Int, shown: [Due]) {
 
 pub fn Checklist.reopen(edit self, number: Int) {
   claim only_alters(old @items, @items, number)
+  claim if succeeds { @items[number - 1].state == :open } else { @items == old @items }
 
   item = @item(number)
   @items[number - 1] = Item { ..item, state: :open }

@@ -219,6 +219,23 @@ pub fn run(edit saved: Saved, conditions: [Scheme], command: Command, today: Day
     }
   }
 
+  // No change or deadline is made up, and none counts as reported unless she says so by its number.
+  claim if succeeds and saved.diary.records() returns records {
+    every i, item in saved.changes.items {
+      (old saved.changes.items).get(i)?.deadline == item.deadline
+        or is_due_to_any(conditions, records, item.due())
+    }
+  }
+
+  claim every i, item in saved.changes.items {
+    if item.state is :reported(_) {
+      (old saved.changes.items).get(i)?.state == item.state
+        or command is :reported(named, _) and named == i + 1
+    }
+  }
+
+  claim command is :add(_, _) | :remove(_) or saved.diary == old saved.diary
+
   done = apply(edit saved, conditions, command, today)
 
   // Even a command that only shows things does this, since the conditions may have been edited.

@@ -24,6 +24,9 @@ Options is cli.Cli { today as "--today DATE", command as "COMMAND" }
 
 data NoDiary {}
 
+// Only `storage.update` is safe against a crash or a second command, so nothing else may write.
+claim never uses files except [files.read, storage.update]
+
 fn local_today() -> Day {
   zone.local(system.time_zone()).to_local(Clock.now()).date.day_number()
 }
