@@ -1,4 +1,7 @@
+import random
 import ./diary { DayRecord }
+import ./model { Life }
+import ./scheme_file
 
 // There are only six days, so that entries often overlap.
 type Offset = Int where 0 <= it <= 2
@@ -58,4 +61,59 @@ test "a correction sets just the kinds and days that it names, and removing it u
   }
 
   expect saved.diary.records() == before
+}
+
+// What a command prints on the day after a life that's recorded in full.
+fn printed_for(life: Life, command: Command) -> Text {
+  var saved = Saved { diary: Diary { entries: life.entries() }, changes: checklist.Checklist() }
+  run(edit saved, scheme_file.parse(life.conditions()), command, life.days.size)
+}
+
+test "the model's changes are printed once each, with the nearest deadline first" (seed: u64) {
+  var rng = random.new(seed)
+  life = Life(edit rng)
+  expected = life.changes()
+  printed = printed_for(life, :changes(Listing { all: false }))
+  rows = printed.lines()[1..].map(line => line.words().list()[1..].join(" "))
+  expect rows.size == expected.size
+  expect rows.map(row => row.first_bytes(10)).is_sorted()
+  for change in expected {
+    expect rows.count(
+      row => row.starts_with("{change.deadline} ") and row.ends_with(" M {change.words}")
+    ) == 1
+  }
+}
+
+test "the model's verdicts and leeway are what's printed" (seed: u64) {
+  var rng = random.new(seed)
+  life = Life(edit rng)
+  verdicts = life.verdicts()
+  printed = printed_for(life, :weeks(Period { from: none }))
+  rows = printed.trim_end().lines()[2..].map(line => line.cut(':').0.words().list().join(" "))
+  expect rows.size == verdicts.size + 1
+  expect rows.last() == "1970-02-26 0h 0.00 0 unknown"
+  for week, verdict in verdicts {
+    days = life.days[7 * week..7 * week + 7]
+    away = days.count(day => day.place is :hospital | :care_home)
+    words = match verdict {
+      :qualifies => "qualifies"
+      :break_week => "qualifies as a break week"
+      :lost => "doesn't qualify"
+      :unknown => panic("the model knows every day")
+    }
+
+    expect rows[week]
+      == "{date_of(7 * week)} {days.sum(day => day.hours)}h {days.sum(day => day.pay)}.00 {away} {words}"
+  }
+
+  status = printed_for(life, :status)
+  lost = verdicts.count(verdict => verdict == :lost)
+  expect status.contains("Weeks: {verdicts.size - lost} qualifying")
+  expect status.contains(", {lost} not qualifying, 1 unknown\n")
+  expect status.contains(
+    "Nights away left from 1970-02-26: {life.nights_left()} of {life.max_nights}\n"
+  )
+  expect status.contains(
+    "Break weeks left from 1970-02-26: {life.breaks_left()} of {life.breaks}\n"
+  ) == (life.breaks > 0)
 }

@@ -1,6 +1,7 @@
 // A slow, plain model of the rules, for a life of which everything is known. It calls none of the
 // program's rules.
 import random
+import time
 import ./diary { Amount, Entry, Place }
 import ./fixtures { entry }
 import ./schemes { BreakRule, Scheme }
@@ -113,3 +114,90 @@ pub fn Life.breaks_left(self) -> Int {
 
   left
 }
+
+// The same scheme as she'd write it, with a different time to report each kind of change.
+pub fn Life.conditions(self) -> Text {
+  """
+    [M]
+    first week = 1970-01-01
+    min hours = 35
+    break weeks = {@breaks} in {@window}
+    max earnings = 9
+    places = hospital, care-home
+    max nights away = {@max_nights}
+    link within = {@link_within} days
+    report changes = 0 days
+    report stay start = 1 day
+    report stay end = 2 days
+    report nights used up = 3 days
+    report low hours = 14 days
+    report enough hours = 15 days
+    report high earnings = 28 days
+    report lower earnings = 29 days
+    """
+}
+
+pub data ToReport { deadline: time.Date, words: Text }
+
+fn to_report(words: Str, day: Int, days_allowed: Int) -> ToReport {
+  ToReport {
+    deadline: time.Date.from_day_number(day + days_allowed),
+    words: "{words} {time.Date.from_day_number(day)}",
+  }
+}
+
+table stay_words(place: Place) -> Str? {
+  :hospital  => "a stay in hospital"
+  :care_home => "a stay in a care home"
+  else       => none
+}
+
+fn Life.nightly_changes(self) -> List<ToReport> {
+  var found = List<ToReport>(), previous = Place.home, has_passed_limit = false, back = 0
+  for night, day in @days {
+    if day.place != previous {
+      if stay_words(previous) is some(stay) { found.push(to_report("{stay} ended on", night, 2)) }
+      if stay_words(day.place) is some(stay) { found.push(to_report("{stay} began on", night, 1)) }
+    }
+
+    back = if day.place is :hospital | :care_home { 0 } else { back + 1 }
+    if back > @link_within { has_passed_limit = false }
+    if @is_past_limit(night) and not has_passed_limit {
+      found.push(to_report("nights away passed the limit on", night, 3))
+      has_passed_limit = true
+    }
+
+    previous = day.place
+  }
+
+  found
+}
+
+fn Life.weekly_changes(self) -> List<ToReport> {
+  verdicts = @verdicts()
+  var found = List<ToReport>(), was_short = false, was_out = false, was_over = false
+  for week in 0..week_count {
+    days = @days[7 * week..7 * week + 7]
+    is_short = days.sum(day => day.hours) < 35
+    is_over = days.sum(day => day.pay) > 9
+    breaks_taken = verdicts[..week].last_items(@window - 1).count(each => each == :break_week)
+    is_out = is_short and breaks_taken >= @breaks
+    for (happens, words, days_allowed) in [
+      (is_short and not was_short, "too few care hours from the week of", 14),
+      (was_short and not is_short, "enough care hours again from the week of", 15),
+      (is_out and not was_out and @breaks > 0, "no break week left for the week of", 0),
+      (is_over and not was_over, "earnings over the limit from the week of", 28),
+      (was_over and not is_over, "earnings within the limit from the week of", 29),
+    ] {
+      if happens { found.push(to_report(words, 7 * week, days_allowed)) }
+    }
+
+    was_short = is_short
+    was_out = is_out
+    was_over = is_over
+  }
+
+  found
+}
+
+pub fn Life.changes(self) -> List<ToReport> { @nightly_changes() + @weekly_changes() }
