@@ -161,6 +161,120 @@ test "the status gives the leeway, and the nearest deadline first" with scenario
   })
 }
 
+const strict_schemes = """
+  [Care]
+  first week = 2026-12-06
+  min hours = 35
+  break weeks = 1 in 26
+  max earnings = 100
+  max earnings from 2026-12-28 = 50
+  report changes = never
+
+  [Away]
+  first week = 2026-12-06
+  max nights away = 2
+  link within = 7 days
+  report changes = never
+
+  [Later]
+  first week = 2027-02-07
+  places = hospital
+  report changes = never
+  """
+
+test "two early gaps leave later weeks unknown, and each verdict says why" with scenarios {
+  saturday = "2027-01-09"
+  with_tool(() => {
+    write_file("schemes.txt", strict_schemes)
+    for entry in [
+      "2026-12-08..2027-01-09 --hours 1 --earned 330 --nights home",
+      "2026-12-13 --nights holiday --replace",
+      "2026-12-27..2026-12-29 --nights holiday --replace",
+      "2027-01-03..2027-01-09 --hours 5 --replace",
+    ] {
+      _ = output_of("add {entry}", saturday)
+    }
+
+    expect output_of("weeks", saturday) == """
+      Care
+        Week of     Care  Earned  Verdict
+        2026-12-06    5h   50.00  unknown: no hours or earnings for 2026-12-06..2026-12-07
+        2026-12-13    7h   70.00  unknown: earlier unknown weeks may have used the break weeks
+        2026-12-20    7h   70.00  unknown: earlier unknown weeks may have used the break weeks
+        2026-12-27    7h   70.00  unknown: earlier unknown weeks may have used the break weeks
+        2027-01-03   35h   70.00  doesn't qualify: earnings over the limit
+
+      Away
+        Week of     Nights away  Verdict
+        2026-12-06            0  unknown: no nights for 2026-12-06..2026-12-07
+        2026-12-13            1  unknown: depends on earlier nights that have no entry
+        2026-12-20            0  qualifies
+        2026-12-27            3  doesn't qualify: away past the limit
+        2027-01-03            0  qualifies
+
+      Later
+        No weeks to show.
+      """
+    expect output_of("status", saturday) == """
+      Care
+        Weeks: 0 qualifying, 1 not qualifying, 4 unknown
+        Care this week: 35h recorded, which meets the 35h needed
+        Earnings this week: 70.00 recorded, 20.00 over the limit
+        Break weeks left from 2027-01-10: 0 of 1 for certain, and up to 1 once the gaps are filled in
+
+      Away
+        Weeks: 2 qualifying, 1 not qualifying, 2 unknown
+        Nights away left from 2027-01-10: 2 of 2
+
+      Later
+        Its first week begins on 2027-02-07
+
+      To report
+        Nothing in the diary needs reporting.
+      """
+    expect output_of("absences", saturday) == """
+      Care
+        It doesn't count nights away.
+
+      Away
+        Nights  Stays that count as one
+        1 of 2  2026-12-13
+        3 of 2  2026-12-27..2026-12-29
+
+      Later
+        No nights away are recorded.
+      """
+
+    _ = output_of("add 2026-12-06..2026-12-07 --hours 1 --earned 0 --nights home", saturday)
+    settled = output_of("weeks", saturday)
+    expect not settled.contains("unknown")
+    expect settled.count("doesn't qualify: too few hours, with no break week to use") == 3
+  })
+}
+
+test "a refusal says why, and leaves the diary as it was" with scenarios {
+  (arguments, message) = each(
+    ("add 2027-01-08..2027-01-09 --hours 5", "2027-01-09 hasn't come yet"),
+    (
+      "add 2027-01-03..2027-01-04 --hours 6",
+      "the diary has other hours for 2027-01-04. Use --replace to correct them",
+    ),
+    (
+      "add 2027-01-04 --earned 0",
+      "the diary already has earnings for 2027-01-04. "
+        + "Use --replace to correct them, or --extra to add to them",
+    ),
+    ("remove 4", "there's no entry 4"),
+    ("reported 1 --on 2027-01-09", "a report can only be recorded once it has been made"),
+  )
+  with_tool(() => {
+    _ = output_of("add 2027-01-04 --hours 5 --earned 9 --nights hospital")
+    before = read_file("diary.json")
+    expect run_command(dated(arguments)) == failure(1, message)
+    expect read_file("diary.json") == before
+  })
+}
+
 test "a change stays on the list until it's reported" with scenarios {
   with_tool(() => {
     expect output_of("add 2026-12-25 --nights hospital") == """

@@ -79,6 +79,25 @@ test "a mistake is refused, with its line" {
   panic("it was accepted")
 }
 
+test "a scheme's first week and its time to report are never guessed" {
+  left_out = each("first week = 1970-01-04\n", "report changes = 14 days\n")
+  expect parse(heading.replace(left_out, "") + "min hours = 35") fails Mistake { line: 1, .. }
+}
+
+test "each condition by itself makes its own changes reportable" {
+  (conditions, events) = each(
+    ("min hours = 35", "low_hours enough_hours"),
+    ("min hours = 35\nbreak weeks = 1 in 2", "low_hours enough_hours breaks_used_up"),
+    ("max earnings = 0", "high_earnings lower_earnings"),
+    ("places = holiday", "stay_start stay_end"),
+    ("link within = 0 days", "stay_start stay_end"),
+    ("link within = 0 days\nmax nights away = 0", "stay_start stay_end nights_used_up"),
+  )
+  scheme = parse(heading + conditions)[0]
+  reportable = Event.all.filter(event => scheme.days_to_report.get(event) == 14)
+  expect reportable.map(event => event.name).join(" ") == events
+}
+
 expect parse("# nothing yet") fails Mistake { line: 1, .. }
 expect parse("\nmin hours = 35") fails Mistake { line: 2, .. }
 
