@@ -96,6 +96,7 @@ fn link(nights: [Day], within: Count) -> List<Absence> {
 
   var absences = List<Absence>()
   for at, night in nights {
+    // The nights come in order, so a later one never falls inside an absence that's been built.
     invariant every absence in absences { is_run_of(absence, nights, within) }
     invariant absences.last()?.nights.last() == nights[..at].last()
     invariant are_linked(absences, within)

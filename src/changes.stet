@@ -190,17 +190,6 @@ pub fn find(scheme: Scheme, records: Records) -> List<Due> {
     Happening { event, day, place } = happening
     days_allowed = scheme.days_to_report.get(event) else continue
     if day < scheme.start { continue }
-    prove every date: time.Date { (date == date_of(day)) == (date.day_number() == day) } by {
-      dates_are_numbered(date, day)
-    }
-
-    prove every date: time.Date {
-      if Day.of(day + days_allowed) is some(last) {
-        (date == date_of(last)) == (date.day_number() == last)
-      }
-    } by {
-      dates_are_numbered(date, Day.of(day + days_allowed) else 0)
-    }
 
     change = Change { scheme: scheme.name, event, date: date_of(day), place }
     found.push(Due { change, deadline: date_of(day + days_allowed) })

@@ -101,14 +101,6 @@ fn add(edit diary: Diary, days: Span, additions: Additions, today: Day) -> Text 
   var output = ""
   for at, fact in additions.facts() {
     invariant diary.entries.size == (old diary.entries).size + at
-    invariant (old diary.entries).is_prefix_of(diary.entries)
-    invariant every i in 0..at {
-      diary.entries[(old diary.entries).size + i].is_for(
-        days,
-        additions.facts()[i],
-        additions.replace,
-      )
-    }
 
     number = diary.add(days, fact, today, may_replace: additions.replace)
     output += "Added entry {number}, {views.entry(diary.entries[number - 1])}\n"

@@ -83,8 +83,9 @@ pub proof fn pay_is_spread_evenly(total: Money, days: Span, from: Int, to: Int) 
     < pennies_in(total, days, from, to) * day_count - total.units * (to - from)
     < day_count
 
-  shares_add_up(total, days, days.first, days.last + 1)
+  // A run's shares add up to the difference of two running totals, each rounded just once.
   shares_add_up(total, days, from, to)
+  shares_add_up(total, days, days.first, days.last + 1)
 }
 
 proof fn shares_add_up(total: Money, days: Span, from: Int, to: Int) {

@@ -74,7 +74,6 @@ pub proof fn breaks_left_are_right(
   weeks.counts_breaks(scheme, records, all_weeks, window_start, next)
   if could_be_truth(scheme, records, truth, told.week) {
     rules.breaks_narrow(scheme, records, truth, window_start, next)
-    rules.full_diary_has_certain_breaks(scheme, truth, window_start, next)
     rules.full_diary_keeps_to_breaks(scheme, truth, window_start, next)
   }
 
@@ -124,7 +123,6 @@ fn absence_to_join(
   earlier = absences.find(scheme, records, try Day.of(night - 1), unrecorded)
   latest = try earlier.last()
   spec last_night = latest.nights[latest.nights.size - 1]
-  prove is_last_before(scheme, records, how, last_night, night)
   prove if night <= last_night + scheme.link_within + 1 {
     nights_used(scheme, records, how, night) == latest.nights.size
   } by {
@@ -151,7 +149,6 @@ pub fn nights(scheme: Scheme, records: Records, today: Day) -> Nights? {
     }
   } by {
     rules.nights_used_narrow(scheme, records, truth, next)
-    rules.full_diary_has_certain_nights(scheme, truth, next)
   }
 
   // Its ends are what's left if every unrecorded night was away, and if none was.

@@ -289,7 +289,4 @@ pub proof fn verdict_stands(
   rules.hours_narrow(scheme, records, fuller, number)
   rules.limits_narrow(scheme, records, fuller, number)
   rules.breaks_narrow(scheme, records, fuller, rules.window_start(scheme, number), number)
-  prove if rules.is_week_filled_in(scheme, records, number) {
-    rules.is_week_filled_in(scheme, fuller, number)
-  }
 }

@@ -67,11 +67,6 @@ proof fn next_night_shows(
   claim is_stay_shown(scheme, records, happening, day)
     == (is_stay_shown(scheme, records, happening, through)
       or is_shown_by_night(scheme, records, happening, previous, day))
-
-  if happening.event == :stay_end and happening.place is some(place) {
-    prove rules.shows_end_of_stay(scheme, records, happening.day, place, day)
-      == is_shown_by_night(scheme, records, happening, previous, day)
-  }
 }
 
 // Whether a run has started before the week at `index`, and no week since has surely ended it.
@@ -136,21 +131,23 @@ proof fn turns_follow_rules(scheme: Scheme, records: Records, all_weeks: [Week],
   turns_of_lapse(
     scheme,
     records,
-    :out_of_breaks,
-    all_weeks,
-    :breaks_used_up,
-    none,
-    week => week.is_out_of_breaks(),
-    each,
-  )
-  turns_of_lapse(
-    scheme,
-    records,
     :overpaid,
     all_weeks,
     :high_earnings,
     :lower_earnings,
     week => week.earns_too_much,
+    each,
+  )
+
+  // Running out of break weeks is the same, except that its end isn't a change.
+  turns_of_lapse(
+    scheme,
+    records,
+    :out_of_breaks,
+    all_weeks,
+    :breaks_used_up,
+    none,
+    week => week.is_out_of_breaks(),
     each,
   )
 }
@@ -179,9 +176,6 @@ proof fn turns_of_lapse(
       and each.day == rules.first_day(scheme, number)
       and (each.event == start and rules.run_starts(scheme, records, lapse, number)
         or end == each.event and rules.run_ends(scheme, records, lapse, number)))
-
-  prove (any i in 0..all_weeks.size { is_turn(all_weeks, start, end, holds, i, each) })
-    == is_turn(all_weeks, start, end, holds, number, each)
 }
 
 proof fn nothing_happens_after(scheme: Scheme, records: Records, last_day: Int, each: Happening) {
@@ -195,11 +189,4 @@ proof fn nothing_happens_after(scheme: Scheme, records: Records, last_day: Int, 
 
 spec fn happening_of(due: Due) -> Happening {
   Happening { event: due.change.event, day: due.change.date.day_number(), place: due.change.place }
-}
-
-proof fn dates_are_numbered(date: time.Date, day: Day) {
-  claim (date == date_of(day)) == (date.day_number() == day)
-
-  time.epoch_day_round_trip(date)
-  time.date_round_trip_from_day(day)
 }

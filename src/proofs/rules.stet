@@ -129,7 +129,6 @@ pub proof fn hours_narrow(scheme: Scheme, records: Records, fuller: Records, wee
   claim if is_short(scheme, fuller, :possibly, week) { is_short(scheme, records, :possibly, week) }
 
   spec first = first_day(scheme, week)
-  prove every day in first..first + 7 { record_on(fuller, day).fills_in(record_on(records, day)) }
   prove every day in first..first + 7 {
     hours_of(record_on(records, day)) <= hours_of(record_on(fuller, day))
   }
@@ -176,7 +175,6 @@ pub proof fn limits_narrow(scheme: Scheme, records: Records, fuller: Records, we
         is_past_limit(scheme, records, :possibly, night)
       }
   } by {
-    away_nights_narrow(scheme, records, fuller, night)
     nights_used_narrow(scheme, records, fuller, night)
   }
 }

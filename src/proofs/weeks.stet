@@ -8,8 +8,5 @@ pub proof fn counts_breaks(scheme: Scheme, records: Records, weeks: [Week], from
   claim weeks[from..to].count(week => week.uses_break() != :no)
     == rules.breaks_taken(scheme, records, :possibly, from, to)
 
-  if from < to {
-    counts_breaks(scheme, records, weeks, from, to - 1)
-    prove weeks[to - 1].follows_rules(scheme, records, to - 1)
-  }
+  if from < to { counts_breaks(scheme, records, weeks, from, to - 1) }
 }
