@@ -226,7 +226,9 @@ pub fn run(edit saved: Saved, conditions: [Scheme], command: Command, today: Day
     }
   }
 
+  // Only `add` and `remove` alter the entries, and a command that only shows things isn't refused.
   claim command is :add(_, _) | :remove(_) or saved.diary == old saved.diary
+  claim if command is :entries | :status | :weeks(_) | :absences | :changes(_) { succeeds }
 
   done = apply(edit saved, conditions, command, today)
 
