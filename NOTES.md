@@ -20,13 +20,14 @@ None.
 - A full week is unknown too if earlier gaps may have used its break week, or linked its nights past the limit. This errs toward unknown.
 - Break weeks go to the earliest short weeks.
 - A break week excuses only a shortfall in care hours. It doesn't excuse earnings or nights over their limits, and a week that's lost to those uses no break week.
-- Before a scheme's first week, no break weeks were used. Nights away from then that are in the diary count toward a linked absence, and nights that aren't in it don't.
+- Before a scheme's first week, no break weeks were used. Nights away from then that are in the diary count toward a linked absence, and nights that aren't in it don't. They aren't missing entries under rule 2, so entering one later can change a verdict, as can extra pay.
 - Pay for a longer period, such as a month, is spread evenly over the days that it was earned in.
 - No entry or report can be dated after today, so pay for a period that hasn't ended is entered for the days so far.
 - Hours or a place can be entered again unchanged. Pay can't, unless it's 0, since it might be a second job's.
 - Removing a correction restores the days, but a change that it put on the list stays there, as rule 6 says.
 - The text of an entry made with `--extra` and `--replace` ends with ", replacing earlier extra pay", even if there was none to replace. Saved extra pay without those words adds up.
 - A run of short weeks, or of weeks over the earnings limit, is one change. After a gap in the entries, the run or the stay is listed as a new one.
+- A change that may have begun in a gap is dated from the first entries that show it. Filling the gap can list it again, with an earlier deadline.
 - A move between two places that count ends one stay and starts another. A stay ends on the day after its last recorded night.
 - A change is known by its scheme's name, its kind, its date and its place. If a correction alters one of those, it's listed as a new change, and the old one stays too.
 - A change that came from a typing mistake stays on the list after the correction, marked as no longer shown by the diary. Only then can it be dismissed.

@@ -81,25 +81,34 @@ Each scheme starts with its `[Name]`, and `#` starts a comment. It needs `first 
 
 Proved, for each entry:
 
-- After a correction, each named day holds just what was entered for that kind: the hours, the place, or its share of the pay. Extra pay that isn't a correction adds on top.
+- Each of `add`'s amounts or places becomes one entry, for the days that it names.
+- After an entry of hours, earnings or nights, or any correction, each named day holds just what was entered for that kind: the hours, the place, or its share of the pay. Extra pay that isn't a correction adds on top.
+- An entry is refused exactly when it names a day after today or, without `--replace`, one that has other hours, another place, or earnings already (unless both are 0).
+- Pay is spread with no penny lost or added, and any run of its days is less than a penny from its exact fraction.
 - No entry alters another day, or another kind.
 - Removing an entry leaves every day as if it had never been added.
 
-Proved, starting from what the diary says about each day:
+Proved, starting from the conditions as they were read and what the diary says about each day:
 
-- Every week is judged, from a scheme's first to today's. It's unknown if any of its days lacks an entry that the scheme needs.
-- A week never qualifies with earnings over that week's limit, or with too few recorded hours unless it's a break week.
+- Every week is judged, from a scheme's first to today's. It's unknown if any of its days lacks an entry that the scheme needs, and never if it and all earlier weeks are filled in.
+- A week that's filled in qualifies if it meets every condition, or is only short of hours and has a break week left, unless earlier gaps leave that in doubt. It's lost exactly when it surely fails a condition.
+- A week never qualifies with a night past the limit, with earnings over the limit that's in force on its first day, or with too few recorded hours unless it's a break week.
+- A verdict other than unknown stands, whatever the missing entries turn out to say. A correction, a removal, extra pay, or a night away from before the scheme's first week can still change it.
 - No run of weeks has more break weeks than the scheme allows.
 - Each night away is counted exactly once in a scheme's absences, and stays are linked exactly when they're close enough.
-- Every change that's found is put on the list. No command removes it or puts off its deadline, and it stays open until `reported` or `dismiss` names it. A change that's still found can't be left dismissed.
+- The true numbers of break weeks and nights left are in the ranges that are worked out, whatever the missing entries turn out to say. With none missing, each range is one number.
+- A break week is said to come back when the oldest that was surely used leaves the window. The count of nights is said to start afresh once the last night that may have been away is too far back to link.
+- After any command that succeeds, every reportable change that the entries show is open or reported, with a deadline no later than the scheme gives it. No change or deadline is made up. One that began in a gap can only be dated from what's recorded.
+- No command removes a change or puts off its deadline. It stays open until `reported` or `dismiss` names it, and only `reported` marks it as reported.
+- Only `add` and `remove` alter the entries, and every write goes through one function.
+
+These proofs judge the code by a separate statement of the rules, most of it in src/rules.stet. They cover the commands that finish, and don't rule out a crash.
 
 Only tested:
 
-- That a week which should qualify does, and that the limit on nights loses the right weeks. These are compared with a plain model.
-- That a verdict other than unknown, and the range of break weeks and nights left, hold whatever the missing entries turn out to say. These are compared with the same model.
-- Finding the changes, and working out their deadlines.
-- Turning a command's options into entries, working out each day's share of pay, and what an entry other than extra pay records or refuses without `--replace`.
-- Reading the conditions and the saved diary, choosing a week's earnings limit, and all that's printed.
-- That the diary survives a crash, a power cut or two commands at once.
+- That those rules are the ones that were meant. Verdicts and leeway are compared with a plain model, with and without missing entries, and so are the changes in a full diary.
+- Reading the command line, the conditions and the saved diary, including which kinds of change a scheme asks to be told of.
+- Handing each command's options and today's date to the proved code, and all that's printed. The printed weeks, leeway and changes are compared with the same model.
+- That a refused command saves nothing, and that the diary survives a crash, a power cut or two commands at once.
 
 Numbers and dates are checked as they're read. Arithmetic that isn't proved safe is checked at run time.
