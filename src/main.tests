@@ -301,6 +301,17 @@ test "a change stays on the list until it's reported" with scenarios {
   })
 }
 
+test "a week that a forgotten day can't make up is listed as short" with scenarios {
+  with_tool(() => {
+    _ = output_of("add 2026-12-13..2026-12-18 --hours 1")
+    expect output_of("changes") == """
+      No.  Deadline                 Scheme             Change
+        1  2027-01-10  2 days left  Carer's Allowance  too few care hours from the week of 2026-12-13
+      """
+    expect output_of("weeks").contains("6h    0.00  unknown: no hours for 2026-12-19;")
+  })
+}
+
 test "a change outlasts its entry and its scheme, until it's dismissed" with scenarios {
   drops_scheme = each(false, true)
   with_tool(() => {
