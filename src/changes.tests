@@ -1,4 +1,5 @@
-import ./diary { Entry }
+import random
+import ./diary { Amount, Entry, Fact }
 import ./fixtures { entry, records_of }
 import ./scheme_file
 
@@ -76,4 +77,37 @@ test "an unknown week hides neither a new run nor the end of one" {
     entry(14, 20, :earned(101)),
     entry(28, 34, :earned(0)),
   ]) == "high_earnings 0>14, high_earnings 14>28, lower_earnings 28>42"
+}
+
+test "a week with gaps fails a condition just if it does with the gaps filled at their best" (
+  seed: u64,
+) {
+  var rng = random.new(seed), entries = List<Entry>()
+  for day in 0..7 {
+    for fact in [
+      Fact.hours(Amount.units(400 * rng.below(7))),
+      :earned(Amount.units(1000 * rng.below(5))),
+      :nights(Place.all[rng.below(3)]),
+    ] {
+      if rng.below(4) > 0 { entries.push(entry(day, day, fact)) }
+    }
+  }
+
+  // Hours go in steps of four, so that the best case is often exactly what's needed.
+  scheme = Scheme {
+    ..scheme_file.parse(conditions)[0],
+    min_hours: Amount.units(400 * each(0..=42)),
+    max_nights: rng.below(7),
+  }
+
+  best: List<Entry> = [
+    entry(0, 6, :hours(24)),
+    entry(0, 6, :earned(0)),
+    entry(0, 6, :nights(:home)),
+  ]
+  expect lapses(scheme, entries) == lapses(scheme, best + entries)
+}
+
+fn lapses(scheme: Scheme, entries: [Entry]) -> List<Due> {
+  find(scheme, records_of(entries)).filter(due => due.change.event is not :stay_start | :stay_end)
 }
