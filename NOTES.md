@@ -17,6 +17,7 @@ None.
 ## Other rules
 - A week needs an entry for every day, but only of the kinds that its scheme has a condition on. `--extra` doesn't stand in for `--earned`.
 - A week with a missing entry is unknown even if it's already over a limit. That's shown beside it, and the change is listed at once.
+- A week with hours missing is listed as short once 24 hours on each missing day couldn't make it up.
 - A full week is unknown too if earlier gaps may have used its break week, or linked its nights past the limit. This errs toward unknown.
 - Break weeks go to the earliest short weeks.
 - A break week excuses only a shortfall in care hours. It doesn't excuse earnings or nights over their limits, and a week that's lost to those uses no break week.

@@ -71,12 +71,17 @@ pub spec fn is_filled_in(scheme: Scheme, records: Records, day: Int) -> Bool {
     and (scheme.places.is_empty() or record.night is not none)
 }
 
-// These four are in hundredths.
+// These six are in hundredths.
 spec fn hours_of(record: DayRecord) -> Int { record.hours?.units else 0 }
+spec fn most_hours_of(record: DayRecord) -> Int { record.hours?.units else 2400 }
 spec fn pay_of(record: DayRecord) -> Int { (record.earned?.units else 0) + record.extra.units }
 
 pub spec fn hours_in_week(records: Records, first: Int) -> Int {
   [0, 1, 2, 3, 4, 5, 6].sum(offset => hours_of(record_on(records, first + offset)))
+}
+
+pub spec fn most_hours_in_week(records: Records, first: Int) -> Int {
+  [0, 1, 2, 3, 4, 5, 6].sum(offset => most_hours_of(record_on(records, first + offset)))
 }
 
 pub spec fn pay_in_week(records: Records, first: Int) -> Int {
@@ -103,10 +108,12 @@ pub spec fn could_be_truth(scheme: Scheme, records: Records, truth: Records, end
 
 pub spec fn is_short(scheme: Scheme, records: Records, how: Certainty, week: Int) -> Bool {
   first = first_day(scheme, week)
-  has_gap = any day in first..first + 7 { record_on(records, day).hours is none }
-  scheme.min_hours is some(needed)
-    and hours_in_week(records, first) < needed.units
-    and (how == :possibly or not has_gap)
+  hours = match how {
+    :surely => most_hours_in_week(records, first)
+    :possibly => hours_in_week(records, first)
+  }
+
+  scheme.min_hours is some(needed) and hours < needed.units
 }
 
 pub spec fn is_overpaid(scheme: Scheme, records: Records, how: Certainty, week: Int) -> Bool {

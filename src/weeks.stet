@@ -11,6 +11,7 @@ part proofs/weeks
 // What's recorded for a week, and which of the entries that the scheme needs are missing.
 pub data Totals {
   hours: Amount,
+  most_hours: Amount,  // if she cared around the clock on each day that has no entry
   earned: Amount,
   nights_away: Int,
   lacks_hours: Bool,
@@ -69,6 +70,7 @@ pub fn breaks_used(rule: BreakRule, earlier: [Week]) -> Bounds {
 
 fn add_up(scheme: Scheme, records: Records, first: Day) -> Totals {
   claim result.hours.units == hours_in_week(records, first)
+  claim result.most_hours.units == rules.most_hours_in_week(records, first)
   claim result.earned.units == pay_in_week(records, first)
   claim result.is_complete() == every day in first..first + 7 { is_filled_in(scheme, records, day) }
   claim result.lacks_hours
@@ -81,6 +83,7 @@ fn add_up(scheme: Scheme, records: Records, first: Day) -> Totals {
   days = List.filled_by(7, offset => records.on(first + offset))
   Totals {
     hours: days.sum(day => day.hours else 0),
+    most_hours: days.sum(day => day.hours else 24),
     earned: days.sum(day => (day.earned else 0) + day.extra),
     nights_away: days.count(day => day.night is some(place) and scheme.places.has(place)),
     lacks_hours: scheme.min_hours is not none and days.any(day => day.hours is none),
@@ -90,8 +93,8 @@ fn add_up(scheme: Scheme, records: Records, first: Day) -> Totals {
 }
 
 fn is_short_of_hours(scheme: Scheme, totals: Totals) -> Answer {
-  is_short_so_far = scheme.min_hours is some(needed) and totals.hours < needed
-  Answer.between(surely: is_short_so_far and not totals.lacks_hours, possibly: is_short_so_far)
+  needed = scheme.min_hours else return :no
+  Answer.between(surely: totals.most_hours < needed, possibly: totals.hours < needed)
 }
 
 fn earns_too_much(scheme: Scheme, first: Day, totals: Totals) -> Answer {

@@ -134,6 +134,11 @@ pub proof fn hours_narrow(scheme: Scheme, records: Records, fuller: Records, wee
   }
 
   prove hours_in_week(records, first) <= hours_in_week(fuller, first)
+  prove every day in first..first + 7 {
+    most_hours_of(record_on(fuller, day)) <= most_hours_of(record_on(records, day))
+  }
+
+  prove most_hours_in_week(fuller, first) <= most_hours_in_week(records, first)
 }
 
 proof fn pay_narrows(scheme: Scheme, records: Records, fuller: Records, week: Int) {
