@@ -312,6 +312,32 @@ test "a week that a forgotten day can't make up is listed as short" with scenari
   })
 }
 
+test "one forgotten day doesn't hide that the break weeks have run out" with scenarios {
+  with_tool(() => {
+    today = "2027-01-16"
+    for entry in [
+      "2026-11-29..2027-01-16 --earned 0",
+      "2026-11-29..2026-12-04 --hours 5",
+      "2026-12-06..2027-01-16 --hours 0",
+    ] {
+      _ = output_of("add {entry}", today)
+    }
+
+    // The fourth break week went either to the first week, or to the week of 2026-12-27.
+    expect output_of("weeks --from 2026-12-20", today).cut_text("\n\n").0 == """
+      Carer's Allowance
+        Week of     Care  Earned  Verdict
+        2026-12-20    0h    0.00  qualifies as a break week
+        2026-12-27    0h    0.00  unknown: earlier unknown weeks may have used the break weeks
+        2027-01-03    0h    0.00  doesn't qualify: too few hours, with no break week to use
+        2027-01-10    0h    0.00  doesn't qualify: too few hours, with no break week to use
+      """
+    status = output_of("status", today)
+    expect status.contains("Break weeks left from 2027-01-17: 0 of 4\n")
+    expect status.contains("no break week left for the week of 2027-01-03")
+  })
+}
+
 test "a change outlasts its entry and its scheme, until it's dismissed" with scenarios {
   drops_scheme = each(false, true)
   with_tool(() => {
