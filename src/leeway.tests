@@ -69,3 +69,14 @@ test "the leeway is exact for a full diary, and brackets the truth as entries go
     _ = entries.swap_remove(rng.below(entries.size))
   }
 }
+
+test "with one day forgotten, each end of the range of break weeks can come true" (seed: u64) {
+  var rng = random.new(seed)
+  life = Life(edit rng)
+  (entries, worst, best) = life.forgetting_hours(7 * each(0..model.week_count))
+  all_weeks = weeks.assess(life.scheme(), records_of(entries), life.days.size)
+  expect breaks(life.scheme(), all_weeks).left == Bounds {
+    least: min(worst.breaks_left(), best.breaks_left()),
+    most: max(worst.breaks_left(), best.breaks_left()),
+  }
+}

@@ -201,3 +201,11 @@ fn Life.weekly_changes(self) -> List<ToReport> {
 }
 
 pub fn Life.changes(self) -> List<ToReport> { @nightly_changes() + @weekly_changes() }
+
+// The entries for this life if she forgets one day's hours, and the two extremes that they allow.
+pub fn Life.forgetting_hours(self, day: Int) -> (List<Entry>, Life, Life) {
+  var worst = copy self, best = copy self
+  worst.days[day].hours = 0
+  best.days[day].hours = 24
+  (@entries().filter(each => each.days.first != day or each.fact is not :hours(_)), worst, best)
+}

@@ -108,3 +108,14 @@ test "with entries missing, a week is either unknown or what it truly was" (seed
     }
   }
 }
+
+test "a forgotten day leaves another week unknown only if that week depends on it" (seed: u64) {
+  var rng = random.new(seed)
+  life = Life(edit rng)
+  gap = each(0..model.week_count)
+  (entries, worst, best) = life.forgetting_hours(7 * gap)
+  for index, week in assess(life.scheme(), records_of(entries), life.days.size - 1) {
+    is_settled = index != gap and worst.verdicts()[index] == best.verdicts()[index]
+    expect week.verdict() == if is_settled { best.verdicts()[index] } else { :unknown }
+  }
+}
