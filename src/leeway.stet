@@ -20,11 +20,11 @@ pub fn breaks(scheme: Scheme, all_weeks: [Week]) -> Breaks {
   earlier = if is_open { all_weeks[..all_weeks.size - 1] } else { all_weeks }
   rule = scheme.breaks
   used = weeks.breaks_used(rule, earlier)
-  oldest = weeks.break_window(rule, earlier).first_where(week => week.uses_break() == :yes)
+  oldest: read Week? =
+    weeks.break_window(rule, earlier).first_where(week => week.uses_break() == :yes)
   Breaks {
     week: scheme.start + 7 * earlier.size,
-    // There may be more unknown weeks than break weeks for them to have used.
-    left: Bounds { least: max(rule.allowed - used.most, 0), most: rule.allowed - used.least },
+    left: Bounds { least: rule.allowed - used.most, most: rule.allowed - used.least },
     next_return: if oldest is some(week) { week.first + 7 * rule.window } else { none },
   }
 }
@@ -53,11 +53,11 @@ pub proof fn breaks_left_are_right(
 
   // The true number is in the range, whatever the missing entries turn out to say.
   claim if could_be_truth(scheme, records, truth, told.week) {
-    told.left.least <= allowed - breaks_before(scheme, truth, :surely, next) <= told.left.most
+    told.left.least <= allowed - breaks_taken(scheme, truth, window_start, next) <= told.left.most
   }
 
   // Its ends are what's left after the breaks that may have been used, and those that surely were.
-  claim told.left.least == max(allowed - breaks_before(scheme, records, :possibly, next), 0)
+  claim told.left.least == allowed - breaks_before(scheme, records, :possibly, next)
   claim told.left.most == allowed - breaks_before(scheme, records, :surely, next)
   claim if has_no_gaps(scheme, records, told.week) { told.left.least == told.left.most }
 
@@ -65,25 +65,28 @@ pub proof fn breaks_left_are_right(
   claim match told.next_return {
     some(day) => any oldest in window_start..next {
       day == rules.first_day(scheme, oldest + scheme.breaks.window)
-        and breaks_taken(scheme, records, :surely, window_start, oldest) == 0
-        and breaks_taken(scheme, records, :surely, window_start, oldest + 1) == 1
+        and rules.surely_uses_break(scheme, records, oldest)
+        and not any week in window_start..oldest { rules.surely_uses_break(scheme, records, week) }
     }
-    none => breaks_before(scheme, records, :surely, next) == 0
+    none => not any week in window_start..next { rules.surely_uses_break(scheme, records, week) }
   }
 
-  weeks.counts_breaks(scheme, records, all_weeks, window_start, next)
+  weeks.counts_breaks(scheme, records, all_weeks[..next], next - window_start)
   if could_be_truth(scheme, records, truth, told.week) {
     rules.breaks_narrow(scheme, records, truth, window_start, next)
-    rules.full_diary_keeps_to_breaks(scheme, truth, window_start, next)
+    rules.breaks_are_within_bounds(scheme, truth, window_start, next)
   }
 
   if has_no_gaps(scheme, records, told.week) {
     rules.full_diary_has_certain_breaks(scheme, records, window_start, next)
   }
 
+  prove every number, week in all_weeks {
+    (week.uses_break() == :yes) == rules.surely_uses_break(scheme, records, number)
+  }
+
   if all_weeks[window_start..next].find_where(week => week.uses_break() == :yes) is some(offset) {
-    weeks.counts_breaks(scheme, records, all_weeks, window_start, window_start + offset)
-    weeks.counts_breaks(scheme, records, all_weeks, window_start, window_start + offset + 1)
+    prove rules.surely_uses_break(scheme, records, window_start + offset)
     prove told.next_return is some(day)
       and day == rules.first_day(scheme, window_start + offset + scheme.breaks.window)
   }

@@ -200,8 +200,8 @@ test "two early gaps leave later weeks unknown, and each verdict says why" with 
         Week of     Care  Earned  Verdict
         2026-12-06    5h   50.00  unknown: no hours or earnings for 2026-12-06..2026-12-07
         2026-12-13    7h   70.00  unknown: earlier unknown weeks may have used the break weeks
-        2026-12-20    7h   70.00  unknown: earlier unknown weeks may have used the break weeks
-        2026-12-27    7h   70.00  unknown: earlier unknown weeks may have used the break weeks
+        2026-12-20    7h   70.00  doesn't qualify: too few hours, with no break week to use
+        2026-12-27    7h   70.00  doesn't qualify: too few hours, with no break week to use
         2027-01-03   35h   70.00  doesn't qualify: earnings over the limit
 
       Away
@@ -217,10 +217,10 @@ test "two early gaps leave later weeks unknown, and each verdict says why" with 
       """
     expect output_of("status", saturday) == """
       Care
-        Weeks: 0 qualifying, 1 not qualifying, 4 unknown
+        Weeks: 0 qualifying, 3 not qualifying, 2 unknown
         Care this week: 35h recorded, which meets the 35h needed
         Earnings this week: 70.00 recorded, 20.00 over the limit
-        Break weeks left from 2027-01-10: 0 of 1 for certain, and up to 1 once the gaps are filled in
+        Break weeks left from 2027-01-10: 0 of 1
 
       Away
         Weeks: 2 qualifying, 1 not qualifying, 2 unknown

@@ -142,9 +142,27 @@ pub spec fn window_start(scheme: Scheme, week: Int) -> Int {
   max(week + 1 - scheme.breaks.window, 0)
 }
 
-// Counts the break weeks in from..to. One goes to each short week that isn't over a limit, for as
-// long as its window has one left.
-pub spec fn breaks_taken(
+spec fn needs_break(scheme: Scheme, records: Records, how: Certainty, week: Int) -> Bool {
+  is_short(scheme, records, how, week) and not is_over_a_limit(scheme, records, how.other(), week)
+}
+
+// Counts the break weeks in from..to, in a diary with no gaps. One goes to each week that needs it,
+// for as long as its window has one left.
+pub spec fn breaks_taken(scheme: Scheme, records: Records, from: Int, to: Int) -> Int {
+  decreases to
+  claim result >= 0
+
+  if to <= max(from, 0) { return 0 }
+
+  week = to - 1
+  takes_one = needs_break(scheme, records, :surely, week)
+    and breaks_taken(scheme, records, window_start(scheme, week), week) < scheme.breaks.allowed
+  breaks_taken(scheme, records, from, week) + Int(takes_one)
+}
+
+// Bounds that count in a diary with gaps, for a run that fits in one window. With several weeks in
+// doubt, there may be no way to fill them in that reaches the bound.
+pub spec fn breaks_bound(
   scheme: Scheme,
   records: Records,
   how: Certainty,
@@ -152,24 +170,26 @@ pub spec fn breaks_taken(
   to: Int,
 ) -> Int {
   decreases to
-  claim result >= 0
+  claim 0 <= result <= scheme.breaks.allowed
 
   if to <= max(from, 0) { return 0 }
 
   week = to - 1
-  takes_one = is_short(scheme, records, how, week)
-    and not is_over_a_limit(scheme, records, how.other(), week)
-    and breaks_taken(scheme, records, how.other(), window_start(scheme, week), week)
-      < scheme.breaks.allowed
-  breaks_taken(scheme, records, how, from, week) + Int(takes_one)
+  inside = breaks_bound(scheme, records, how, from, week)
+  before = breaks_bound(scheme, records, how.other(), window_start(scheme, week), from)
+  inside + Int(needs_break(scheme, records, how, week) and inside + before < scheme.breaks.allowed)
 }
 
 pub spec fn breaks_before(scheme: Scheme, records: Records, how: Certainty, week: Int) -> Int {
-  breaks_taken(scheme, records, how, window_start(scheme, week), week)
+  breaks_bound(scheme, records, how, window_start(scheme, week), week)
 }
 
 pub spec fn has_break_left(scheme: Scheme, records: Records, how: Certainty, week: Int) -> Bool {
   breaks_before(scheme, records, how.other(), week) < scheme.breaks.allowed
+}
+
+pub spec fn surely_uses_break(scheme: Scheme, records: Records, week: Int) -> Bool {
+  needs_break(scheme, records, :surely, week) and has_break_left(scheme, records, :surely, week)
 }
 
 pub spec fn is_out_of_breaks(scheme: Scheme, records: Records, how: Certainty, week: Int) -> Bool {

@@ -28,6 +28,7 @@ pub data Week {
   earns_too_much: Answer,
   is_away_too_long: Answer,
   has_break_left: Answer,
+  recent_breaks: List<Bounds>,  // those used in the 0, 1, 2… weeks before it, as far as its window
 }
 
 pub type Verdict = qualifies | break_week | lost | unknown
@@ -61,10 +62,22 @@ pub fn break_window(rule: BreakRule, earlier: [Week]) -> [Week] {
 }
 
 pub fn breaks_used(rule: BreakRule, earlier: [Week]) -> Bounds {
-  window = break_window(rule, earlier)
+  breaks_in_last(rule, earlier, break_window(rule, earlier).size)
+}
+
+// The break weeks used by the last `count` of the weeks. They're counted as a run, since two weeks
+// can surely have used one between them without either surely having done so.
+fn breaks_in_last(rule: BreakRule, weeks: [Week], count: Int) -> Bounds {
+  if count == 0 { return Bounds { least: 0, most: 0 } }
+
+  // The last week's window has two parts: the rest of the run, and some weeks before the run.
+  last = weeks[weeks.size - 1]
+  inside = last.recent_breaks[count - 1]
+  before = weeks[weeks.size - count].recent_breaks[min(rule.window, weeks.size) - count]
+  needs = last.needs_break()
   Bounds {
-    least: window.count(week => week.uses_break() == :yes),
-    most: window.count(week => week.uses_break() != :no),
+    least: inside.least + Int(needs == :yes and inside.least + before.most < rule.allowed),
+    most: inside.most + Int(needs != :no and inside.most + before.least < rule.allowed),
   }
 }
 
@@ -137,6 +150,7 @@ pub spec fn Week.follows_rules(self, scheme: Scheme, records: Records, number: I
     and @totals.is_complete() == rules.is_week_filled_in(scheme, records, number)
     and @answers_as_rules(scheme, records, :surely, number)
     and @answers_as_rules(scheme, records, :possibly, number)
+    and are_recent_breaks(@recent_breaks, scheme, records, number)
 }
 
 pub spec fn Week.answers_as_rules(
@@ -152,6 +166,16 @@ pub spec fn Week.answers_as_rules(
     and @has_break_left.holds(how) == rules.has_break_left(scheme, records, how, number)
 }
 
+spec fn Bounds.are_breaks_in(self, scheme: Scheme, records: Records, from: Int, to: Int) -> Bool {
+  @least == rules.breaks_bound(scheme, records, :surely, from, to)
+    and @most == rules.breaks_bound(scheme, records, :possibly, from, to)
+}
+
+spec fn are_recent_breaks(recent: [Bounds], scheme: Scheme, records: Records, number: Int) -> Bool {
+  recent.size == number - rules.window_start(scheme, number) + 1
+    and every count, used in recent { used.are_breaks_in(scheme, records, number - count, number) }
+}
+
 pub spec fn follow_rules(weeks: [Week], scheme: Scheme, records: Records) -> Bool {
   every number, week in weeks { week.follows_rules(scheme, records, number) }
 }
@@ -164,12 +188,22 @@ fn next_week(scheme: Scheme, records: Records, late_nights: LateNights, earlier:
 
   first: Day = scheme.start + 7 * earlier.size
   totals = add_up(scheme, records, first)
-  used = breaks_used(scheme.breaks, earlier)
+  recent_breaks = List.filled_by(
+    break_window(scheme.breaks, earlier).size + 1,
+    count => breaks_in_last(scheme.breaks, earlier, count),
+  )
+  used = recent_breaks[recent_breaks.size - 1]
   allowed = scheme.breaks.allowed
   spec number = earlier.size
-  proof counts_breaks(scheme, records, earlier, rules.window_start(scheme, number), number)
+  prove every count, each in recent_breaks {
+    each.are_breaks_in(scheme, records, number - count, number)
+  } by {
+    counts_breaks(scheme, records, earlier, count)
+  }
+
   prove used.least == rules.breaks_before(scheme, records, :surely, number)
   prove used.most == rules.breaks_before(scheme, records, :possibly, number)
+  proof rules.breaks_are_within_bounds(scheme, records, rules.window_start(scheme, number), number)
   prove used.least <= used.most
   prove every night in first..first + 7 {
     if rules.is_past_limit(scheme, records, :surely, night) {
@@ -186,6 +220,7 @@ fn next_week(scheme: Scheme, records: Records, late_nights: LateNights, earlier:
     earns_too_much: earns_too_much(scheme, first, totals),
     is_away_too_long: late_nights.fall_in_week(first),
     has_break_left: Answer.between(surely: used.most < allowed, possibly: used.least < allowed),
+    recent_breaks,
   }
 }
 
@@ -258,6 +293,9 @@ pub fn assess(scheme: Scheme, records: Records, today: Day) -> List<Week> {
   claim every end in 0..=result.size {
     result[max(end - scheme.breaks.window, 0)..end].count(week => week.verdict() == :break_week)
       <= scheme.breaks.allowed
+  } by {
+    break_weeks_were_taken(scheme, records, result, max(end - scheme.breaks.window, 0), end)
+    rules.keeps_to_breaks(scheme, records, max(end - scheme.breaks.window, 0), end)
   }
 
   late_nights = LateNights(scheme, records, today + 6)

@@ -24,6 +24,57 @@ pub proof fn nights_used_are_ordered(scheme: Scheme, records: Records, night: In
   if night > earliest_day { nights_used_are_ordered(scheme, records, night - 1) }
 }
 
+proof fn breaks_add_up(scheme: Scheme, records: Records, from: Int, middle: Int, to: Int) {
+  require 0 <= from <= middle <= to
+  decreases to
+  claim breaks_taken(scheme, records, from, to)
+    == breaks_taken(scheme, records, from, middle) + breaks_taken(scheme, records, middle, to)
+
+  if middle < to { breaks_add_up(scheme, records, from, middle, to - 1) }
+}
+
+pub proof fn keeps_to_breaks(scheme: Scheme, records: Records, from: Int, to: Int) {
+  require from >= max(to - scheme.breaks.window, 0)
+  decreases to
+  claim breaks_taken(scheme, records, from, to) <= scheme.breaks.allowed
+
+  if from < to {
+    keeps_to_breaks(scheme, records, from, to - 1)
+    breaks_add_up(scheme, records, window_start(scheme, to - 1), from, to - 1)
+  }
+}
+
+proof fn sure_need_is_possible(scheme: Scheme, records: Records, week: Int) {
+  claim if needs_break(scheme, records, :surely, week) {
+    needs_break(scheme, records, :possibly, week)
+  }
+
+  spec first = first_day(scheme, week)
+  prove hours_in_week(records, first) <= most_hours_in_week(records, first)
+  prove every night in first..first + 7 {
+    if is_past_limit(scheme, records, :surely, night) {
+      is_past_limit(scheme, records, :possibly, night)
+    }
+  } by {
+    nights_used_are_ordered(scheme, records, night)
+  }
+}
+
+pub proof fn breaks_are_within_bounds(scheme: Scheme, records: Records, from: Int, to: Int) {
+  require from >= max(to - scheme.breaks.window, 0)
+  decreases to
+  claim breaks_bound(scheme, records, :surely, from, to)
+    <= breaks_taken(scheme, records, from, to)
+    <= breaks_bound(scheme, records, :possibly, from, to)
+
+  if from < to {
+    sure_need_is_possible(scheme, records, to - 1)
+    breaks_are_within_bounds(scheme, records, from, to - 1)
+    breaks_are_within_bounds(scheme, records, window_start(scheme, to - 1), from)
+    breaks_add_up(scheme, records, window_start(scheme, to - 1), from, to - 1)
+  }
+}
+
 // With no entry missing, "surely" and "possibly" give the same answers.
 
 pub proof fn full_diary_has_certain_nights(scheme: Scheme, records: Records, night: Int) {
@@ -33,6 +84,12 @@ pub proof fn full_diary_has_certain_nights(scheme: Scheme, records: Records, nig
     == nights_used(scheme, records, :possibly, night)
 
   if night > earliest_day { full_diary_has_certain_nights(scheme, records, night - 1) }
+}
+
+pub proof fn full_week_has_certain_hours(scheme: Scheme, records: Records, week: Int) {
+  claim if is_week_filled_in(scheme, records, week) {
+    is_short(scheme, records, :surely, week) == is_short(scheme, records, :possibly, week)
+  }
 }
 
 pub proof fn full_week_is_certain(scheme: Scheme, records: Records, week: Int) {
@@ -57,43 +114,13 @@ pub proof fn full_week_is_certain(scheme: Scheme, records: Records, week: Int) {
 pub proof fn full_diary_has_certain_breaks(scheme: Scheme, records: Records, from: Int, to: Int) {
   require has_no_gaps(scheme, records, first_day(scheme, to))
   decreases to
-  claim breaks_taken(scheme, records, :surely, from, to)
-    == breaks_taken(scheme, records, :possibly, from, to)
+  claim breaks_bound(scheme, records, :surely, from, to)
+    == breaks_bound(scheme, records, :possibly, from, to)
 
-  if to > 0 {
+  if to > max(from, 0) {
     full_week_is_certain(scheme, records, to - 1)
     full_diary_has_certain_breaks(scheme, records, from, to - 1)
-    full_diary_has_certain_breaks(scheme, records, window_start(scheme, to - 1), to - 1)
-  }
-}
-
-pub proof fn full_diary_keeps_to_breaks(scheme: Scheme, records: Records, from: Int, to: Int) {
-  require has_no_gaps(scheme, records, first_day(scheme, to)),
-    from >= max(to - scheme.breaks.window, 0)
-  decreases to
-  claim breaks_taken(scheme, records, :surely, from, to) <= scheme.breaks.allowed
-
-  if to > from {
-    full_diary_keeps_to_breaks(scheme, records, from, to - 1)
-    full_diary_has_certain_breaks(scheme, records, window_start(scheme, to - 1), to - 1)
-    fewer_weeks_take_no_more(scheme, records, window_start(scheme, to - 1), from, to - 1)
-  }
-}
-
-proof fn fewer_weeks_take_no_more(
-  scheme: Scheme,
-  records: Records,
-  from: Int,
-  later: Int,
-  to: Int,
-) {
-  require from <= later
-  decreases to
-  claim breaks_taken(scheme, records, :surely, later, to)
-    <= breaks_taken(scheme, records, :surely, from, to)
-
-  if to > 0 {
-    fewer_weeks_take_no_more(scheme, records, from, later, to - 1)
+    full_diary_has_certain_breaks(scheme, records, window_start(scheme, to - 1), from)
   }
 }
 
@@ -187,15 +214,15 @@ pub proof fn limits_narrow(scheme: Scheme, records: Records, fuller: Records, we
 pub proof fn breaks_narrow(scheme: Scheme, records: Records, fuller: Records, from: Int, to: Int) {
   require fills_gaps(scheme, records, fuller)
   decreases to
-  claim breaks_taken(scheme, records, :surely, from, to)
-    <= breaks_taken(scheme, fuller, :surely, from, to)
-  claim breaks_taken(scheme, fuller, :possibly, from, to)
-    <= breaks_taken(scheme, records, :possibly, from, to)
+  claim breaks_bound(scheme, records, :surely, from, to)
+    <= breaks_bound(scheme, fuller, :surely, from, to)
+  claim breaks_bound(scheme, fuller, :possibly, from, to)
+    <= breaks_bound(scheme, records, :possibly, from, to)
 
-  if to > 0 {
+  if to > max(from, 0) {
     hours_narrow(scheme, records, fuller, to - 1)
     limits_narrow(scheme, records, fuller, to - 1)
     breaks_narrow(scheme, records, fuller, from, to - 1)
-    breaks_narrow(scheme, records, fuller, window_start(scheme, to - 1), to - 1)
+    breaks_narrow(scheme, records, fuller, window_start(scheme, to - 1), from)
   }
 }
