@@ -301,6 +301,16 @@ test "a change stays on the list until it's reported" with scenarios {
   })
 }
 
+test "a report keeps its date, unless she gives another" with scenarios {
+  with_tool(() => {
+    _ = output_of("add 2026-12-01 --nights hospital")
+    _ = output_of("reported 1 --on 2026-12-03")
+    expect output_of("reported 1").ends_with("reported 2026-12-03")
+    expect output_of("changes --all").contains("reported 2026-12-03")
+    expect output_of("reported 1 --on 2026-12-04").ends_with("reported 2026-12-04")
+  })
+}
+
 test "a week that a forgotten day can't make up is listed as short" with scenarios {
   with_tool(() => {
     _ = output_of("add 2026-12-13..2026-12-18 --hours 1")
