@@ -195,6 +195,14 @@ spec fn closes(command: Command, number: Int) -> Bool {
   }
 }
 
+spec fn corrects_report(command: Command, number: Int) -> Bool {
+  match command {
+    :reopen(named) => named == number
+    :reported(named, report) => named == number and report.on is not none
+    else => false
+  }
+}
+
 pub fn run(edit saved: Saved, conditions: [Scheme], command: Command, today: Day) -> Text {
   // Whatever the command, no change is lost or has its deadline put off, and an open one stays open
   // unless she closes it by its number.
@@ -223,6 +231,13 @@ pub fn run(edit saved: Saved, conditions: [Scheme], command: Command, today: Day
     if item.state is :reported(_) {
       (old saved.changes.items).get(i)?.state == item.state
         or command is :reported(named, _) and named == i + 1
+    }
+  }
+
+  // A report keeps its date, unless she takes the report back or gives another date for it.
+  claim every i, item in old saved.changes.items {
+    if item.state is :reported(_) and not corrects_report(command, i + 1) {
+      saved.changes.items[i].state == item.state
     }
   }
 
