@@ -50,7 +50,7 @@ The last command prints this. Leave out `--today` to use the real date.
 | `weeks [--from DATE]` | Shows which weeks qualify, and what an unknown week is missing. |
 | `absences` | Shows which stays count as one. |
 | `changes [--all]` | Lists what's unreported, or every change. |
-| `reported N [--on DATE]` | Records that you've reported change N. |
+| `reported N [--on DATE]` | Records that you've reported change N. If that's already recorded, only `--on` alters its date. |
 | `dismiss N` | Closes a change that came from a mistake. It's refused while the diary still shows the change. |
 | `reopen N` | Puts a change back on the list. |
 
@@ -99,7 +99,7 @@ Proved, starting from the conditions as they were read and what the diary says a
 - The true numbers of break weeks and nights left are in the ranges that are worked out, whatever the missing entries turn out to say. With none missing, each range is one number.
 - A break week is said to come back when the oldest that was surely used leaves the window. The count of nights is said to start afresh once the last night that may have been away is too far back to link.
 - After any command that succeeds, every reportable change that the entries show is open or reported, with a deadline no later than the scheme gives it. No change or deadline is made up. One that began in a gap can only be dated from what's recorded.
-- No command removes a change or puts off its deadline. It stays open until `reported` or `dismiss` names it, and only `reported` marks it as reported.
+- No command removes a change or puts off its deadline. It stays open until `reported` or `dismiss` names it, and only `reported` marks it as reported. A report keeps its date until `reopen` or `reported --on` names it.
 - Only `add` and `remove` alter the entries, and every write goes through one function.
 
 These proofs judge the code by a separate statement of the rules, most of it in src/rules.stet. They cover the commands that finish, and don't rule out a crash.

@@ -68,14 +68,22 @@ pub fn Checklist.item(self, number: Int) -> Item {
   @items[number - 1]
 }
 
-pub fn Checklist.mark_reported(edit self, number: Int, on: time.Date, today: time.Date) {
+// Without a date, a new report is today's, and one that was already recorded keeps its own.
+pub fn Checklist.mark_reported(edit self, number: Int, on: time.Date?, today: time.Date) {
   claim only_alters(old @items, @items, number)
-  claim succeeds == (1 <= number <= @items.size and on <= today)
-  claim if succeeds { @items[number - 1].state == :reported(on) } else { @items == old @items }
+  claim succeeds == (1 <= number <= @items.size and (on else today) <= today)
+  claim if fails or on is none and (old @items)[number - 1].state is :reported(_) {
+    @items == old @items
+  } else {
+    @items[number - 1].state == :reported(on else today)
+  }
 
   item = @item(number)
-  if on > today { fail Refusal.in_future }
-  @items[number - 1] = Item { ..item, state: :reported(on) }
+  if on is none and item.state is :reported(_) { return }
+
+  date = on else today
+  if date > today { fail Refusal.in_future }
+  @items[number - 1] = Item { ..item, state: :reported(date) }
 }
 
 // Closes a change that came from a mistake which has since been corrected.

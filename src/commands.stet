@@ -153,7 +153,7 @@ fn apply(edit saved: Saved, conditions: [Scheme], command: Command, today: Day) 
     :add(days, additions) => add(edit saved.diary, days, additions, today)
     :remove(number) => "Removed entry {number}, {views.entry(saved.diary.remove(number))}\n"
     :reported(number, report) => {
-      saved.changes.mark_reported(number, report.on else date_of(today), date_of(today))
+      saved.changes.mark_reported(number, report.on, date_of(today))
       change_views.summary(saved.changes, number, today)
     }
     :dismiss(number) => {
