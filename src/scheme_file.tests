@@ -42,6 +42,11 @@ test "a file from a Windows editor is read" {
   expect parse("\u{FEFF}" + text.replace("\n", "\r\n")) == parse(text)
 }
 
+test "a comment that ends in a pasted line break doesn't swallow the next condition" {
+  scheme = parse(heading + "min hours = 35  # a week\u{2028}max earnings = 196")[0]
+  expect scheme.max_earnings == 196
+}
+
 test "a new earnings limit leaves earlier weeks alone" {
   scheme = parse(
     heading + """
