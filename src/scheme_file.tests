@@ -47,6 +47,30 @@ test "a comment that ends in a pasted line break doesn't swallow the next condit
   expect scheme.max_earnings == 196
 }
 
+// These are the breaks that Unicode's line breaking algorithm calls mandatory.
+table LineEnd         | written: Str {
+  line_feed           | "\n"
+  windows             | "\r\n"
+  carriage_return     | "\r"
+  vertical_tab        | "\u{B}"
+  form_feed           | "\u{C}"
+  next_line           | "\u{85}"
+  line_separator      | "\u{2028}"
+  paragraph_separator | "\u{2029}"
+}
+
+test "every line is read and counted, however the lines end" (endings: [(Bool, LineEnd); 6]) {
+  plain = heading + "min hours = 35\nmax earnings = 196\nplaces = hospital"
+  var pasted = ""
+  for index, line in plain.lines() {
+    (has_comment, end) = endings[index]
+    pasted += "{line}{if has_comment { " # a note" } else { "" }}{end.written}"
+  }
+
+  expect parse(pasted) == parse(plain)
+  expect parse(pasted + "max nights = 28") fails Mistake { line: 7, .. }
+}
+
 test "a new earnings limit leaves earlier weeks alone" {
   scheme = parse(
     heading + """
