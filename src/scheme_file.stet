@@ -18,9 +18,19 @@ type Notice = within(Count) | not_needed
 // Capitals and spacing don't matter.
 fn tidy(text: Str) -> Text { unicode.trim(text).lower_ascii().words().list().join(" ") }
 
+// Pasted text can have any of Unicode's line breaks, and a comment has to stop at each of them.
+fn split_lines(text: Str) -> List<Text> {
+  var plain = text.replace("\r\n", "\n")
+  for line_break in ["\r", "\u{B}", "\u{C}", "\u{85}", "\u{2028}", "\u{2029}"] {
+    plain = plain.replace(line_break, "\n")
+  }
+
+  plain.lines().map(line => copy line)
+}
+
 fn split_sections(text: Str) -> List<Section> {
   var sections = List<Section>()
-  for index, whole_line in text.trim_prefix("\u{FEFF}").lines() {
+  for index, whole_line in split_lines(text.trim_prefix("\u{FEFF}")) {
     line = index + 1
     content = unicode.trim(whole_line.cut('#').0)
     if content.is_empty() { continue }
