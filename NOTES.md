@@ -1,7 +1,11 @@
 # Notes
 
 ## Open questions
-None.
+1. **Which deadline should a change have if it may have begun in a gap?** It's dated from the first entries that show it, with no warning. With a night at home on 30 November, nothing until hospital on 20 December, and 14 days to report, the list says 3 January. If he went in on 1 December, it was 15 December. The alternatives are to mark such a deadline as "or earlier", or to give the earliest possible one, which could say OVERDUE when it isn't.
+2. **Should unrecorded nights before a scheme's first week count as missing?** They count as spent at home. So a first week in hospital qualifies, and is lost once the four weeks in hospital before it are entered. If the limit was passed before the first week, that isn't listed either. The alternative is to leave early weeks with a night away unknown until she enters the nights before them.
+3. **Should a week wait for her to say that it had no extra pay?** It doesn't, so a bonus entered later can lose a week that qualified. The alternative is another entry every week.
+4. **May a change leave the list without being reported?** SPEC.md says no, but `dismiss` closes one that the diary no longer shows. That's meant for typing mistakes, and also lets her close a real change after deleting its scheme or moving `first week` past it. The alternatives are to allow it only after a corrected entry, or to drop it.
+5. **Should correcting the conditions correct the list?** If `14 days` is mistyped as `1 day` for one command, the early deadlines stay for good. Any edit to a scheme's name, even a capital, lists its reported changes again. Both err toward reporting. The alternative is for the list to follow the conditions, so that an edit could put a deadline off.
 
 ## Rules that must always hold
 1. A week with missing entries is shown as unknown, and is never assumed to qualify.
@@ -18,7 +22,7 @@ None.
 - A week needs an entry for every day, but only of the kinds that its scheme has a condition on. `--extra` doesn't stand in for `--earned`.
 - A week with a missing entry is unknown even if it's already over a limit. That's shown beside it, and the change is listed at once.
 - A week with hours missing is listed as short once 24 hours on each missing day couldn't make it up.
-- A full week is unknown too if earlier gaps may have used its break week, or linked its nights past the limit. This errs toward unknown.
+- A full week is unknown too if earlier gaps may have used its break week, or linked its nights past the limit. With several weeks in doubt, this errs toward unknown.
 - Break weeks go to the earliest short weeks.
 - A break week excuses only a shortfall in care hours. It doesn't excuse earnings or nights over their limits, and a week that's lost to those uses no break week.
 - Before a scheme's first week, no break weeks were used. Nights away from then that are in the diary count toward a linked absence, and nights that aren't in it don't. They aren't missing entries under rule 2, so entering one later can change a verdict, as can extra pay.

@@ -58,7 +58,7 @@ One `add` can take several of its options. To correct days that already have an 
 
 With `--replace`, the amount of `--extra` takes the place of all extra pay entered earlier for those days, and 0 clears it. Other days keep their shares, and a later `--extra` without `--replace` adds on top.
 
-The files are schemes.txt and diary.json in the current folder, unless `--schemes` or `--diary` names another. The exit code is 1 if a command was refused, and 2 for a bad command line or file.
+The files are schemes.txt and diary.json in the current folder, unless `--schemes` or `--diary` names another. The exit code is 1 if a command was refused, and 2 for a bad command line or file. A command saves before it prints, so it has taken effect even if its output is lost.
 
 ## The conditions
 
@@ -91,14 +91,14 @@ Proved, for each entry:
 Proved, starting from the conditions as they were read and what the diary says about each day:
 
 - Every week is judged, from a scheme's first to today's. It's unknown if any of its days lacks an entry that the scheme needs, and never if it and all earlier weeks are filled in.
-- A week that's filled in qualifies if it meets every condition, or is only short of hours and has a break week left, unless earlier gaps leave that in doubt. It's lost exactly when it surely fails a condition.
+- A week that's filled in qualifies if it meets every condition, or is only short of hours and has a break week left, unless earlier gaps leave that in doubt. It's only lost if it surely fails a condition. It's always lost if what's recorded is over a limit, or if it's short with no break week left and no earlier gaps.
 - A week never qualifies with a night past the limit, with earnings over the limit that's in force on its first day, or with too few recorded hours unless it's a break week.
 - A verdict other than unknown stands, whatever the missing entries turn out to say. A correction, a removal, extra pay, or a night away from before the scheme's first week can still change it.
 - No run of weeks has more break weeks than the scheme allows.
 - Each night away is counted exactly once in a scheme's absences, and stays are linked exactly when they're close enough.
 - The true numbers of break weeks and nights left are in the ranges that are worked out, whatever the missing entries turn out to say. With none missing, each range is one number.
 - A break week is said to come back when the oldest that was surely used leaves the window. The count of nights is said to start afresh once the last night that may have been away is too far back to link.
-- After any command that succeeds, every reportable change that the entries show is open or reported, with a deadline no later than the scheme gives it. No change or deadline is made up. One that began in a gap can only be dated from what's recorded.
+- After any command that succeeds, every reportable change that the entries show is open or reported, with a deadline no later than the scheme gives it. Each comes from the entries, though a stay or a run of weeks that carries on after a gap is listed as a new one. One that began in a gap is dated from what's recorded, so **its real deadline may be earlier than the one shown.**
 - No command removes a change or puts off its deadline. It stays open until `reported` or `dismiss` names it, and only `reported` marks it as reported. A report keeps its date until `reopen` or `reported --on` names it.
 - Only `add` and `remove` alter the entries, and every write goes through one function.
 
@@ -107,6 +107,7 @@ These proofs judge the code by a separate statement of the rules, most of it in 
 Only tested:
 
 - That those rules are the ones that were meant. Verdicts and leeway are compared with a plain model, with and without missing entries, and so are the changes in a full diary.
+- That gaps leave no more in doubt than they have to. A lapse is listed once no missing entry in its week could undo it, and one forgotten day leaves unknown only the weeks that depend on it. With several weeks in doubt, the range of break weeks can be too wide, which can leave a week unknown or hold back "no break week left".
 - Reading the command line, the conditions and the saved diary, including which kinds of change a scheme asks to be told of.
 - Handing each command's options and today's date to the proved code, and all that's printed. The printed weeks, leeway and changes are compared with the same model.
 - That a refused command saves nothing, and that the diary survives a crash, a power cut or two commands at once.
