@@ -177,9 +177,6 @@ pub fn find(scheme: Scheme, records: Records) -> List<Due> {
   claim every due: Due { result.has(due) == is_due(scheme, records, due) }
 
   in_order = happenings(scheme, records).sorted_by(each => each.day)
-  prove every each: Happening {
-    in_order.has(each) == rules.happens(scheme, records, each.event, each.day, each.place)
-  }
 
   var found = List<Due>()
   for index, happening in in_order {

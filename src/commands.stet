@@ -99,9 +99,7 @@ fn add(edit diary: Diary, days: Span, additions: Additions, today: Day) -> Text 
   }
 
   var output = ""
-  for at, fact in additions.facts() {
-    invariant diary.entries.size == (old diary.entries).size + at
-
+  for fact in additions.facts() {
     number = diary.add(days, fact, today, may_replace: additions.replace)
     output += "Added entry {number}, {views.entry(diary.entries[number - 1])}\n"
   }

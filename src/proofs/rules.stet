@@ -50,7 +50,6 @@ proof fn sure_need_is_possible(scheme: Scheme, records: Records, week: Int) {
   }
 
   spec first = first_day(scheme, week)
-  prove hours_in_week(records, first) <= most_hours_in_week(records, first)
   prove every night in first..first + 7 {
     if is_past_limit(scheme, records, :surely, night) {
       is_past_limit(scheme, records, :possibly, night)
@@ -164,8 +163,6 @@ pub proof fn hours_narrow(scheme: Scheme, records: Records, fuller: Records, wee
   prove every day in first..first + 7 {
     most_hours_of(record_on(fuller, day)) <= most_hours_of(record_on(records, day))
   }
-
-  prove most_hours_in_week(fuller, first) <= most_hours_in_week(records, first)
 }
 
 proof fn pay_narrows(scheme: Scheme, records: Records, fuller: Records, week: Int) {

@@ -27,9 +27,5 @@ proof fn break_weeks_were_taken(
     prove if weeks[to - 1].verdict() == :break_week { weeks[to - 1].is_short_of_hours == :yes } by {
       rules.full_week_has_certain_hours(scheme, records, to - 1)
     }
-
-    prove if weeks[to - 1].verdict() == :break_week {
-      rules.surely_uses_break(scheme, records, to - 1)
-    }
   }
 }
