@@ -371,6 +371,142 @@ test "a change outlasts its entry and its scheme, until it's dismissed" with sce
   })
 }
 
+const attendance_scheme = """
+  [Attendance]
+  first week = 2026-11-30
+  places = hospital
+  report changes = 14 days
+  """
+
+// Starts with these conditions, and with what `add` makes of each of the entries.
+fn with_diary(conditions: Str, entries: [Str], scene: fn()) {
+  with_tool(() => {
+    write_file("schemes.txt", conditions)
+    for entry in entries { _ = output_of("add {entry}") }
+    scene()
+  })
+}
+
+test "a stay that may have begun in a gap has a warning, which follows the entries" with scenarios {
+  today = "2026-12-21"
+  with_diary(attendance_scheme, ["2026-11-30 --nights home"], () => {
+    expect output_of("add 2026-12-20 --nights hospital", today) == """
+      Added entry 2, 2026-12-20: 1 night in hospital
+
+      To report
+        No.  Deadline                  Scheme      Change
+          1  2027-01-03  13 days left  Attendance  a stay in hospital began on 2026-12-20 (entries are missing: may be due as early as 2026-12-15)
+      """
+    expect output_of("add 2026-12-19 --nights home", today) == """
+      Added entry 3, 2026-12-19: 1 night at home
+
+      To report
+        No.  Deadline                  Scheme      Change
+          1  2027-01-03  13 days left  Attendance  a stay in hospital began on 2026-12-20
+      """
+
+    expect output_of("remove 3", today).ends_with("as early as 2026-12-15)")
+    _ = output_of("add 2026-12-10 --nights holiday", today)
+    for command in ["status", "changes", "changes --all"] {
+      expect output_of(command, today).ends_with("as early as 2026-12-25)")
+    }
+  })
+}
+
+test "only an open change has a warning, and only in a list" with scenarios {
+  with_diary(attendance_scheme, ["2026-12-26 --nights hospital"], () => {
+    change = "Change 1 for Attendance, a stay in hospital began on 2026-12-26"
+    expect output_of("reported 1") == "{change}: reported 2027-01-08"
+    expect output_of("changes --all").ends_with("began on 2026-12-26")
+    expect output_of("reopen 1") == "{change}: 1 day left"
+    expect output_of("changes").ends_with("as early as 2026-12-14)")
+  })
+}
+
+test "a warning uses today's time to report, and has to beat the listed deadline" with scenarios {
+  (days, ending) = each((16, "as early as 2027-01-02)"), (17, "began on 2026-12-20"))
+  entries: List<Str> = ["2026-12-16 --nights home", "2026-12-20 --nights hospital"]
+  with_diary(attendance_scheme, entries, () => {
+    write_file("schemes.txt", "{attendance_scheme}\nreport stay start = {days} days")
+    listed = output_of("changes")
+    expect listed.contains("1  2027-01-03  OVERDUE") and listed.ends_with(ending)
+  })
+}
+
+const carer_scheme = """
+  [Carer]
+  first week = 2026-11-01
+  min hours = 35
+  break weeks = 1 in 26
+  """
+
+test "a change in hours or earnings may date from the undecided weeks before it" with scenarios {
+  entries: List<Str> = [
+    "2026-11-01..2026-11-06 --hours 6",
+    "2026-11-01..2026-11-14 --earned 300",
+    "2026-11-22..2026-12-05 --hours 1",
+    "2026-11-22..2026-11-28 --earned 250",
+    "2026-12-06..2026-12-12 --earned 100",
+    "2026-12-13..2026-12-19 --hours 6",
+  ]
+  with_diary("{carer_scheme}\nmax earnings = 196.00\nreport changes = 28 days", entries, () => {
+    expect output_of("changes", "2026-12-20") == """
+      No.  Deadline                  Scheme  Change
+        1  2026-12-20  DUE TODAY     Carer   too few care hours from the week of 2026-11-22 (entries are missing: may be due as early as 2026-12-06)
+        2  2026-12-20  DUE TODAY     Carer   earnings over the limit from the week of 2026-11-22 (entries are missing: may be due as early as 2026-12-13)
+        3  2027-01-03  14 days left  Carer   earnings within the limit from the week of 2026-12-06 (entries are missing: may be due as early as 2026-12-27)
+        4  2027-01-10  21 days left  Carer   enough care hours again from the week of 2026-12-13 (entries are missing: may be due as early as 2027-01-03)
+      """
+  })
+}
+
+test "the break weeks may have run out in the undecided weeks before" with scenarios {
+  conditions = "{carer_scheme}\nreport changes = never\nreport breaks used up = 21 days"
+  entries: List<Str> = [
+    "2026-11-01..2026-11-07 --hours 0",
+    "2026-11-08..2026-11-14 --hours 5",
+    "2026-11-29..2026-12-05 --hours 0",
+  ]
+  with_diary(conditions, entries, () => {
+    expect output_of("changes", "2026-12-07") == """
+      No.  Deadline                  Scheme  Change
+        1  2026-12-20  13 days left  Carer   no break week left for the week of 2026-11-29 (entries are missing: may be due as early as 2026-12-06)
+      """
+  })
+}
+
+const limited_scheme = attendance_scheme + "\nmax nights away = 7\nlink within = 7 days"
+
+test "unrecorded nights may have passed the limit sooner" with scenarios {
+  entries: List<Str> = [
+    "2026-11-20 --nights home",
+    "2026-12-03..2026-12-06 --nights hospital",
+    "2026-12-09..2026-12-10 --nights home",
+    "2026-12-11..2026-12-16 --nights hospital",
+  ]
+  with_diary(limited_scheme, entries, () => {
+    expect output_of("changes", "2026-12-17") == """
+      No.  Deadline                  Scheme      Change
+        1  2026-12-17  DUE TODAY     Attendance  a stay in hospital began on 2026-12-03 (entries are missing: may be due as early as 2026-12-14)
+        2  2026-12-21  4 days left   Attendance  a stay in hospital ended on 2026-12-07
+        3  2026-12-25  8 days left   Attendance  a stay in hospital began on 2026-12-11
+        4  2026-12-28  11 days left  Attendance  nights away passed the limit on 2026-12-14 (entries are missing: may be due as early as 2026-12-21)
+      """
+  })
+}
+
+test "a link to a stay before the first week dates a warning from that week" with scenarios {
+  entries: List<Str> = [
+    "2026-11-15..2026-11-28 --nights hospital",
+    "2026-12-20..2026-12-27 --nights hospital",
+  ]
+  with_diary(limited_scheme, entries, () => {
+    expect output_of("changes").ends_with(
+      "passed the limit on 2026-12-27 (entries are missing: may be due as early as 2026-12-14)"
+    )
+  })
+}
+
 const earnings_scheme = """
   [Carer]
   first week = 2027-01-03
