@@ -1,6 +1,7 @@
 import random
+import time
 import ./diary { DayRecord }
-import ./model { Life }
+import ./model { Life, ToReport }
 import ./scheme_file
 
 // There are only six days, so that entries often overlap.
@@ -63,11 +64,13 @@ test "a correction sets just the kinds and days that it names, and removing it u
   expect saved.diary.records() == before
 }
 
-// What a command prints on the day after a life that's recorded in full.
-fn printed_for(life: Life, command: Command) -> Text {
-  var saved = Saved { diary: Diary { entries: life.entries() }, changes: checklist.Checklist() }
+// What a command prints on the day after a life, with these entries for it.
+fn printed_with(life: Life, take entries: List<Entry>, command: Command) -> Text {
+  var saved = Saved { diary: Diary { entries }, changes: checklist.Checklist() }
   run(edit saved, scheme_file.parse(life.conditions()), command, life.days.size)
 }
+
+fn printed_for(life: Life, command: Command) -> Text { printed_with(life, life.entries(), command) }
 
 test "the model's changes are printed once each, with the nearest deadline first" (seed: u64) {
   var rng = random.new(seed)
@@ -79,7 +82,8 @@ test "the model's changes are printed once each, with the nearest deadline first
   expect rows.map(row => row.first_bytes(10)).is_sorted()
   for change in expected {
     expect rows.count(
-      row => row.starts_with("{change.deadline} ") and row.ends_with(" M {change.words}")
+      row => row.starts_with("{change.deadline} ")
+        and row.ends_with(" M {change.kind} {date_of(change.day)}")
     ) == 1
   }
 }
@@ -116,4 +120,44 @@ test "the model's verdicts and leeway are what's printed" (seed: u64) {
   expect status.contains(
     "Break weeks left from 1970-02-26: {life.breaks_left()} of {life.breaks}\n"
   ) == (life.breaks > 0)
+}
+
+data Row { change: ToReport, warning: time.Date? }
+
+fn date_in(text: Str) -> time.Date { time.Date.parse(text) else panic("expected a date") }
+
+fn read_row(line: Str) -> Row {
+  (plain, warning) = line.cut_text(" (entries are missing: may be due as early as ")
+  (kind, some(date)) =
+    (plain.cut_text("  M  ").1 else "").trim().cut_last(' ') else panic("expected a change")
+  deadline = date_in(plain.words().list()[1])
+  Row {
+    change: ToReport { kind, day: date_in(date).day_number(), deadline },
+    warning: warning.map(rest => date_in(rest.trim_suffix(")"))),
+  }
+}
+
+fn listed_with(life: Life, take entries: List<Entry>) -> List<Row> {
+  printed_with(life, entries, :changes(Listing { all: false }))
+    .lines()[1..]
+    .map(line => read_row(line))
+}
+
+test "no change is truly due before the earliest date that's printed for it" (seed: u64) {
+  var rng = random.new(seed)
+  life = Life(edit rng)
+  rows = listed_with(life, life.forgetting_runs(edit rng))
+  for row in rows {
+    // A stay's end is dated from its last recorded night, so the true one may still be to come.
+    if row.change.kind.ends_with("ended on") {
+      expect life.changes().any(each => each.kind == row.change.kind and each.day >= row.change.day)
+      continue
+    }
+
+    truth = life.beginning_of(row.change) else panic("the change is made up")
+    continues_another = rows.any(
+      other => other.change.kind == truth.kind and truth.day <= other.change.day < row.change.day
+    )
+    expect continues_another or truth.deadline >= (row.warning else row.change.deadline)
+  }
 }

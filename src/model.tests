@@ -2,7 +2,7 @@
 // program's rules.
 import random
 import time
-import ./diary { Amount, Entry, Place }
+import ./diary { Amount, Entry, Fact, Place }
 import ./fixtures { entry }
 import ./schemes { BreakRule, Scheme }
 import ./weeks { Verdict }
@@ -137,13 +137,11 @@ pub fn Life.conditions(self) -> Text {
     """
 }
 
-pub data ToReport { deadline: time.Date, words: Text }
+// `kind` is the change's words without their date.
+pub data ToReport { kind: Text, day: Int, deadline: time.Date }
 
-fn to_report(words: Str, day: Int, days_allowed: Int) -> ToReport {
-  ToReport {
-    deadline: time.Date.from_day_number(day + days_allowed),
-    words: "{words} {time.Date.from_day_number(day)}",
-  }
+fn to_report(kind: Str, day: Int, days_allowed: Int) -> ToReport {
+  ToReport { kind, day, deadline: time.Date.from_day_number(day + days_allowed) }
 }
 
 table stay_words(place: Place) -> Str? {
@@ -208,4 +206,28 @@ pub fn Life.forgetting_hours(self, day: Int) -> (List<Entry>, Life, Life) {
   worst.days[day].hours = 0
   best.days[day].hours = 24
   (@entries().filter(each => each.days.first != day or each.fact is not :hours(_)), worst, best)
+}
+
+// The entries for this life if she forgets a few runs of days, each for one kind of entry.
+pub fn Life.forgetting_runs(self, edit rng: random.Rng) -> List<Entry> {
+  var entries = @entries()
+  for _ in 0..8 {
+    first = rng.below(@days.size)
+    end = first + 1 + rng.below(9)
+    kind = rng.below(3)
+    entries.retain(each => not (first <= each.days.first < end and kind_of(each.fact) == kind))
+  }
+
+  entries
+}
+
+table kind_of(fact: Fact) -> Int {
+  :hours(_)  => 0
+  :nights(_) => 1
+  else       => 2
+}
+
+// When the stay, the time past the limit or the run of weeks that `change` falls in truly began.
+pub fn Life.beginning_of(self, change: ToReport) -> ToReport? {
+  @changes().last_where(each => each.kind == change.kind and each.day <= change.day)
 }
