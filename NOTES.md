@@ -1,11 +1,10 @@
 # Notes
 
 ## Open questions
-1. **Which deadline should a change have if it may have begun in a gap?** It's dated from the first entries that show it, with no warning. With a night at home on 30 November, nothing until hospital on 20 December, and 14 days to report, the list says 3 January. If he went in on 1 December, it was 15 December. The alternatives are to mark such a deadline as "or earlier", or to give the earliest possible one, which could say OVERDUE when it isn't.
-2. **Should unrecorded nights before a scheme's first week count as missing?** They count as spent at home. So a first week in hospital qualifies, and is lost once the four weeks in hospital before it are entered. If the limit was passed before the first week, that isn't listed either. The alternative is to leave early weeks with a night away unknown until she enters the nights before them.
-3. **Should a week wait for her to say that it had no extra pay?** It doesn't, so a bonus entered later can lose a week that qualified. The alternative is another entry every week.
-4. **May a change leave the list without being reported?** SPEC.md says no, but `dismiss` closes one that the diary no longer shows. That's meant for typing mistakes, and also lets her close a real change after deleting its scheme or moving `first week` past it. The alternatives are to allow it only after a corrected entry, or to drop it.
-5. **Should correcting the conditions correct the list?** If `14 days` is mistyped as `1 day` for one command, the early deadlines stay for good. Any edit to a scheme's name, even a capital, lists its reported changes again. Both err toward reporting. The alternative is for the list to follow the conditions, so that an edit could put a deadline off.
+1. **Should unrecorded nights before a scheme's first week count as missing?** They count as spent at home. So a first week in hospital qualifies, and is lost once the four weeks in hospital before it are entered. If the limit was passed before the first week, that isn't listed either. The alternative is to leave early weeks with a night away unknown until she enters the nights before them.
+2. **Should a week wait for her to say that it had no extra pay?** It doesn't, so a bonus entered later can lose a week that qualified. The alternative is another entry every week.
+3. **May a change leave the list without being reported?** SPEC.md says no, but `dismiss` closes one that the diary no longer shows. That's meant for typing mistakes, and also lets her close a real change after deleting its scheme or moving `first week` past it. The alternatives are to allow it only after a corrected entry, or to drop it.
+4. **Should correcting the conditions correct the list?** If `14 days` is mistyped as `1 day` for one command, the early deadlines stay for good. Any edit to a scheme's name, even a capital, lists its reported changes again. Both err toward reporting. The alternative is for the list to follow the conditions, so that an edit could put a deadline off.
 
 ## Rules that must always hold
 1. A week with missing entries is shown as unknown, and is never assumed to qualify.
@@ -17,12 +16,14 @@
 7. A crash, or a second command at the same time, never loses what I've recorded.
 8. After a correction, the named days hold just what I entered for that kind, whatever they held before.
 9. A correction alters no other day and no other kind of entry, and removing it undoes it.
+10. However I fill in missing entries, an open change never turns out to be due before the earliest date shown for it, unless it proves to continue an earlier change.
+11. With no entry missing, there's no warning of an earlier deadline.
 
 ## Other rules
 - A week needs an entry for every day, but only of the kinds that its scheme has a condition on. `--extra` doesn't stand in for `--earned`.
 - A week with a missing entry is unknown even if it's already over a limit. That's shown beside it, and the change is listed at once.
 - A week with hours missing is listed as short once 24 hours on each missing day couldn't make it up.
-- A full week is unknown too if earlier gaps may have used its break week, or linked its nights past the limit. With several weeks in doubt, this errs toward unknown.
+- A full week is unknown too if earlier gaps may have used its break week, or linked its nights past the limit. With several weeks in doubt, this errs toward unknown, and a warning on "no break week left" errs toward an earlier date.
 - Break weeks go to the earliest short weeks.
 - A break week excuses only a shortfall in care hours. It doesn't excuse earnings or nights over their limits, and a week that's lost to those uses no break week.
 - Before a scheme's first week, no break weeks were used. Nights away from then that are in the diary count toward a linked absence, and nights that aren't in it don't. They aren't missing entries under rule 2, so entering one later can change a verdict, as can extra pay.
@@ -32,7 +33,8 @@
 - Removing a correction restores the days, but a change that it put on the list stays there, as rule 6 says.
 - The text of an entry made with `--extra` and `--replace` ends with ", replacing earlier extra pay", even if there was none to replace. Saved extra pay without those words adds up.
 - A run of short weeks, or of weeks over the earnings limit, is one change. After a gap in the entries, the run or the stay is listed as a new one.
-- A change that may have begun in a gap is dated from the first entries that show it. Filling the gap can list it again, with an earlier deadline.
+- Filling a gap can list a change again, with an earlier deadline.
+- A warning uses the scheme's present time to report, even if the listed deadline came from a shorter one.
 - A move between two places that count ends one stay and starts another. A stay ends on the day after its last recorded night.
 - A change is known by its scheme's name, its kind, its date and its place. If a correction alters one of those, it's listed as a new change, and the old one stays too.
 - A change that came from a typing mistake stays on the list after the correction, marked as no longer shown by the diary. Only then can it be dismissed.

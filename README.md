@@ -60,6 +60,20 @@ With `--replace`, the amount of `--extra` takes the place of all extra pay enter
 
 The files are schemes.txt and diary.json in the current folder, unless `--schemes` or `--diary` names another. The exit code is 1 if a command was refused, and 2 for a bad command line or file. A command saves before it prints, so it has taken effect even if its output is lost.
 
+## When entries are missing
+
+A change is dated from the first entries that show it. If it may have happened in a gap before them, and so be due before its listed deadline, every list warns you while it's open:
+
+    a stay in hospital began on 2026-12-20 (entries are missing: may be due as early as 2026-12-15)
+
+That date is the change's earliest day plus the scheme's time to report it. It moves or goes as you fill in the entries. The earliest day is never before the scheme's first week, and is:
+
+- For a stay's start, the first of the unrecorded nights just before it.
+- For passing the limit on nights, the night on which its absence would pass the limit if every unrecorded night from the first week on were away.
+- For a change in hours, earnings or break weeks, the first day of the weeks just before it in which that same question is undecided. A week with gaps may still be decided, as when it has enough hours already.
+
+A stay's end is already dated as early as it can be. It gets no warning, and nor does a change that's starred because the diary no longer shows it.
+
 ## The conditions
 
 Each scheme starts with its `[Name]`, and `#` starts a comment. It needs `first week`, `report changes` and at least one condition.
@@ -98,7 +112,7 @@ Proved, starting from the conditions as they were read and what the diary says a
 - Each night away is counted exactly once in a scheme's absences, and stays are linked exactly when they're close enough.
 - The true numbers of break weeks and nights left are in the ranges that are worked out, whatever the missing entries turn out to say. With none missing, each range is one number.
 - A break week is said to come back when the oldest that was surely used leaves the window. The count of nights is said to start afresh once the last night that may have been away is too far back to link.
-- After any command that succeeds, every reportable change that the entries show is open or reported, with a deadline no later than the scheme gives it. Each comes from the entries, though a stay or a run of weeks that carries on after a gap is listed as a new one. One that began in a gap is dated from what's recorded, so **its real deadline may be earlier than the one shown.**
+- After any command that succeeds, every reportable change that the entries show is open or reported, with a deadline no later than the scheme gives it. Each comes from the entries, though a stay or a run of weeks that carries on after a gap is listed as a new one.
 - No command removes a change or puts off its deadline. It stays open until `reported` or `dismiss` names it, and only `reported` marks it as reported. A report keeps its date until `reopen` or `reported --on` names it.
 - Only `add` and `remove` alter the entries, and every write goes through one function.
 

@@ -49,7 +49,11 @@ pub fn listing(list: Checklist, shown: [Due], today: Day, with_closed: Bool = fa
   var rows: List<List<Text>> = [["No.", "Deadline", "", "Scheme", "Change"]], footnote = ""
   for (number, item) in numbered.sorted_by(each => each.1.deadline) {
     var what = describe(item.change)
-    if not item.is_among(shown) {
+    if item.find_in(shown) is some(due) {
+      if item.earlier_deadline(due) is some(date) {
+        what += " (entries are missing: may be due as early as {date})"
+      }
+    } else {
       what += " *"
       footnote = "* The diary no longer shows this. If it was a mistake, use `dismiss`.\n"
     }

@@ -4,6 +4,7 @@ import ./absences
 import ./answers { Answer }
 import ./calendar { Day, date_of }
 import ./diary { Place, Records }
+import ./gaps
 import ./rules
 import ./schemes { Event, Scheme }
 import ./weeks { Week }
@@ -13,7 +14,11 @@ part proofs/changes
 // `place` is only for the start or the end of a stay.
 pub data Change { scheme: Text, event: Event, date: time.Date, place: Place? = none }
 
-pub data Due { change: Change, deadline: time.Date }
+pub data Due {
+  change: Change,
+  deadline: time.Date,
+  earliest_deadline: time.Date,  // however the missing entries turn out
+}
 
 data Happening { event: Event, day: Day, place: Place? = none }
 
@@ -123,19 +128,17 @@ fn runs(
   found
 }
 
-fn happenings(scheme: Scheme, records: Records) -> List<Happening> {
+fn happenings(
+  scheme: Scheme,
+  records: Records,
+  all_weeks: [Week],
+  last_day: Day,
+) -> List<Happening> {
+  proved require every day, _ in records.by_day { day <= last_day }
+  proved require weeks.follow_rules(all_weeks, scheme, records)
+  proved require last_day < rules.first_day(scheme, all_weeks.size)
   claim every each: Happening {
     result.has(each) == rules.happens(scheme, records, each.event, each.day, each.place)
-  }
-
-  last_day = records.by_day.keys().max() else {
-    prove every each: Happening {
-      not rules.happens(scheme, records, each.event, each.day, each.place)
-    } by {
-      nothing_happens_after(scheme, records, rules.earliest_day - 1, each)
-    }
-
-    return []
   }
 
   prove every each: Happening {
@@ -146,7 +149,6 @@ fn happenings(scheme: Scheme, records: Records) -> List<Happening> {
     nothing_happens_after(scheme, records, last_day, each)
   }
 
-  all_weeks = weeks.assess(scheme, records, last_day)
   prove every each: Happening {
     if each.day <= last_day { turns_are_right(scheme, records, all_weeks, each) }
   } by {
@@ -160,7 +162,7 @@ fn happenings(scheme: Scheme, records: Records) -> List<Happening> {
     + runs(all_weeks, :high_earnings, :lower_earnings, week => week.earns_too_much)
 }
 
-// Whether the scheme has to be told of this change, and by just this deadline.
+// Whether the scheme has to be told of this change, and by just these deadlines.
 pub spec fn is_due(scheme: Scheme, records: Records, due: Due) -> Bool {
   change = due.change
   day = change.date.day_number()
@@ -169,6 +171,8 @@ pub spec fn is_due(scheme: Scheme, records: Records, due: Due) -> Bool {
     and rules.happens(scheme, records, change.event, day, change.place)
     and scheme.days_to_report.get(change.event) is some(days_allowed)
     and due.deadline.day_number() == day + days_allowed
+    and due.earliest_deadline.day_number()
+      == rules.earliest(scheme, records, change.event, day) + days_allowed
 }
 
 // This depends on the entries and not on today's date, so a wrong clock can't hide a change.
@@ -176,7 +180,17 @@ pub fn find(scheme: Scheme, records: Records) -> List<Due> {
   // No change is missed or made up, and each has the deadline that the scheme gives it.
   claim every due: Due { result.has(due) == is_due(scheme, records, due) }
 
-  in_order = happenings(scheme, records).sorted_by(each => each.day)
+  last_day = records.by_day.keys().max() else {
+    prove every due: Due { not is_due(scheme, records, due) } by {
+      nothing_happens_after(scheme, records, rules.earliest_day - 1, happening_of(due))
+    }
+
+    return []
+  }
+
+  all_weeks = weeks.assess(scheme, records, last_day)
+  longest = absences.find(scheme, records, last_day, :away)
+  in_order = happenings(scheme, records, all_weeks, last_day).sorted_by(each => each.day)
 
   var found = List<Due>()
   for index, happening in in_order {
@@ -188,8 +202,12 @@ pub fn find(scheme: Scheme, records: Records) -> List<Due> {
     days_allowed = scheme.days_to_report.get(event) else continue
     if day < scheme.start { continue }
 
-    change = Change { scheme: scheme.name, event, date: date_of(day), place }
-    found.push(Due { change, deadline: date_of(day + days_allowed) })
+    earliest = gaps.earliest_day(scheme, records, all_weeks, longest, event, day)
+    found.push(Due {
+      change: Change { scheme: scheme.name, event, date: date_of(day), place },
+      deadline: date_of(day + days_allowed),
+      earliest_deadline: date_of(earliest + days_allowed),
+    })
   }
 
   found

@@ -108,6 +108,8 @@ test "a week with gaps fails a condition just if it does with the gaps filled at
   expect lapses(scheme, entries) == lapses(scheme, best + entries)
 }
 
-fn lapses(scheme: Scheme, entries: [Entry]) -> List<Due> {
-  find(scheme, records_of(entries)).filter(due => due.change.event is not :stay_start | :stay_end)
+fn lapses(scheme: Scheme, entries: [Entry]) -> List<(Change, time.Date)> {
+  find(scheme, records_of(entries))
+    .filter(due => due.change.event is not :stay_start | :stay_end)
+    .map(due => (copy due.change, due.deadline))
 }

@@ -8,7 +8,9 @@ pub type State = open | reported(time.Date) | dismissed
 
 pub data Item { change: Change, deadline: time.Date, state: State }
 
-pub spec fn Item.due(self) -> Due { Due { change: @change, deadline: @deadline } }
+pub spec fn Item.is_for(self, due: Due) -> Bool {
+  @change == due.change and @deadline == due.deadline
+}
 
 // An item's number is its position, counted from 1.
 pub type Checklist { pub readonly items: List<Item> }
@@ -50,7 +52,7 @@ pub fn Checklist.note(edit self, shown: [Due]) {
   }
 
   claim every i, item in @items {
-    (old @items).get(i)?.deadline == item.deadline or shown.has(item.due())
+    (old @items).get(i)?.deadline == item.deadline or any due in shown { item.is_for(due) }
   }
 
   for due in shown {
@@ -96,7 +98,7 @@ pub fn Checklist.dismiss(edit self, number: Int, shown: [Due]) {
 
   item = @item(number)
   if item.state is :reported(_) { fail Refusal.already_reported(number) }
-  if item.is_among(shown) { fail Refusal.still_shown(number) }
+  if item.find_in(shown) is not none { fail Refusal.still_shown(number) }
   @items[number - 1] = Item { ..item, state: :dismissed }
 }
 
@@ -108,4 +110,11 @@ pub fn Checklist.reopen(edit self, number: Int) {
   @items[number - 1] = Item { ..item, state: :open }
 }
 
-pub fn Item.is_among(self, shown: [Due]) -> Bool { shown.any(due => due.change == @change) }
+pub fn Item.find_in(self, shown: [Due]) -> read Due? {
+  shown.first_where(due => due.change == @change)
+}
+
+// The date that she has to be warned of, given what the diary shows of this change.
+pub fn Item.earlier_deadline(self, due: Due) -> time.Date? {
+  if @state == :open and due.earliest_deadline < @deadline { due.earliest_deadline } else { none }
+}

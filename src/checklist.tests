@@ -4,6 +4,7 @@ fn due(scheme: Str, day: Day, deadline: Day) -> Due {
   Due {
     change: Change { scheme, event: :low_hours, date: date_of(day) },
     deadline: date_of(deadline),
+    earliest_deadline: date_of(deadline),
   }
 }
 

@@ -221,7 +221,7 @@ pub fn run(edit saved: Saved, conditions: [Scheme], command: Command, today: Day
   claim if succeeds and saved.diary.records() returns records {
     every i, item in saved.changes.items {
       (old saved.changes.items).get(i)?.deadline == item.deadline
-        or is_due_to_any(conditions, records, item.due())
+        or any due: Due { item.is_for(due) and is_due_to_any(conditions, records, due) }
     }
   }
 

@@ -282,7 +282,7 @@ test "a change stays on the list until it's reported" with scenarios {
 
       To report
         No.  Deadline               Scheme                Change
-          1  2027-01-08  DUE TODAY  Attendance Allowance  a stay in hospital began on 2026-12-25
+          1  2027-01-08  DUE TODAY  Attendance Allowance  a stay in hospital began on 2026-12-25 (entries are missing: may be due as early as 2026-12-14)
       """
     expect run_command("changes --today 2028-01-08").stdout
       .contains("2027-01-08  OVERDUE by 365 days")
@@ -316,7 +316,7 @@ test "a week that a forgotten day can't make up is listed as short" with scenari
     _ = output_of("add 2026-12-13..2026-12-18 --hours 1")
     expect output_of("changes") == """
       No.  Deadline                 Scheme             Change
-        1  2027-01-10  2 days left  Carer's Allowance  too few care hours from the week of 2026-12-13
+        1  2027-01-10  2 days left  Carer's Allowance  too few care hours from the week of 2026-12-13 (entries are missing: may be due as early as 2026-12-27)
       """
     expect output_of("weeks").contains("6h    0.00  unknown: no hours for 2026-12-19;")
   })

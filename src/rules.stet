@@ -282,3 +282,52 @@ pub spec fn happens(
     :lower_earnings => begins_week and run_ends(scheme, records, :overpaid, week)
   }
 }
+
+// The first of the unbroken run of unrecorded nights just before this one, from the first week on.
+pub spec fn first_unrecorded(scheme: Scheme, records: Records, night: Int) -> Int {
+  decreases night - scheme.start
+  claim min(scheme.start, night) <= result <= night
+
+  if night <= scheme.start or record_on(records, night - 1).night is not none { return night }
+  first_unrecorded(scheme, records, night - 1)
+}
+
+// The night on which this one's absence would pass the limit if every unrecorded night was away,
+// or else the first week's first night.
+pub spec fn first_past_limit(scheme: Scheme, records: Records, night: Int) -> Int {
+  decreases night - scheme.start
+  claim min(scheme.start, night) <= result <= night
+
+  was_passed =
+    scheme.max_nights is some(limit) and nights_used(scheme, records, :possibly, night) > limit
+  if night <= scheme.start or not was_passed { return night }
+  first_past_limit(scheme, records, night - 1)
+}
+
+pub spec fn is_undecided(scheme: Scheme, records: Records, lapse: Lapse, week: Int) -> Bool {
+  has_lapse(scheme, records, lapse, :possibly, week)
+    and not has_lapse(scheme, records, lapse, :surely, week)
+}
+
+// The first of the unbroken run of undecided weeks just before this one.
+pub spec fn first_undecided(scheme: Scheme, records: Records, lapse: Lapse, week: Int) -> Int {
+  decreases week
+  claim min(0, week) <= result <= week
+
+  if week <= 0 or not is_undecided(scheme, records, lapse, week - 1) { return week }
+  first_undecided(scheme, records, lapse, week - 1)
+}
+
+// The first day on which a change that the diary shows on `day` may really have happened.
+pub spec fn earliest(scheme: Scheme, records: Records, event: Event, day: Int) -> Int {
+  week = (day - scheme.start) / 7
+  match event {
+    :stay_start => first_unrecorded(scheme, records, day)
+    :stay_end => day
+    :nights_used_up => first_past_limit(scheme, records, day)
+    :low_hours | :enough_hours => first_day(scheme, first_undecided(scheme, records, :short, week))
+    :breaks_used_up => first_day(scheme, first_undecided(scheme, records, :out_of_breaks, week))
+    :high_earnings | :lower_earnings =>
+      first_day(scheme, first_undecided(scheme, records, :overpaid, week))
+  }
+}
