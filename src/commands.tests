@@ -1,7 +1,7 @@
 import random
 import time
 import ./diary { DayRecord }
-import ./model { Life, ToReport }
+import ./model { Life, ToReport, TrueDay }
 import ./scheme_file
 
 // There are only six days, so that entries often overlap.
@@ -159,5 +159,32 @@ test "no change is truly due before the earliest date that's printed for it" (se
       other => other.change.kind == truth.kind and truth.day <= other.change.day < row.change.day
     )
     expect continues_another or truth.deadline >= (row.warning else row.change.deadline)
+  }
+}
+
+fn model_warning(change: ToReport, worst: Life, best: Life) -> time.Date? {
+  days_sooner = change.day - model.earliest_day(change, worst, best)
+  if days_sooner > 0 { date_of(change.deadline.day_number() - days_sooner) } else { none }
+}
+
+test "the model's warnings are what's printed" (seed: u64) {
+  var rng = random.new(seed)
+  life = Life(edit rng)
+  entries = life.forgetting_runs(edit rng)
+  worst = life.filled_with(entries, TrueDay { hours: 0, pay: 10, place: :hospital })
+  best = life.filled_with(entries, TrueDay { hours: 24, pay: 0, place: :home })
+  for row in listed_with(life, entries) {
+    // With several gaps, these two aren't the extremes for break weeks. The next test has those.
+    if row.change.kind.starts_with("no break week") { continue }
+    expect row.warning == model_warning(row.change, worst, best)
+  }
+}
+
+test "one forgotten day brings a warning on just the changes that depend on it" (seed: u64) {
+  var rng = random.new(seed)
+  life = Life(edit rng)
+  (entries, worst, best) = life.forgetting_hours(7 * each(0..model.week_count))
+  for row in listed_with(life, entries) {
+    expect row.warning == model_warning(row.change, worst, best)
   }
 }

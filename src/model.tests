@@ -171,15 +171,26 @@ fn Life.nightly_changes(self) -> List<ToReport> {
   found
 }
 
-fn Life.weekly_changes(self) -> List<ToReport> {
+data Lapses { is_short: Bool, is_out: Bool, is_over: Bool }
+
+fn Life.lapses(self) -> List<Lapses> {
   verdicts = @verdicts()
-  var found = List<ToReport>(), was_short = false, was_out = false, was_over = false
-  for week in 0..week_count {
+  List.filled_by(week_count, week => {
     days = @days[7 * week..7 * week + 7]
     is_short = days.sum(day => day.hours) < 35
-    is_over = days.sum(day => day.pay) > 9
     breaks_taken = verdicts[..week].last_items(@window - 1).count(each => each == :break_week)
-    is_out = is_short and breaks_taken >= @breaks
+    Lapses {
+      is_short,
+      is_out: is_short and breaks_taken >= @breaks,
+      is_over: days.sum(day => day.pay) > 9,
+    }
+  })
+}
+
+fn Life.weekly_changes(self) -> List<ToReport> {
+  var found = List<ToReport>(), was_short = false, was_out = false, was_over = false
+  for week, lapses in @lapses() {
+    Lapses { is_short, is_out, is_over } = lapses
     for (happens, words, days_allowed) in [
       (is_short and not was_short, "too few care hours from the week of", 14),
       (was_short and not is_short, "enough care hours again from the week of", 15),
@@ -230,4 +241,52 @@ table kind_of(fact: Fact) -> Int {
 // When the stay, the time past the limit or the run of weeks that `change` falls in truly began.
 pub fn Life.beginning_of(self, change: ToReport) -> ToReport? {
   @changes().last_where(each => each.kind == change.kind and each.day <= change.day)
+}
+
+// This life with each thing that the entries leave out as it is on `day`.
+pub fn Life.filled_with(self, entries: [Entry], day: TrueDay) -> Life {
+  var filled = Life { ..self, days: List.filled(@days.size, day) }
+  for each_entry in entries {
+    at = each_entry.days.first
+    match each_entry.fact {
+      :hours(_) => filled.days[at].hours = @days[at].hours
+      :nights(_) => filled.days[at].place = @days[at].place
+      else => filled.days[at].pay = @days[at].pay
+    }
+  }
+
+  filled
+}
+
+// A change's earliest day, given the two extremes that the entries allow. Whatever those two
+// disagree on is undecided.
+pub fn earliest_day(change: ToReport, worst: Life, best: Life) -> Int {
+  var day = change.day
+  if change.kind.ends_with("ended on") { return day }
+  if change.kind.starts_with("nights away") {
+    return worst.beginning_of(change)?.day else panic("more nights away still pass the limit")
+  }
+
+  if change.kind.ends_with("began on") {
+    while day > 0 and worst.days[day - 1].place != best.days[day - 1].place { day -= 1 }
+    return day
+  }
+
+  (at_worst, at_best) = (worst.lapses(), best.lapses())
+  while day > 0
+      and at_worst[day / 7 - 1].bears_on(change) != at_best[day / 7 - 1].bears_on(change) {
+    day -= 7
+  }
+
+  day
+}
+
+fn Lapses.bears_on(self, change: ToReport) -> Bool {
+  if change.kind.contains("care hours") {
+    @is_short
+  } else if change.kind.contains("earnings") {
+    @is_over
+  } else {
+    @is_out
+  }
 }
