@@ -113,6 +113,7 @@ Proved, starting from the conditions as they were read and what the diary says a
 - The true numbers of break weeks and nights left are in the ranges that are worked out, whatever the missing entries turn out to say. With none missing, each range is one number.
 - A break week is said to come back when the oldest that was surely used leaves the window. The count of nights is said to start afresh once the last night that may have been away is too far back to link.
 - After any command that succeeds, every reportable change that the entries show is open or reported, with a deadline no later than the scheme gives it. Each comes from the entries, though a stay or a run of weeks that carries on after a gap is listed as a new one.
+- Each of those changes has the earliest date that "When entries are missing" gives it. However the missing entries turn out, it's never due before that date, unless it proves to continue an earlier change. With no entry missing before it, that date is just its deadline.
 - No command removes a change or puts off its deadline. It stays open until `reported` or `dismiss` names it, and only `reported` marks it as reported. A report keeps its date until `reopen` or `reported --on` names it.
 - Only `add` and `remove` alter the entries, and every write goes through one function.
 
@@ -120,10 +121,10 @@ These proofs judge the code by a separate statement of the rules, most of it in 
 
 Only tested:
 
-- That those rules are the ones that were meant. Verdicts and leeway are compared with a plain model, with and without missing entries, and so are the changes in a full diary.
-- That gaps leave no more in doubt than they have to. A lapse is listed once no missing entry in its week could undo it, and one forgotten day leaves unknown only the weeks that depend on it. With several weeks in doubt, the range of break weeks can be too wide, which can leave a week unknown or hold back "no break week left".
+- That those rules are the ones that were meant. Verdicts and leeway are compared with a plain model, with and without missing entries, and so are the changes in a full diary and the warnings in one with gaps.
+- That gaps leave no more in doubt than they have to. A lapse is listed once no missing entry in its week could undo it, and one forgotten day leaves unknown only the weeks that depend on it. With several weeks in doubt, the range of break weeks can be too wide, which can leave a week unknown, hold back "no break week left" or make its warning too early.
 - Reading the command line, the conditions and the saved diary, including which kinds of change a scheme asks to be told of.
-- Handing each command's options and today's date to the proved code, and all that's printed. The printed weeks, leeway and changes are compared with the same model.
+- Handing each command's options and today's date to the proved code, and all that's printed, including that each warning is beside its own change. The printed weeks, leeway, changes and warnings are compared with the same model.
 - That a refused command saves nothing, and that the diary survives a crash, a power cut or two commands at once.
 
 Numbers and dates are checked as they're read. Arithmetic that isn't proved safe is checked at run time.

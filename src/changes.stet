@@ -212,3 +212,39 @@ pub fn find(scheme: Scheme, records: Records) -> List<Due> {
 
   found
 }
+
+// However the gaps are filled in, a change is never due before its earliest deadline, unless it
+// proves to continue one that the diary already showed.
+pub proof fn is_never_due_sooner(
+  scheme: Scheme,
+  records: Records,
+  fuller: Records,
+  shown: Due,
+  real: Due,
+) {
+  spec event = shown.change.event
+  spec place = shown.change.place
+  spec day = shown.change.date.day_number()
+  spec from = real.change.date.day_number()
+
+  require rules.fills_gaps(scheme, records, fuller)
+  require is_due(scheme, records, shown), is_due(scheme, fuller, real)
+  require real.change.event == event, real.change.place == place
+  require rules.lasts(scheme, fuller, event, place, from, day)
+
+  claim real.deadline.day_number() >= shown.earliest_deadline.day_number()
+    or any earlier in from..day { rules.happens(scheme, records, event, earlier, place) }
+
+  rules.never_happens_sooner(scheme, records, fuller, event, place, from, day)
+}
+
+// With no entry missing before a change, it has nothing earlier to warn of.
+pub proof fn full_diary_has_no_warning(scheme: Scheme, records: Records, due: Due) {
+  spec day = due.change.date.day_number()
+
+  require is_due(scheme, records, due), rules.has_no_gaps(scheme, records, day)
+
+  claim due.earliest_deadline == due.deadline
+
+  rules.full_diary_has_certain_dates(scheme, records, due.change.event, due.change.place, day)
+}

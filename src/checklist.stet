@@ -116,5 +116,11 @@ pub fn Item.find_in(self, shown: [Due]) -> read Due? {
 
 // The date that she has to be warned of, given what the diary shows of this change.
 pub fn Item.earlier_deadline(self, due: Due) -> time.Date? {
+  // An open change always has a date that's early enough, and a warning is never needless.
+  claim if @state == :open { (result else @deadline) <= due.earliest_deadline }
+  claim if result is some(date) {
+    @state == :open and date == due.earliest_deadline and date < @deadline
+  }
+
   if @state == :open and due.earliest_deadline < @deadline { due.earliest_deadline } else { none }
 }

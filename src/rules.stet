@@ -4,7 +4,7 @@ import ./calendar { Day }
 import ./diary { DayRecord, Place, Records }
 import ./schemes { Event, Scheme, limit_in_force }
 
-part proofs/rules
+part proofs/earliest, proofs/rules
 
 // With entries missing, a rule can be asked in two ways: whether it holds however they turn out,
 // and whether it may.
@@ -330,4 +330,50 @@ pub spec fn earliest(scheme: Scheme, records: Records, event: Event, day: Int) -
     :high_earnings | :lower_earnings =>
       first_day(scheme, first_undecided(scheme, records, :overpaid, week))
   }
+}
+
+// Whether what a change brought about on `from` surely lasted until `day`, so that the same kind of
+// change on `day` would be just that one, dated too late.
+pub spec fn lasts(
+  scheme: Scheme,
+  records: Records,
+  event: Event,
+  place: Place?,
+  from: Int,
+  day: Int,
+) -> Bool {
+  first = (from - scheme.start) / 7
+  last = (day - scheme.start) / 7
+  from <= day and match event {
+    :stay_start => every night in from..day + 1 { record_on(records, night).night == place }
+    :stay_end => every night in from..day { record_on(records, night).night != place }
+    :nights_used_up => every night in from + 1..day + 1 {
+      is_linked(scheme, records, :surely, night)
+    }
+    :low_hours => has_lapse_throughout(scheme, records, :short, first, last)
+    :enough_hours => is_clear_throughout(scheme, records, :short, first, last)
+    :breaks_used_up => has_lapse_throughout(scheme, records, :out_of_breaks, first, last)
+    :high_earnings => has_lapse_throughout(scheme, records, :overpaid, first, last)
+    :lower_earnings => is_clear_throughout(scheme, records, :overpaid, first, last)
+  }
+}
+
+spec fn has_lapse_throughout(
+  scheme: Scheme,
+  records: Records,
+  lapse: Lapse,
+  first: Int,
+  last: Int,
+) -> Bool {
+  every week in first..last + 1 { has_lapse(scheme, records, lapse, :surely, week) }
+}
+
+spec fn is_clear_throughout(
+  scheme: Scheme,
+  records: Records,
+  lapse: Lapse,
+  first: Int,
+  last: Int,
+) -> Bool {
+  every week in first..last + 1 { not has_lapse(scheme, records, lapse, :possibly, week) }
 }
