@@ -70,13 +70,40 @@ test "a bad command line writes nothing" with scenarios {
   })
 }
 
+fn expect_unreadable(contents: Str, command: Str) {
+  write_file("diary.json", contents)
+  outcome = run_command(dated(command))
+  expect outcome.exit_code == 2 and outcome.stderr.contains("the diary can't be read")
+  expect outcome.stdout == ""
+  expect read_file("diary.json") == contents
+}
+
 test "a damaged diary is left as it is" with scenarios {
   contents = each("", `{}`, `{"diary":{"entries":[`)
+  with_tool(() => expect_unreadable(contents, "add 2027-01-03 --hours 5"))
+}
+
+test "a diary that has lost its list of entries isn't taken for an empty one" with scenarios {
+  contents = `{"diary": {}, "changes": {"items": []}}`
+  command = each(
+    "add 2027-01-03 --hours 5",
+    "entries",
+    "remove 1",
+    "status",
+    "weeks",
+    "absences",
+    "changes",
+    "reported 1",
+    "dismiss 1",
+    "reopen 1",
+  )
+  with_tool(() => expect_unreadable(contents, command))
+}
+
+test "a diary whose list of entries is empty still opens" with scenarios {
   with_tool(() => {
-    write_file("diary.json", contents)
-    outcome = run_command(dated("add 2027-01-03 --hours 5"))
-    expect outcome.exit_code == 2 and outcome.stderr.contains("the diary can't be read")
-    expect read_file("diary.json") == contents
+    write_file("diary.json", `{"diary": {"entries": []}, "changes": {"items": []}}`)
+    expect output_of("entries") == "The diary has no entries."
   })
 }
 
