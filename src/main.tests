@@ -1,4 +1,5 @@
 // These tests run the real main on a simulated machine.
+import json { Tree }
 import server/scenarios {
   CommandResult, check_all_or_nothing, check_concurrent, read_file, run_command, write_file,
 }
@@ -98,6 +99,48 @@ test "a diary that has lost its list of entries isn't taken for an empty one" wi
     "reopen 1",
   )
   with_tool(() => expect_unreadable(contents, command))
+}
+
+// Each way for the tree to lose one field, at any depth, by having it deleted or set to null.
+fn with_a_field_lost(tree: Tree) -> List<Tree> {
+  var damaged = List<Tree>()
+  if tree is :list(items) {
+    for at, item in items {
+      for lesser in with_a_field_lost(item) {
+        damaged.push(:list(items[..at] + [lesser] + items[at + 1..]))
+      }
+    }
+  }
+
+  if tree is :object(fields) {
+    for at, name in fields.names {
+      var changed = copy tree
+      for lesser in with_a_field_lost(fields.values[at]) + [Tree.null] {
+        _ = changed.put(name, lesser)
+        damaged.push(changed)
+      }
+
+      // The first version didn't write this field, so a diary without it isn't damaged.
+      if name == "replaces_extra" { continue }
+      _ = changed.remove(name)
+      damaged.push(changed)
+    }
+  }
+
+  damaged
+}
+
+test "a diary that has lost any one field is left as it is" with scenarios {
+  with_tool(() => {
+    _ = output_of(
+      "add 2026-12-06..2026-12-12 --hours 1 --earned 9 --extra 4 --nights hospital --replace"
+    )
+    _ = output_of("add 2026-12-13 --nights home")
+    _ = output_of("remove 2")
+    _ = output_of("reported 1")
+    whole = json.decode<Tree>(read_file("diary.json") else panic("it was saved"))
+    for damaged in with_a_field_lost(whole) { expect_unreadable(damaged.json(), "entries") }
+  })
 }
 
 test "a diary whose list of entries is empty still opens" with scenarios {
