@@ -18,6 +18,7 @@
 9. A correction alters no other day and no other kind of entry, and removing it undoes it.
 10. However I fill in missing entries, an open change never turns out to be due before the earliest date shown for it, unless it proves to continue an earlier change.
 11. With no entry missing, there's no warning of an earlier deadline.
+12. A damaged diary is never written over, and one that the program wrote, in any version, still opens.
 
 ## Other rules
 - A week needs an entry for every day, but only of the kinds that its scheme has a condition on. `--extra` doesn't stand in for `--earned`.
@@ -42,5 +43,6 @@
 - A shorter time to report brings listed deadlines forward. A longer one leaves them alone.
 - A dismissed change reopens if the diary shows it again.
 - Changes from before a scheme's first week aren't listed.
-- Any command may save newly found changes, but only `add` creates a diary. A damaged diary is never written over.
+- Any command may save newly found changes, but only `add` creates a diary.
+- A diary is damaged if it has lost any field that every released version writes, such as its list of entries or an entry's `is_removed`. A whole entry or change that's cut from its list, or a lost `replaces_extra`, can't be noticed.
 - Dates have to be before the year 9000, counts in the conditions at most 9999, and an amount of money at most a billion.

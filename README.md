@@ -58,7 +58,7 @@ One `add` can take several of its options. To correct days that already have an 
 
 With `--replace`, the amount of `--extra` takes the place of all extra pay entered earlier for those days, and 0 clears it. Other days keep their shares, and a later `--extra` without `--replace` adds on top.
 
-The files are schemes.txt and diary.json in the current folder, unless `--schemes` or `--diary` names another. The exit code is 1 if a command was refused, and 2 for a bad command line or file. A command saves before it prints, so it has taken effect even if its output is lost.
+The files are schemes.txt and diary.json in the current folder, unless `--schemes` or `--diary` names another. The exit code is 1 if a command was refused, and 2 for a bad command line or file. A diary that can't be read is left untouched. A command saves before it prints, so it has taken effect even if its output is lost.
 
 ## When entries are missing
 
@@ -125,6 +125,6 @@ Only tested:
 - That gaps leave no more in doubt than they have to. A lapse is listed once no missing entry in its week could undo it, and one forgotten day leaves unknown only the weeks that depend on it. With several weeks in doubt, the range of break weeks can be too wide, which can leave a week unknown, hold back "no break week left" or make its warning too early.
 - Reading the command line, the conditions and the saved diary, including which kinds of change a scheme asks to be told of.
 - Handing each command's options and today's date to the proved code, and all that's printed, including that each warning is beside its own change. The printed weeks, leeway, changes and warnings are compared with the same model.
-- That a refused command saves nothing, and that the diary survives a crash, a power cut or two commands at once.
+- That a refused command saves nothing, that a damaged diary is refused and left as it is, and that the diary survives a crash, a power cut or two commands at once.
 
 Numbers and dates are checked as they're read. Arithmetic that isn't proved safe is checked at run time.

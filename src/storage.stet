@@ -10,10 +10,21 @@ Saved is Json { is_saved = true }
 
 pub data Damaged { reason: Text }
 
+// Every version has written these fields, but `decode_saved` would fill one in if it was lost.
+fn check_defaulted_fields(file: json.Doc) {
+  for entry in file.at("diary").at("entries").items() { _ = entry.at("is_removed").bool() }
+  for item in file.at("changes").at("items").items() {
+    change = item.at("change")
+    if change.at("event").text() is "stay_start" | "stay_end" { _ = change.at("place").text() }
+  }
+}
+
 // A damaged file is never taken for an empty one, since the next save would erase it.
 fn decode(contents: [u8]?) -> Saved {
   bytes = contents else return Saved { diary: Diary {}, changes: Checklist() }
-  json.decode_saved<Saved>(bytes) catch e { fail Damaged { reason: "{e}" } }
+  saved = json.decode_saved<Saved>(bytes) catch e { fail Damaged { reason: "{e}" } }
+  check_defaulted_fields(json.parse(bytes)) catch e { fail Damaged { reason: "{e}" } }
+  saved
 }
 
 // Runs a command on what's saved, and returns its output once the result is safely on disk. If the

@@ -11,7 +11,7 @@ SCHEMES = pathlib.Path(__file__).parent.parent / "example" / "schemes.txt"
 days = [datetime.date(2026, 11, 29) + datetime.timedelta(n) for n in range(7 * WEEKS)]
 
 entries = [
-    {"days": str(day), "fact": fact}
+    {"days": str(day), "fact": fact, "is_removed": False}
     for day in days
     for fact in [{"hours": 5}, {"earned": 20}, {"nights": "hospital" if day.weekday() == 2 else "home"}]
 ]
