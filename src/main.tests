@@ -441,6 +441,28 @@ test "a change outlasts its entry and its scheme, until it's dismissed" with sce
   })
 }
 
+test "a reported change keeps its star, with no advice to dismiss it" with scenarios {
+  with_tool(() => {
+    write_file("schemes.txt", attendance_scheme)
+    for command in [
+      "add 2026-12-02 --nights hospital",
+      "add 2026-12-20 --nights hospital",
+      "reported 1 --on 2026-12-03",
+      "reported 2 --on 2026-12-21",
+      "remove 1",
+    ] {
+      _ = output_of(command)
+    }
+
+    expect output_of("changes --all") == """
+      No.  Deadline                         Scheme      Change
+        1  2026-12-16  reported 2026-12-03  Attendance  a stay in hospital began on 2026-12-02 *
+        2  2027-01-03  reported 2026-12-21  Attendance  a stay in hospital began on 2026-12-20
+      * The diary no longer shows this.
+      """
+  })
+}
+
 const attendance_scheme = """
   [Attendance]
   first week = 2026-11-30
