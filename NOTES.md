@@ -38,7 +38,7 @@
 - A warning uses the scheme's present time to report, even if the listed deadline came from a shorter one.
 - A move between two places that count ends one stay and starts another. A stay ends on the day after its last recorded night.
 - A change is known by its scheme's name, its kind, its date and its place. If a correction alters one of those, it's listed as a new change, and the old one stays too.
-- A change that came from a typing mistake stays on the list after the correction, marked as no longer shown by the diary. Only then can it be dismissed.
+- A change that came from a typing mistake stays on the list after the correction, marked as no longer shown by the diary. Only then can it be dismissed. The footnote only suggests that if a starred change in the list is open.
 - The time to report a week's hours or earnings starts on the week's first day.
 - A shorter time to report brings listed deadlines forward. A longer one leaves them alone.
 - A dismissed change reopens if the diary shows it again.

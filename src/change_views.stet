@@ -3,7 +3,7 @@ import printf
 import unicode
 import ./calendar { Day }
 import ./changes { Change, Due }
-import ./checklist { Checklist, Item }
+import ./checklist { Checklist, Item, State }
 
 fn describe(change: Change) -> Text {
   stay = "a stay {change.place?.phrase else "away"}"
@@ -37,6 +37,13 @@ pub fn summary(list: Checklist, number: Int, today: Day) -> Text {
   "Change {number} for {scheme}, {describe(item.change)}: {standing(item, today)}\n"
 }
 
+fn footnote(starred: [State]) -> Text {
+  if starred.is_empty() { return "" }
+
+  advice = if starred.has(:open) { " If it was a mistake, use `dismiss`." } else { "" }
+  "* The diary no longer shows this.{advice}\n"
+}
+
 // Lists the changes with the nearest deadline first.
 pub fn listing(list: Checklist, shown: [Due], today: Day, with_closed: Bool = false) -> Text {
   var numbered = List<(Int, Item)>()
@@ -46,7 +53,8 @@ pub fn listing(list: Checklist, shown: [Due], today: Day, with_closed: Bool = fa
 
   if numbered.is_empty() { return "Nothing in the diary needs reporting.\n" }
 
-  var rows: List<List<Text>> = [["No.", "Deadline", "", "Scheme", "Change"]], footnote = ""
+  var rows: List<List<Text>> = [["No.", "Deadline", "", "Scheme", "Change"]]
+  var starred = List<State>()
   for (number, item) in numbered.sorted_by(each => each.1.deadline) {
     var what = describe(item.change)
     if item.find_in(shown) is some(due) {
@@ -55,13 +63,13 @@ pub fn listing(list: Checklist, shown: [Due], today: Day, with_closed: Bool = fa
       }
     } else {
       what += " *"
-      footnote = "* The diary no longer shows this. If it was a mistake, use `dismiss`.\n"
+      starred.push(item.state)
     }
 
     rows.push(["{number}", "{item.deadline}", standing(item, today), item.change.scheme, what])
   }
 
-  unicode.format_table(rows, [:right]) + footnote
+  unicode.format_table(rows, [:right]) + footnote(starred)
 }
 
 pub fn refusal(reason: checklist.Refusal) -> Text {
