@@ -43,6 +43,22 @@ test "entries are added, listed and removed" with scenarios {
   })
 }
 
+test "an entry can't be removed twice" with scenarios {
+  with_tool(() => {
+    _ = output_of("add 2027-01-04 --hours 5 --nights holiday")
+    _ = output_of("remove 1")
+
+    // With this, a command that succeeded would save a new change.
+    write_file(
+      "schemes.txt",
+      "[S]\nfirst week = 2027-01-03\nplaces = holiday\nreport changes = 7 days",
+    )
+    before = read_file("diary.json")
+    expect run_command(dated("remove 1")) == failure(1, "entry 1 has been removed already")
+    expect read_file("diary.json") == before
+  })
+}
+
 test "a command that's partly refused adds nothing" with scenarios {
   with_tool(() => {
     _ = output_of("add 2027-01-04 --nights hospital")
