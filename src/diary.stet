@@ -259,6 +259,13 @@ pub fn Diary.add(edit self, days: Span, fact: Fact, today: Day, may_replace: Boo
 pub fn Diary.remove(edit self, number: Int) -> Entry {
   claim succeeds == (1 <= number <= @entries.size)
 
+  // Each removal takes one entry out of the diary, and one that's refused changes nothing.
+  claim if succeeds {
+    @entries.count(entry => entry.is_removed) == (old @entries).count(entry => entry.is_removed) + 1
+  } else {
+    @entries == old @entries
+  }
+
   // Every day is then as if the entry had never been added, whatever has been added since.
   claim if succeeds {
     every day: Day {
