@@ -45,7 +45,7 @@ The last command prints this. Leave out `--today` to use the real date.
 | `add DATES --earned 600` | Records the **total** earned over the days, spread evenly across them. Enter 0 for days with no pay. |
 | `add DATES --extra 50` | Adds a bonus or a second job's pay on top. |
 | `add DATES --nights hospital` | Records where he spent the night **after** each day: `home`, `hospital`, `care-home`, `holiday` or `elsewhere`. |
-| `entries`, `remove N` | List the entries, and take one out. |
+| `entries`, `remove N` | List the entries, and take one out. Removing it again is refused. |
 | `status` | Shows the leeway, and what to report. |
 | `weeks [--from DATE]` | Shows which weeks qualify, and what an unknown week is missing. |
 | `absences` | Shows which stays count as one. |
@@ -100,7 +100,7 @@ Proved, for each entry:
 - An entry is refused exactly when it names a day after today or, without `--replace`, one that has other hours, another place, or earnings already (unless both are 0).
 - Pay is spread with no penny lost or added, and any run of its days is less than a penny from its exact fraction.
 - No entry alters another day, or another kind.
-- Removing an entry leaves every day as if it had never been added.
+- Removing an entry leaves every day as if it had never been added. It's refused exactly when there's no such entry, or it has been removed already.
 
 Proved, starting from the conditions as they were read and what the diary says about each day:
 

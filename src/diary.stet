@@ -131,7 +131,11 @@ fn DayRecord.clashes_with(self, fact: Fact) -> Bool {
   }
 }
 
-pub type Refusal = in_future(Day) | clash(day: Day, fact: Fact) | no_such_entry(Int)
+pub type Refusal =
+  | in_future(Day)
+  | clash(day: Day, fact: Fact)
+  | no_such_entry(Int)
+  | already_removed(Int)
 
 // An entry's number is its position, counted from 1. A removed entry keeps its place.
 pub data Diary { entries: List<Entry> = [] }
@@ -257,7 +261,7 @@ pub fn Diary.add(edit self, days: Span, fact: Fact, today: Day, may_replace: Boo
 }
 
 pub fn Diary.remove(edit self, number: Int) -> Entry {
-  claim succeeds == (1 <= number <= @entries.size)
+  claim succeeds == (1 <= number <= @entries.size and not (old @entries)[number - 1].is_removed)
 
   // Each removal takes one entry out of the diary, and one that's refused changes nothing.
   claim if succeeds {
@@ -275,6 +279,7 @@ pub fn Diary.remove(edit self, number: Int) -> Entry {
   }
 
   if not (1 <= number <= @entries.size) { fail Refusal.no_such_entry(number) }
+  if @entries[number - 1].is_removed { fail Refusal.already_removed(number) }
   @entries[number - 1].is_removed = true
   prove every day: Day {
     record_from(@entries, day) == record_from(@entries[..number - 1] + @entries[number..], day)

@@ -42,5 +42,6 @@ pub fn entry_refusal(refusal: diary.Refusal) -> Text {
       + "Use --replace to correct it"
     :clash(day, _) => "the diary has other hours for {date_of(day)}. Use --replace to correct them"
     :no_such_entry(number) => "there's no entry {number}"
+    :already_removed(number) => "entry {number} has been removed already"
   }
 }
