@@ -1,10 +1,7 @@
 # Notes
 
 ## Open questions
-1. **Should unrecorded nights before a scheme's first week count as missing?** They count as spent at home. So a first week in hospital qualifies, and is lost once the four weeks in hospital before it are entered. If the limit was passed before the first week, that isn't listed either. The alternative is to leave early weeks with a night away unknown until she enters the nights before them.
-2. **Should a week wait for her to say that it had no extra pay?** It doesn't, so a bonus entered later can lose a week that qualified. The alternative is another entry every week.
-3. **May a change leave the list without being reported?** SPEC.md says no, but `dismiss` closes one that the diary no longer shows. That's meant for typing mistakes, and also lets her close a real change after deleting its scheme or moving `first week` past it. The alternatives are to allow it only after a corrected entry, or to drop it.
-4. **Should correcting the conditions correct the list?** If `14 days` is mistyped as `1 day` for one command, the early deadlines stay for good. Any edit to a scheme's name, even a capital, lists its reported changes again. Both err toward reporting. The alternative is for the list to follow the conditions, so that an edit could put a deadline off.
+None.
 
 ## Rules that must always hold
 1. A week with missing entries is shown as unknown, and is never assumed to qualify.
@@ -27,7 +24,7 @@
 - A full week is unknown too if earlier gaps may have used its break week, or linked its nights past the limit. With several weeks in doubt, this errs toward unknown, and a warning on "no break week left" errs toward an earlier date.
 - Break weeks go to the earliest short weeks.
 - A break week excuses only a shortfall in care hours. It doesn't excuse earnings or nights over their limits, and a week that's lost to those uses no break week.
-- Before a scheme's first week, no break weeks were used. Nights away from then that are in the diary count toward a linked absence, and nights that aren't in it don't. They aren't missing entries under rule 2, so entering one later can change a verdict, as can extra pay.
+- Before a scheme's first week, no break weeks were used. Nights away from then that are in the diary count toward a linked absence. Unrecorded nights from then, and extra pay, aren't missing entries under rules 2, 10 and 11.
 - Pay for a longer period, such as a month, is spread evenly over the days that it was earned in.
 - No entry or report can be dated after today, so pay for a period that hasn't ended is entered for the days so far.
 - Hours or a place can be entered again unchanged. Pay can't, unless it's 0, since it might be a second job's.
@@ -40,7 +37,7 @@
 - A change is known by its scheme's name, its kind, its date and its place. If a correction alters one of those, it's listed as a new change, and the old one stays too.
 - A change that came from a typing mistake stays on the list after the correction, marked as no longer shown by the diary. Only then can it be dismissed. The footnote only suggests that if a starred change in the list is open.
 - The time to report a week's hours or earnings starts on the week's first day.
-- A shorter time to report brings listed deadlines forward. A longer one leaves them alone.
+- A shorter time to report brings listed deadlines forward.
 - A dismissed change reopens if the diary shows it again.
 - Changes from before a scheme's first week aren't listed.
 - Any command may save newly found changes, but only `add` creates a diary.

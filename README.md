@@ -91,6 +91,14 @@ Each scheme starts with its `[Name]`, and `#` starts a comment. It needs `first 
 | `report changes = 28 days` | How long you have to report a change, or `never`. |
 | `report stay start = 14 days` | The same for one kind of change. The others are `stay end`, `nights used up`, `low hours`, `enough hours`, `breaks used up`, `high earnings` and `lower earnings`. |
 
+## Things to watch for
+
+- Unrecorded nights before a scheme's first week count as at home, so enter any recent stay from before then.
+- A week doesn't wait for extra pay, so a bonus that you enter later can lose a week that qualified.
+- A star means that the diary no longer shows a change, and lets you `dismiss` it if it's open. After you delete or rename a scheme, or move its first week, a starred change may be real and still need reporting.
+- A deadline is never put off, even by correcting a mistyped time to report.
+- Renaming a scheme lists its changes again, even those that you've reported.
+
 ## What you can rely on
 
 Proved, for each entry:
