@@ -38,3 +38,14 @@ run("add", f"{days[0]}..{days[-1]}", "--extra", "1000000000")
 assert run("weeks").count("earnings over the limit") == WEEKS
 run("add", f"{days[0]}..{days[-1]}", "--extra", str(7 * WEEKS), "--replace")
 assert run("weeks").count("147.00  qualifies") == WEEKS
+
+# With only the nights in hospital recorded, every stay follows a gap, and each passes the limit.
+saved["diary"]["entries"] = [each for each in entries if each["fact"] == {"nights": "hospital"}]
+pathlib.Path("diary.json").write_text(json.dumps(saved))
+SCHEMES = pathlib.Path("strict.txt")
+SCHEMES.write_text(
+    "[S]\nfirst week = 2026-11-29\nmax nights away = 0\nlink within = 0 days\nreport changes = 14 days"
+)
+listed = run("changes")
+assert listed.count("(entries are missing: ") == 2 * WEEKS
+assert listed.count("as early as 2026-12-13)") == WEEKS + 1
