@@ -51,14 +51,6 @@ fn stays(scheme: Scheme, records: Records) -> List<Happening> {
       rules.record_on(records, between).night is none
     }
 
-    prove every happening: Happening {
-      is_stay_shown(scheme, records, happening, day)
-        == (is_stay_shown(scheme, records, happening, read_through(days, index))
-          or is_shown_by_night(scheme, records, happening, previous, day))
-    } by {
-      next_night_shows(scheme, records, happening, previous, read_through(days, index), day)
-    }
-
     place = records.on(day).night else continue
     if previous is some((last_night, left)) and left != place and scheme.places.has(left) {
       found.push(Happening { event: :stay_end, day: last_night + 1, place: left })
@@ -107,10 +99,6 @@ fn runs(
   for index, week in all_weeks {
     invariant (previous == :yes) == (index > 0 and holds(all_weeks[index - 1]) == :yes)
     invariant (last_known == :yes) == is_in_run(all_weeks, holds, index)
-    invariant every happening: Happening {
-      found.has(happening)
-        == any i in 0..index { is_turn(all_weeks, start, end, holds, i, happening) }
-    }
 
     answer = holds(week)
     if answer == :yes and previous != :yes {

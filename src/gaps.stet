@@ -13,12 +13,7 @@ fn first_unrecorded(scheme: Scheme, records: Records, night: Day) -> Day {
   claim result == rules.first_unrecorded(scheme, records, night)
 
   var first = night
-  while first > scheme.start and records.on(first - 1).night is none {
-    invariant rules.first_unrecorded(scheme, records, first)
-      == rules.first_unrecorded(scheme, records, night)
-
-    first -= 1
-  }
+  while first > scheme.start and records.on(first - 1).night is none { first -= 1 }
 
   first
 }

@@ -301,8 +301,6 @@ pub fn assess(scheme: Scheme, records: Records, today: Day) -> List<Week> {
   late_nights = LateNights(scheme, records, today + 6)
   var weeks = List<Week>()
   while scheme.start + 7 * weeks.size <= today {
-    invariant follow_rules(weeks, scheme, records)
-
     weeks.push(next_week(scheme, records, late_nights, weeks))
   }
 

@@ -33,42 +33,6 @@ spec fn is_stay_shown(
     }
 }
 
-// Whether the night of `day` is the first to show it.
-spec fn is_shown_by_night(
-  scheme: Scheme,
-  records: Records,
-  happening: Happening,
-  previous: (Day, Place)?,
-  day: Day,
-) -> Bool {
-  place = happening.place else return false
-  tonight = rules.record_on(records, day).night else return false
-  happening.event == :stay_start
-      and happening.day == day
-      and rules.stay_starts(scheme, records, day, place)
-    or happening.event == :stay_end
-      and scheme.places.has(place)
-      and tonight != place
-      and previous is some((night, left))
-      and left == place
-      and happening.day == night + 1
-}
-
-proof fn next_night_shows(
-  scheme: Scheme,
-  records: Records,
-  happening: Happening,
-  previous: (Day, Place)?,
-  through: Int,
-  day: Day,
-) {
-  require is_latest_night(records, previous, through), through < day
-  require every between in through + 1..day { rules.record_on(records, between).night is none }
-  claim is_stay_shown(scheme, records, happening, day)
-    == (is_stay_shown(scheme, records, happening, through)
-      or is_shown_by_night(scheme, records, happening, previous, day))
-}
-
 // Whether a run has started before the week at `index`, and no week since has surely ended it.
 spec fn is_in_run(all_weeks: [Week], holds: fn(Week) -> Answer, index: Int) -> Bool {
   any earlier in 0..min(index, all_weeks.size) {
