@@ -16,20 +16,28 @@ None.
 10. However I fill in missing entries, an open change never turns out to be due before the earliest date shown for it, unless it proves to continue an earlier change.
 11. With no entry missing, there's no warning of an earlier deadline.
 12. A damaged diary is never written over, and one that the program wrote, in any version, still opens.
+13. Any seven days in a row at one rate come to exactly its weekly figure, however I split them among entries.
+14. A deduction never raises counted earnings or takes them below 0, and changes nothing for a scheme that doesn't deduct its kind.
+15. The diaries and conditions from before rates and deductions give the same answers as they did.
 
 ## Other rules
-- A week needs an entry for every day, but only of the kinds that its scheme has a condition on. `--extra` doesn't stand in for `--earned`.
+- A week needs an entry for every day, but only of the kinds that its scheme has a condition on. Neither `--extra` nor a deduction stands in for `--earned`.
 - A week with a missing entry is unknown even if it's already over a limit. That's shown beside it, and the change is listed at once.
 - A week with hours missing is listed as short once 24 hours on each missing day couldn't make it up.
 - A full week is unknown too if earlier gaps may have used its break week, or linked its nights past the limit. With several weeks in doubt, this errs toward unknown, and a warning on "no break week left" errs toward an earlier date.
 - Break weeks go to the earliest short weeks.
 - A break week excuses only a shortfall in care hours. It doesn't excuse earnings or nights over their limits, and a week that's lost to those uses no break week.
-- Before a scheme's first week, no break weeks were used. Nights away from then that are in the diary count toward a linked absence. Unrecorded nights from then, and extra pay, aren't missing entries under rules 2, 10 and 11.
-- Pay for a longer period, such as a month, is spread evenly over the days that it was earned in.
+- Before a scheme's first week, no break weeks were used. Nights away from then that are in the diary count toward a linked absence. Unrecorded nights from then, extra pay and deductions aren't missing entries under rules 2, 10 and 11.
+- Without `--per`, an amount of money is spread evenly over the days that it's entered for. With it, a day's part depends only on the rate and the day of the week.
+- `--per` leaves the hours and nights in the same command as they'd be without it.
+- A week's counted earnings are what's compared with the limit everywhere, even while it has gaps. What its earnings can't absorb of a deduction isn't carried to another week.
+- A `deduct` line of 0% still brings the counted figure into `weeks` and `status`.
+- A `deduct` or `max care costs` line that lacks the line it needs is refused at the scheme's heading, as `break weeks` without `min hours` is.
 - No entry or report can be dated after today, so pay for a period that hasn't ended is entered for the days so far.
-- Hours or a place can be entered again unchanged. Pay can't, unless it's 0, since it might be a second job's.
+- Hours or a place can be entered again unchanged. Pay can't, unless it's 0, since it might be a second job's. That goes by the amount as it's typed, even for a rate that rounds to 0.00 a week.
+- Rule 14 is about adding a deduction. Correcting one to less, or removing it, can raise counted earnings again.
 - Removing a correction restores the days, but a change that it put on the list stays there, as rule 6 says.
-- The text of an entry made with `--extra` and `--replace` ends with ", replacing earlier extra pay", even if there was none to replace. Saved extra pay without those words adds up.
+- The text of an entry made with `--extra` and `--replace` ends with ", replacing earlier extra pay", even if there was none to replace, and a deduction's ends likewise with its own kind. Saved extra pay or deductions without those words add up.
 - A run of short weeks, or of weeks over the earnings limit, is one change. After a gap in the entries, the run or the stay is listed as a new one.
 - Filling a gap can list a change again, with an earlier deadline.
 - A warning uses the scheme's present time to report, even if the listed deadline came from a shorter one.
