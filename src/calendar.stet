@@ -9,6 +9,9 @@ pub type Day = time.DayNumber
 
 pub fn date_of(day: Day) -> time.Date { time.Date.from_day_number(day) }
 
+// Day 0 was a Thursday.
+pub fn days_since_monday(day: Day) -> Int { (day + 3).floor_mod(7) }
+
 // One day or several in a row, including both ends.
 pub data Span { first: Day, last: Day } where first <= last
 

@@ -10,3 +10,7 @@ test "a backward or impossible span is refused" {
   text = each("", "2027-02-29", "2027-01-03..", "2027-01-03..2027-01-02", "3/1/27", "9000-01-01")
   expect Span.read(text) is none
 }
+
+test "the days since Monday are the calendar's" (day: Day) {
+  expect days_since_monday(day) == date_of(day).weekday() - 1
+}

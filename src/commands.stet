@@ -5,7 +5,7 @@ import ./calendar { Day, Span, date_of }
 import ./change_views
 import ./changes { Due }
 import ./checklist
-import ./diary { DailyHours, Diary, Entry, Fact, Money, Place, Records }
+import ./diary { DailyHours, Diary, Entry, Fact, Money, Per, Place, Records }
 import ./schemes { Scheme }
 import ./status_view
 import ./storage { Saved }
@@ -49,16 +49,19 @@ pub data Additions {
   hours: DailyHours?,  // hours of care on each of the days, such as 5 or 5.5
   earned: Money?,      // total earnings over all of the days, or 0 for none
   extra: Money?,       // earnings on top of those, such as a bonus or a second job's
+  per: Per?,           // take each amount of money as a rate, and not as a total
   nights: Place?,      // where he spent the night after each of the days
   replace: Bool,       // correct what the diary already says about these days
 }
   where hours is not none or earned is not none or extra is not none or nights is not none,
-    "give at least one of --hours, --earned, --extra and --nights"
+    "give at least one of --hours, --earned, --extra and --nights",
+    per is none or earned is not none or extra is not none, "--per needs an amount of money"
 
 pub Additions is cli.Cli {
   hours as "--hours HOURS"
   earned as "--earned AMOUNT"
   extra as "--extra AMOUNT"
+  per as "--per PERIOD"
   nights as "--nights PLACE"
 }
 
@@ -85,7 +88,9 @@ fn Additions.facts(self) -> List<Fact> {
 }
 
 spec fn are_entries_for(added: [Entry], days: Span, additions: Additions) -> Bool {
-  (every entry in added { entry.is_for(days, entry.fact, additions.replace) })
+  (every entry in added {
+    entry.is_for(days, entry.fact, additions.per, additions.replace)
+  })
     and every fact: Fact {
       added.map(entry => entry.fact).count_of(fact) == if additions.gives(fact) { 1 } else { 0 }
     }
@@ -100,7 +105,7 @@ fn add(edit diary: Diary, days: Span, additions: Additions, today: Day) -> Text 
 
   var output = ""
   for fact in additions.facts() {
-    number = diary.add(days, fact, today, may_replace: additions.replace)
+    number = diary.add(days, fact, today, may_replace: additions.replace, per: additions.per)
     output += "Added entry {number}, {views.entry(diary.entries[number - 1])}\n"
   }
 

@@ -1,5 +1,5 @@
 // Her entries, and what they say about each day.
-import ./calendar { Day, Span }
+import ./calendar { Day, Span, days_since_monday }
 
 // A total of hours or of money.
 pub type Amount = Decimal(2)
@@ -15,22 +15,29 @@ pub table Place | word: Str   | phrase: Str {
   elsewhere     | "elsewhere" | "elsewhere"
 }
 
+// An amount of money is for all of an entry's days together, unless the entry makes it a rate.
 pub type Fact =
   | hours(DailyHours)  // on each of the days
-  | earned(Money)      // over all of the days
-  | extra(Money)       // over all of the days, on top of what was earned
+  | earned(Money)
+  | extra(Money)  // on top of what was earned
   | nights(Place)
+
+pub fn Fact.is_money(self) -> Bool { self is not :hours(_) | :nights(_) }
+
+pub type Per = week | month
 
 pub data Entry {
   days: Span,
   fact: Fact,
   is_removed: Bool = false,
   replaces_extra: Bool = false,  // Without this, extra pay adds up. The other kinds never do.
+  per: Per? = none,              // With this, its amount of money is a rate.
 }
 
-pub spec fn Entry.is_for(self, days: Span, fact: Fact, is_correction: Bool) -> Bool {
+pub spec fn Entry.is_for(self, days: Span, fact: Fact, per: Per?, is_correction: Bool) -> Bool {
   @days == days
     and @fact == fact
+    and @per == (if fact is :hours(_) | :nights(_) { none } else { per })
     and not @is_removed
     and @replaces_extra == (is_correction and fact is :extra(_))
 }
@@ -109,13 +116,56 @@ fn share(total: Money, days: Span, day: Day) -> Amount {
   Amount.units(through_day - total.units * days_before / days.size())
 }
 
+// A rate's weekly figure, in pennies. A month's is twelve 52nds of it, to the nearest penny.
+spec fn weekly_pennies(rate: Money, per: Per) -> Int {
+  match per {
+    :week => rate.units
+    :month => (12 * rate.units + 26) / 52
+  }
+}
+
+pub fn weekly_figure(rate: Money, per: Per) -> Amount {
+  claim result.units == weekly_pennies(rate, per)
+
+  match per {
+    :week => rate
+    :month => (rate * 12).div(52, :half_up)
+  }
+}
+
+// What `part_on` has to give, in pennies. At a rate, that's a seventh of the weekly figure, and the
+// odd pennies go one each to Monday, Tuesday and so on.
+spec fn pennies_for(amount: Money, per: Per?, days: Span, day: Int) -> Int {
+  period = per else return pennies_on(amount, days, day)
+  weekly = weekly_pennies(amount, period)
+  a_monday = 4  // 1970-01-05
+  weekly / 7 + Int((day - a_monday).floor_mod(7) < weekly % 7)
+}
+
+// Any seven days in a row at one rate come to exactly its weekly figure, whichever entry each of
+// them is from.
+pub proof fn week_at_a_rate_is_exact(rate: Money, per: Per, first: Int, entered_for: [Span; 7]) {
+  claim [0, 1, 2, 3, 4, 5, 6].sum(
+    offset => pennies_for(rate, per, entered_for[offset], first + offset)
+  ) == weekly_pennies(rate, per)
+}
+
+// The part of this entry's `amount` that falls on `day`.
+fn Entry.part_on(self, amount: Money, day: Day) -> Amount {
+  claim result.units == pennies_for(amount, @per, @days, day)
+
+  per = @per else return share(amount, @days, day)
+  pennies = weekly_figure(amount, per).units
+  Amount.units(pennies / 7 + Int(days_since_monday(day) < pennies % 7))
+}
+
 fn DayRecord.after(self, entry: Entry, day: Day) -> DayRecord {
   match entry.fact {
     :hours(hours) => DayRecord { ..self, hours }
-    :earned(total) => DayRecord { ..self, earned: share(total, entry.days, day) }
-    :extra(total) => {
+    :earned(amount) => DayRecord { ..self, earned: entry.part_on(amount, day) }
+    :extra(amount) => {
       kept: Amount = if entry.replaces_extra { 0 } else { @extra }
-      DayRecord { ..self, extra: kept + share(total, entry.days, day) }
+      DayRecord { ..self, extra: kept + entry.part_on(amount, day) }
     }
     :nights(place) => DayRecord { ..self, night: place }
   }
@@ -173,11 +223,11 @@ pub fn Diary.records(self) -> Records {
 }
 
 // Whether the day holds just what was entered for that kind, whatever it held before.
-spec fn holds_just(record: DayRecord, fact: Fact, days: Span, day: Day) -> Bool {
+spec fn holds_just(record: DayRecord, fact: Fact, per: Per?, days: Span, day: Day) -> Bool {
   match fact {
     :hours(hours) => record.hours == hours
-    :earned(total) => record.earned is some(pay) and pay.units == pennies_on(total, days, day)
-    :extra(total) => record.extra.units == pennies_on(total, days, day)
+    :earned(amount) => record.earned?.units == pennies_for(amount, per, days, day)
+    :extra(amount) => record.extra.units == pennies_for(amount, per, days, day)
     :nights(place) => record.night == place
   }
 }
@@ -200,8 +250,15 @@ spec fn has_room_for(record: DayRecord, fact: Fact) -> Bool {
   }
 }
 
-// Returns the new entry's number.
-pub fn Diary.add(edit self, days: Span, fact: Fact, today: Day, may_replace: Bool = false) -> Int {
+// Returns the new entry's number. `per` only applies to money.
+pub fn Diary.add(
+  edit self,
+  days: Span,
+  fact: Fact,
+  today: Day,
+  may_replace: Bool = false,
+  per: Per? = none,
+) -> Int {
   // A correction is only refused for a day that hasn't come. Any other entry also has to fit with
   // what each of its days holds. One that's refused changes nothing.
   claim if may_replace { fails == (days.last > today) }
@@ -215,7 +272,7 @@ pub fn Diary.add(edit self, days: Span, fact: Fact, today: Day, may_replace: Boo
 
   // A correction leaves just what was entered, and so does any entry of hours, earnings or nights.
   claim if (may_replace or fact is not :extra(_)) and succeeds and @records() returns records {
-    every day in days.first..=days.last { holds_just(records.on(day), fact, days, day) }
+    every day in days.first..=days.last { holds_just(records.on(day), fact, per, days, day) }
   }
 
   // Without --replace, an entry of hours, earnings or nights only fills in what was missing.
@@ -224,10 +281,10 @@ pub fn Diary.add(edit self, days: Span, fact: Fact, today: Day, may_replace: Boo
   }
 
   // Extra pay that isn't a correction goes on top.
-  claim if not may_replace and succeeds and fact is :extra(total) and @records() returns records {
+  claim if not may_replace and succeeds and fact is :extra(amount) and @records() returns records {
     every day in days.first..=days.last {
       records.on(day).extra.units
-        == (old self).records().on(day).extra.units + pennies_on(total, days, day)
+        == (old self).records().on(day).extra.units + pennies_for(amount, per, days, day)
     }
   }
 
@@ -244,7 +301,7 @@ pub fn Diary.add(edit self, days: Span, fact: Fact, today: Day, may_replace: Boo
   claim if succeeds {
     result == @entries.size
       and @entries[..result - 1] == old @entries
-      and @entries[result - 1].is_for(days, fact, may_replace)
+      and @entries[result - 1].is_for(days, fact, per, may_replace)
   }
 
   if days.last > today { fail Refusal.in_future(days.last) }
@@ -256,7 +313,13 @@ pub fn Diary.add(edit self, days: Span, fact: Fact, today: Day, may_replace: Boo
     }
   }
 
-  @entries.push(Entry { days, fact, replaces_extra: may_replace and fact is :extra(_) })
+  @entries.push(Entry {
+    days,
+    fact,
+    replaces_extra: may_replace and fact is :extra(_),
+    per: if fact.is_money() { per } else { none },
+  })
+
   @entries.size
 }
 

@@ -68,3 +68,40 @@ test "any seven days of four weeks' pay hold exactly a quarter of it" {
   for day in first..first + 7 { sum += share(604, span(0, 27), day) }
   expect sum == 151
 }
+
+test weekly_figure {
+  845, :week            => 845
+  845, :month           => 195
+  100, :month           => 23.08
+  0.02, :month          => 0
+  0.03, :month          => 0.01
+  1_000_000_000, :month => 230_769_230.77
+}
+
+test "a rate's odd pennies go to Monday, Tuesday and so on" {
+  monday = each(-10, -3, 4)
+  var diary = Diary {}
+  _ = diary.add(span(-20, 20), :earned(7.03), today, per: :week)
+  parts = List.filled_by(7, offset => diary.records().on(monday + offset).earned?.units else 0)
+  expect parts == [101, 101, 101, 100, 100, 100, 100]
+}
+
+test "any seven days at one rate come to its weekly figure, however they're split" (
+  rate: Money,
+  per: Per,
+  ends_entry: [Bool; 14],
+) {
+  var diary = Diary {}, first = -7
+  for day in -7..7 {
+    if ends_entry[day + 7] or day == 6 {
+      _ = diary.add(span(first, day), :extra(rate), today, per: per)
+      first = day + 1
+    }
+  }
+
+  records = diary.records()
+  for start in -7..=0 {
+    expect List.filled_by(7, offset => records.on(start + offset).extra).sum()
+      == weekly_figure(rate, per)
+  }
+}

@@ -80,6 +80,9 @@ test "a bad command line writes nothing" with scenarios {
     "--earned -1",
     "--earned 1.234",
     "--nights hosptial",
+    "--per week",
+    "--hours 5 --nights home --per month",
+    "--earned 5 --per year",
   )
   with_tool(() => {
     expect run_command(dated("add 2027-01-03 {options}")).exit_code == 2
@@ -726,6 +729,68 @@ test "only corrected extra pay says so, even if there was none to replace" with 
       2  2027-01-05: earned 9.00 over 1 day
       3  2027-01-05: earned an extra 4.00 over 1 day, replacing earlier extra pay
       4  2027-01-05: 1 night at home
+      """
+  })
+}
+
+const monthly_scheme = """
+  [Carer]
+  first week = 2026-01-04
+  max earnings = 196.00
+  report changes = 28 days
+  """
+
+test "a monthly rate gives every week the same pay" with scenarios {
+  today = "2026-03-04"
+  with_diary(monthly_scheme, [], () => {
+    expect output_of("add 2026-01-01..2026-03-04 --earned 845 --per month", today)
+      == "Added entry 1, 2026-01-01..2026-03-04: earned 845.00 a month (195.00 a week)"
+    expect output_of("weeks --from 2026-01-25", today) == """
+      Carer
+        Week of     Earned  Verdict
+        2026-01-25  195.00  qualifies
+        2026-02-01  195.00  qualifies
+        2026-02-08  195.00  qualifies
+        2026-02-15  195.00  qualifies
+        2026-02-22  195.00  qualifies
+        2026-03-01  111.43  unknown: no earnings for 2026-03-05..2026-03-07
+      """
+  })
+}
+
+test "a rate clashes with monthly totals, and corrects them on request" with scenarios {
+  entries: List<Str> = [
+    "2026-01-01..2026-01-31 --earned 845",
+    "2026-02-01..2026-02-28 --earned 845",
+  ]
+  with_diary(monthly_scheme, entries, () => {
+    before = output_of("weeks")
+    expect before.count("earnings over the limit") == 4
+
+    year = "add 2026-01-01..2026-12-31 --earned 845 --per month"
+    expect run_command(dated(year)).stderr.contains("already has earnings for 2026-01-01")
+    expect run_command(dated("{year} --replace", "2026-12-30"))
+      == failure(1, "2026-12-31 hasn't come yet")
+    expect output_of("{year} --replace").contains("over the limit from the week of 2026-02-01 *")
+    expect output_of("weeks").count("195.00  qualifies") == 51
+
+    expect output_of("remove 3").starts_with(
+      "Removed entry 3, 2026-01-01..2026-12-31: earned 845.00 a month (195.00 a week)\n"
+    )
+    expect output_of("weeks") == before
+  })
+}
+
+test "--per applies to every amount of money in the command, and nothing else" with scenarios {
+  with_tool(() => {
+    _ = output_of("add 2027-01-05 --hours 5 --earned 9 --extra 20 --nights home --per week")
+    _ = output_of("add 2027-01-05 --extra 100 --per month --replace")
+    expect output_of("entries") == """
+      1  2027-01-05: 5h of care a day
+      2  2027-01-05: earned 9.00 a week
+      3  2027-01-05: earned an extra 20.00 a week
+      4  2027-01-05: 1 night at home
+      5  2027-01-05: earned an extra 100.00 a month (23.08 a week), replacing earlier extra pay
       """
   })
 }

@@ -2,7 +2,7 @@
 import printf
 import unicode
 import ./calendar { date_of }
-import ./diary { Amount, Diary, Entry }
+import ./diary { Amount, Diary, Entry, Money, weekly_figure }
 
 pub fn hours(amount: Amount) -> Text { "{amount.text().without_trailing_zeros()}h" }
 
@@ -11,12 +11,19 @@ pub fn section(title: Str, body: Str) -> Text {
   "{printf.replace_control_chars(title)}\n  {body.trim_end().replace("\n", "\n  ")}\n\n"
 }
 
+fn money(amount: Money, entry: Entry) -> Text {
+  match entry.per {
+    none => "{amount} over {entry.days.size().with_noun("day", "days")}"
+    some(:week) => "{amount} a week"
+    some(:month) => "{amount} a month ({weekly_figure(amount, :month)} a week)"
+  }
+}
+
 pub fn entry(entry: Entry) -> Text {
-  days = entry.days.size().with_noun("day", "days")
   fact = match entry.fact {
     :hours(daily) => "{hours(daily)} of care a day"
-    :earned(total) => "earned {total} over {days}"
-    :extra(total) => "earned an extra {total} over {days}"
+    :earned(amount) => "earned {money(amount, entry)}"
+    :extra(amount) => "earned an extra {money(amount, entry)}"
     :nights(place) => "{entry.days.size().with_noun("night", "nights")} {place.phrase}"
   }
 
