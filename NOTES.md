@@ -49,5 +49,5 @@ None.
 - A dismissed change reopens if the diary shows it again.
 - Changes from before a scheme's first week aren't listed.
 - Any command may save newly found changes, but only `add` creates a diary.
-- A diary is damaged if it has lost any field that every released version writes, such as its list of entries or an entry's `is_removed`. A whole entry or change that's cut from its list, or a lost `replaces_extra`, can't be noticed.
+- A diary is damaged if it has lost any field that every released version writes, such as its list of entries or an entry's `is_removed`, or a deduction's `replaces_extra`. A whole entry or change that's cut from its list, a lost `per`, or another entry's lost `replaces_extra`, can't be noticed.
 - Dates have to be before the year 9000, counts in the conditions at most 9999, and an amount of money at most a billion.

@@ -49,18 +49,27 @@ pub data Additions {
   hours: DailyHours?,  // hours of care on each of the days, such as 5 or 5.5
   earned: Money?,      // total earnings over all of the days, or 0 for none
   extra: Money?,       // earnings on top of those, such as a bonus or a second job's
+  tax: Money?,         // tax on those earnings
+  pension: Money?,     // payments into a pension
+  care_costs: Money?,  // what was paid for care by others
   per: Per?,           // take each amount of money as a rate, and not as a total
   nights: Place?,      // where he spent the night after each of the days
   replace: Bool,       // correct what the diary already says about these days
 }
-  where hours is not none or earned is not none or extra is not none or nights is not none,
-    "give at least one of --hours, --earned, --extra and --nights",
-    per is none or earned is not none or extra is not none, "--per needs an amount of money"
+  where hours is not none
+      or nights is not none
+      or [earned, extra, tax, pension, care_costs].any(amount => amount is not none),
+    "give at least one of --hours, --earned, --extra, --tax, --pension, --care-costs and --nights",
+    per is none or [earned, extra, tax, pension, care_costs].any(amount => amount is not none),
+    "--per needs an amount of money"
 
 pub Additions is cli.Cli {
   hours as "--hours HOURS"
   earned as "--earned AMOUNT"
   extra as "--extra AMOUNT"
+  tax as "--tax AMOUNT"
+  pension as "--pension AMOUNT"
+  care_costs as "--care-costs AMOUNT"
   per as "--per PERIOD"
   nights as "--nights PLACE"
 }
@@ -70,6 +79,9 @@ spec fn Additions.gives(self, fact: Fact) -> Bool {
     :hours(hours) => @hours == hours
     :earned(total) => @earned == total
     :extra(total) => @extra == total
+    :deduction(:tax, total) => @tax == total
+    :deduction(:pension, total) => @pension == total
+    :deduction(:care_costs, total) => @care_costs == total
     :nights(place) => @nights == place
   }
 }
@@ -83,6 +95,9 @@ fn Additions.facts(self) -> List<Fact> {
   if @hours is some(hours) { facts.push(:hours(hours)) }
   if @earned is some(total) { facts.push(:earned(total)) }
   if @extra is some(total) { facts.push(:extra(total)) }
+  if @tax is some(total) { facts.push(:deduction(:tax, total)) }
+  if @pension is some(total) { facts.push(:deduction(:pension, total)) }
+  if @care_costs is some(total) { facts.push(:deduction(:care_costs, total)) }
   if @nights is some(place) { facts.push(:nights(place)) }
   facts
 }

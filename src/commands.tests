@@ -53,6 +53,9 @@ test "a correction sets just the kinds and days that it names, and removing it u
       hours: if given.hours is none { was.hours } else { entered.hours },
       earned: if given.earned is none { was.earned } else { entered.earned },
       extra: if given.extra is none { was.extra } else { entered.extra },
+      tax: if given.tax is none { was.tax } else { entered.tax },
+      pension: if given.pension is none { was.pension } else { entered.pension },
+      care_costs: if given.care_costs is none { was.care_costs } else { entered.care_costs },
       night: if given.nights is none { was.night } else { entered.night },
     }
   }

@@ -1,4 +1,5 @@
 // Her entries, and what they say about each day.
+import json { Json }
 import ./calendar { Day, Span, days_since_monday }
 
 // A total of hours or of money.
@@ -15,14 +16,25 @@ pub table Place | word: Str   | phrase: Str {
   elsewhere     | "elsewhere" | "elsewhere"
 }
 
+// What an office may take off her pay before it compares that with its limit.
+pub table Deduction | words: Str {
+  tax               | "tax"
+  pension           | "pension"
+  care_costs        | "care costs"
+}
+
 // An amount of money is for all of an entry's days together, unless the entry makes it a rate.
 pub type Fact =
   | hours(DailyHours)  // on each of the days
   | earned(Money)
   | extra(Money)  // on top of what was earned
+  | deduction(Deduction, Money)
   | nights(Place)
 
 pub fn Fact.is_money(self) -> Bool { self is not :hours(_) | :nights(_) }
+
+// A day can have several entries of these kinds, or none without any being missing.
+pub fn Fact.adds_up(self) -> Bool { self is :extra(_) | :deduction(_, _) }
 
 pub type Per = week | month
 
@@ -30,16 +42,19 @@ pub data Entry {
   days: Span,
   fact: Fact,
   is_removed: Bool = false,
-  replaces_extra: Bool = false,  // Without this, extra pay adds up. The other kinds never do.
-  per: Per? = none,              // With this, its amount of money is a rate.
+  replaces_earlier: Bool = false,  // Only for the kinds that would otherwise add up.
+  per: Per? = none,                // With this, its amount of money is a rate.
 }
+
+// The saved name is from when only extra pay added up.
+pub Entry is Json { replaces_earlier as "replaces_extra" }
 
 pub spec fn Entry.is_for(self, days: Span, fact: Fact, per: Per?, is_correction: Bool) -> Bool {
   @days == days
     and @fact == fact
     and @per == (if fact is :hours(_) | :nights(_) { none } else { per })
     and not @is_removed
-    and @replaces_extra == (is_correction and fact is :extra(_))
+    and @replaces_earlier == (is_correction and fact is :extra(_) | :deduction(_, _))
 }
 
 // What's known of one day. A none is a missing entry, which is not the same as a zero.
@@ -47,7 +62,18 @@ pub data DayRecord {
   hours: DailyHours? = none,
   earned: Amount? = none,
   extra: Amount = 0,
+  tax: Amount = 0,
+  pension: Amount = 0,
+  care_costs: Amount = 0,
   night: Place? = none,
+}
+
+pub spec fn DayRecord.deduction(self, kind: Deduction) -> Amount {
+  match kind {
+    :tax => @tax
+    :pension => @pension
+    :care_costs => @care_costs
+  }
 }
 
 // Whether this says all that `before` does, and only adds entries that were missing from it.
@@ -55,6 +81,7 @@ pub spec fn DayRecord.fills_in(self, before: DayRecord) -> Bool {
   (before.hours is none or @hours == before.hours)
     and (@earned == before.earned or before.earned is none and (@earned?.units else 0) >= 0)
     and @extra == before.extra
+    and (@tax, @pension, @care_costs) == (before.tax, before.pension, before.care_costs)
     and (before.night is none or @night == before.night)
 }
 
@@ -63,8 +90,15 @@ pub data Records { by_day: Map<Day, DayRecord> = Map() }
 
 pub fn Records.on(self, day: Day) -> DayRecord {
   // Nothing is assumed of a day that has no entry.
-  claim result
-    == (@by_day.get(day) else DayRecord { hours: none, earned: none, extra: 0, night: none })
+  claim result == (@by_day.get(day) else DayRecord {
+    hours: none,
+    earned: none,
+    extra: 0,
+    tax: 0,
+    pension: 0,
+    care_costs: 0,
+    night: none,
+  })
 
   @by_day.get(day) else DayRecord {}
 }
@@ -159,13 +193,25 @@ fn Entry.part_on(self, amount: Money, day: Day) -> Amount {
   Amount.units(pennies / 7 + Int(days_since_monday(day) < pennies % 7))
 }
 
+// What `day` holds after this entry, of a kind that adds up.
+fn Entry.added_to(self, earlier: Amount, amount: Money, day: Day) -> Amount {
+  kept: Amount = if @replaces_earlier { 0 } else { earlier }
+  kept + @part_on(amount, day)
+}
+
 fn DayRecord.after(self, entry: Entry, day: Day) -> DayRecord {
   match entry.fact {
     :hours(hours) => DayRecord { ..self, hours }
     :earned(amount) => DayRecord { ..self, earned: entry.part_on(amount, day) }
-    :extra(amount) => {
-      kept: Amount = if entry.replaces_extra { 0 } else { @extra }
-      DayRecord { ..self, extra: kept + entry.part_on(amount, day) }
+    :extra(amount) => DayRecord { ..self, extra: entry.added_to(@extra, amount, day) }
+    :deduction(:tax, amount) => DayRecord { ..self, tax: entry.added_to(@tax, amount, day) }
+    :deduction(:pension, amount) => DayRecord {
+      ..self,
+      pension: entry.added_to(@pension, amount, day),
+    }
+    :deduction(:care_costs, amount) => DayRecord {
+      ..self,
+      care_costs: entry.added_to(@care_costs, amount, day),
     }
     :nights(place) => DayRecord { ..self, night: place }
   }
@@ -176,7 +222,7 @@ fn DayRecord.clashes_with(self, fact: Fact) -> Bool {
     :hours(hours) => @hours is some(known) and known != hours
     // Even the same pay again may be a second job's, which mustn't be taken for a repeat.
     :earned(total) => @earned is some(known) and (known != 0 or total != 0)
-    :extra(_) => false
+    :extra(_) | :deduction(_, _) => false
     :nights(place) => @night is some(known) and known != place
   }
 }
@@ -191,7 +237,7 @@ pub type Refusal =
 pub data Diary { entries: List<Entry> = [] }
 
 // A day's record comes from the entries that name it, in the order that they were added. It's none
-// only if the day's extra pay overflows, in which case `records` panics.
+// only if the day's extra pay or a deduction overflows, in which case `records` panics.
 spec fn record_from(entries: [Entry], day: Day) -> DayRecord? {
   entry = entries.last() else return DayRecord {}
   before = try record_from(entries[..entries.size - 1], day)
@@ -200,8 +246,8 @@ spec fn record_from(entries: [Entry], day: Day) -> DayRecord? {
   none
 }
 
-// Where entries disagree about a day, the one that was added last holds. Extra pay adds up, from
-// the day's last correction of it.
+// Where entries disagree about a day, the one that was added last holds. Extra pay and each
+// kind of deduction add up, from the day's last correction of that kind.
 pub fn Diary.records(self) -> Records {
   claim every day: Day { result.on(day) == record_from(@entries, day) }
 
@@ -228,6 +274,7 @@ spec fn holds_just(record: DayRecord, fact: Fact, per: Per?, days: Span, day: Da
     :hours(hours) => record.hours == hours
     :earned(amount) => record.earned?.units == pennies_for(amount, per, days, day)
     :extra(amount) => record.extra.units == pennies_for(amount, per, days, day)
+    :deduction(kind, amount) => record.deduction(kind).units == pennies_for(amount, per, days, day)
     :nights(place) => record.night == place
   }
 }
@@ -236,6 +283,9 @@ spec fn keeps_other_kinds(before: DayRecord, after: DayRecord, fact: Fact) -> Bo
   (fact is :hours(_) or after.hours == before.hours)
     and (fact is :earned(_) or after.earned == before.earned)
     and (fact is :extra(_) or after.extra == before.extra)
+    and (fact is :deduction(:tax, _) or after.tax == before.tax)
+    and (fact is :deduction(:pension, _) or after.pension == before.pension)
+    and (fact is :deduction(:care_costs, _) or after.care_costs == before.care_costs)
     and (fact is :nights(_) or after.night == before.night)
 }
 
@@ -245,7 +295,7 @@ spec fn has_room_for(record: DayRecord, fact: Fact) -> Bool {
   match fact {
     :hours(hours) => record.hours is none or record.hours == hours
     :earned(total) => record.earned is none or record.earned?.units == 0 and total.units == 0
-    :extra(_) => true
+    :extra(_) | :deduction(_, _) => true
     :nights(place) => record.night is none or record.night == place
   }
 }
@@ -271,12 +321,14 @@ pub fn Diary.add(
   claim if fails { @entries == old @entries }
 
   // A correction leaves just what was entered, and so does any entry of hours, earnings or nights.
-  claim if (may_replace or fact is not :extra(_)) and succeeds and @records() returns records {
+  claim if (may_replace or fact is :hours(_) | :earned(_) | :nights(_))
+      and succeeds
+      and @records() returns records {
     every day in days.first..=days.last { holds_just(records.on(day), fact, per, days, day) }
   }
 
   // Without --replace, an entry of hours, earnings or nights only fills in what was missing.
-  claim if not may_replace and fact is not :extra(_) {
+  claim if not may_replace and fact is :hours(_) | :earned(_) | :nights(_) {
     every day: Day { @records().on(day).fills_in((old self).records().on(day)) }
   }
 
@@ -285,6 +337,17 @@ pub fn Diary.add(
     every day in days.first..=days.last {
       records.on(day).extra.units
         == (old self).records().on(day).extra.units + pennies_for(amount, per, days, day)
+    }
+  }
+
+  // So does a deduction, on top of its own kind.
+  claim if not may_replace
+      and succeeds
+      and fact is :deduction(kind, amount)
+      and @records() returns records {
+    every day in days.first..=days.last {
+      records.on(day).deduction(kind).units
+        == (old self).records().on(day).deduction(kind).units + pennies_for(amount, per, days, day)
     }
   }
 
@@ -316,7 +379,7 @@ pub fn Diary.add(
   @entries.push(Entry {
     days,
     fact,
-    replaces_extra: may_replace and fact is :extra(_),
+    replaces_earlier: may_replace and fact.adds_up(),
     per: if fact.is_money() { per } else { none },
   })
 

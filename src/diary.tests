@@ -55,6 +55,16 @@ test "extra pay adds up, and doesn't stand in for a missing entry" {
   expect diary.records().on(2) == DayRecord { extra: 6 }
 }
 
+test "a deduction adds up within its own kind, and doesn't stand in for a missing entry" {
+  var diary = Diary {}
+  for kind in Deduction.all { _ = diary.add(span(1, 2), :deduction(kind, 10), today) }
+  _ = diary.add(span(2, 2), :deduction(:tax, 1), today)
+  _ = diary.add(span(2, 2), :deduction(:pension, 14), today, per: :week)
+  _ = diary.add(span(2, 2), :deduction(:care_costs, 3), today, may_replace: true)
+  expect diary.records().on(1) == DayRecord { tax: 5, pension: 5, care_costs: 5 }
+  expect diary.records().on(2) == DayRecord { tax: 6, pension: 7, care_costs: 3 }
+}
+
 test "spreading pay loses no penny" (total: Money, last: u8) {
   days = span(0, last)
   var sum: Amount = 0

@@ -83,6 +83,9 @@ test "a bad command line writes nothing" with scenarios {
     "--per week",
     "--hours 5 --nights home --per month",
     "--earned 5 --per year",
+    "--tax -1",
+    "--pension 1 --pension 2",
+    "--care-costs 1000000000.01",
   )
   with_tool(() => {
     expect run_command(dated("add 2027-01-03 {options}")).exit_code == 2
@@ -159,6 +162,14 @@ test "a diary that has lost any one field is left as it is" with scenarios {
     _ = output_of("reported 1")
     whole = json.decode<Tree>(read_file("diary.json") else panic("it was saved"))
     for damaged in with_a_field_lost(whole) { expect_unreadable(damaged.json(), "entries") }
+  })
+}
+
+test "a deduction that has lost its mark of a correction isn't added on top" with scenarios {
+  with_tool(() => {
+    _ = output_of("add 2027-01-05 --tax 4 --replace")
+    saved = read_file("diary.json") else panic("it was saved")
+    expect_unreadable(saved.replace("replaces_extra", "lost"), "entries")
   })
 }
 
@@ -791,6 +802,30 @@ test "--per applies to every amount of money in the command, and nothing else" w
       3  2027-01-05: earned an extra 20.00 a week
       4  2027-01-05: 1 night at home
       5  2027-01-05: earned an extra 100.00 a month (23.08 a week), replacing earlier extra pay
+      """
+  })
+}
+
+test "deductions come after pay, and a correction of one names its kind" with scenarios {
+  with_tool(() => {
+    _ = output_of(
+      "add 2027-01-01..2027-01-07 --nights home --care-costs 3 --pension 2 --tax 20 --extra 4 "
+        + "--earned 9 --hours 5"
+    )
+    _ = output_of("add 2027-01-05 --care-costs 0 --pension 1 --tax 2 --replace")
+    _ = output_of("add 2027-01-05 --pension 100 --per month")
+    expect output_of("entries") == """
+       1  2027-01-01..2027-01-07: 5h of care a day
+       2  2027-01-01..2027-01-07: earned 9.00 over 7 days
+       3  2027-01-01..2027-01-07: earned an extra 4.00 over 7 days
+       4  2027-01-01..2027-01-07: tax of 20.00 over 7 days
+       5  2027-01-01..2027-01-07: pension of 2.00 over 7 days
+       6  2027-01-01..2027-01-07: care costs of 3.00 over 7 days
+       7  2027-01-01..2027-01-07: 7 nights at home
+       8  2027-01-05: tax of 2.00 over 1 day, replacing earlier tax
+       9  2027-01-05: pension of 1.00 over 1 day, replacing earlier pension
+      10  2027-01-05: care costs of 0.00 over 1 day, replacing earlier care costs
+      11  2027-01-05: pension of 100.00 a month (23.08 a week)
       """
   })
 }

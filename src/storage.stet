@@ -10,9 +10,13 @@ Saved is Json { is_saved = true }
 
 pub data Damaged { reason: Text }
 
-// Every version has written these fields, but `decode_saved` would fill one in if it was lost.
+// These fields have always been written, but `decode_saved` would fill one in if it was lost.
 fn check_defaulted_fields(file: json.Doc) {
-  for entry in file.at("diary").at("entries").items() { _ = entry.at("is_removed").bool() }
+  for entry in file.at("diary").at("entries").items() {
+    _ = entry.at("is_removed").bool()
+    if entry.at("fact").get("deduction") is not none { _ = entry.at("replaces_extra").bool() }
+  }
+
   for item in file.at("changes").at("items").items() {
     change = item.at("change")
     if change.at("event").text() is "stay_start" | "stay_end" { _ = change.at("place").text() }

@@ -24,10 +24,12 @@ pub fn entry(entry: Entry) -> Text {
     :hours(daily) => "{hours(daily)} of care a day"
     :earned(amount) => "earned {money(amount, entry)}"
     :extra(amount) => "earned an extra {money(amount, entry)}"
+    :deduction(kind, amount) => "{kind.words} of {money(amount, entry)}"
     :nights(place) => "{entry.days.size().with_noun("night", "nights")} {place.phrase}"
   }
 
-  replacing = if entry.replaces_extra { ", replacing earlier extra pay" } else { "" }
+  replaced = if entry.fact is :deduction(kind, _) { kind.words } else { "extra pay" }
+  replacing = if entry.replaces_earlier { ", replacing earlier {replaced}" } else { "" }
   "{entry.days}: {fact}{replacing}"
 }
 
