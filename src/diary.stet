@@ -2,8 +2,9 @@
 import json { Json }
 import ./calendar { Day, Span, days_since_monday }
 
-// A total of hours or of money.
+// A number of hours, or an amount of money.
 pub type Amount = Decimal(2)
+pub type Total = Amount where it >= 0
 pub type DailyHours = Amount where 0 <= it <= 24, "has to be from 0 to 24, the hours on each day"
 pub type Money = Amount where 0 <= it <= 1_000_000_000, "has to be from 0 to 1000000000"
 
@@ -60,15 +61,15 @@ pub spec fn Entry.is_for(self, days: Span, fact: Fact, per: Per?, is_correction:
 // What's known of one day. A none is a missing entry, which is not the same as a zero.
 pub data DayRecord {
   hours: DailyHours? = none,
-  earned: Amount? = none,
-  extra: Amount = 0,
-  tax: Amount = 0,
-  pension: Amount = 0,
-  care_costs: Amount = 0,
+  earned: Total? = none,
+  extra: Total = 0,
+  tax: Total = 0,
+  pension: Total = 0,
+  care_costs: Total = 0,
   night: Place? = none,
 }
 
-pub spec fn DayRecord.deduction(self, kind: Deduction) -> Amount {
+pub spec fn DayRecord.deduction(self, kind: Deduction) -> Total {
   match kind {
     :tax => @tax
     :pension => @pension
@@ -79,7 +80,7 @@ pub spec fn DayRecord.deduction(self, kind: Deduction) -> Amount {
 // Whether this says all that `before` does, and only adds entries that were missing from it.
 pub spec fn DayRecord.fills_in(self, before: DayRecord) -> Bool {
   (before.hours is none or @hours == before.hours)
-    and (@earned == before.earned or before.earned is none and (@earned?.units else 0) >= 0)
+    and (before.earned is none or @earned == before.earned)
     and @extra == before.extra
     and (@tax, @pension, @care_costs) == (before.tax, before.pension, before.care_costs)
     and (before.night is none or @night == before.night)

@@ -188,6 +188,18 @@ test "a mistake in the conditions is reported with its line" with scenarios {
   })
 }
 
+test "a percentage over 100 is a mistake in the conditions" with scenarios {
+  with_tool(() => {
+    write_file(
+      "schemes.txt",
+      "[Carer]\nfirst week = 2026-01-04\nmax earnings = 196.00\ndeduct pension = 101%\n"
+        + "report changes = 28 days\n",
+    )
+    expect run_command(dated("add 2026-01-04 --earned 10", "2026-01-04"))
+      == failure(2, "schemes.txt, line 4: expected something like `deduct pension = 50%`")
+  })
+}
+
 // A month with two stays away, a bonus, and a day that she forgot.
 fn record_december() {
   for entry in [

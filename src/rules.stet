@@ -1,7 +1,7 @@
 // What a scheme's conditions mean, for the claims to judge the code by. Nothing here is built, and
 // nothing here may call the code that it judges, or one slip would change both.
 import ./calendar { Day }
-import ./diary { DayRecord, Place, Records }
+import ./diary { DayRecord, Deduction, Place, Records }
 import ./schemes { Event, Scheme, limit_in_force }
 
 part proofs/earliest, proofs/rules
@@ -71,7 +71,7 @@ pub spec fn is_filled_in(scheme: Scheme, records: Records, day: Int) -> Bool {
     and (scheme.places.is_empty() or record.night is not none)
 }
 
-// These six are in hundredths.
+// From here to `counted_in_week`, hours and money are in hundredths.
 spec fn hours_of(record: DayRecord) -> Int { record.hours?.units else 0 }
 spec fn most_hours_of(record: DayRecord) -> Int { record.hours?.units else 2400 }
 spec fn pay_of(record: DayRecord) -> Int { (record.earned?.units else 0) + record.extra.units }
@@ -86,6 +86,32 @@ pub spec fn most_hours_in_week(records: Records, first: Int) -> Int {
 
 pub spec fn pay_in_week(records: Records, first: Int) -> Int {
   [0, 1, 2, 3, 4, 5, 6].sum(offset => pay_of(record_on(records, first + offset)))
+}
+
+pub spec fn deduction_in_week(records: Records, kind: Deduction, first: Int) -> Int {
+  [0, 1, 2, 3, 4, 5, 6].sum(offset => record_on(records, first + offset).deduction(kind).units)
+}
+
+spec fn deducted(scheme: Scheme, kind: Deduction, total: Int) -> Int {
+  if scheme.deducts.get(kind) is some(percent) { total * percent / 100 } else { 0 }
+}
+
+// Tax and pension come off first, and the cap on care costs is a share of what they leave.
+pub spec fn counted(scheme: Scheme, pay: Int, tax: Int, pension: Int, care_costs: Int) -> Int {
+  left = max(pay - deducted(scheme, :tax, tax) - deducted(scheme, :pension, pension), 0)
+  care = deducted(scheme, :care_costs, care_costs)
+  allowed = if scheme.max_care_costs is some(cap) { min(care, left * cap / 100) } else { care }
+  max(left - allowed, 0)
+}
+
+pub spec fn counted_in_week(scheme: Scheme, records: Records, first: Int) -> Int {
+  counted(
+    scheme,
+    pay_in_week(records, first),
+    deduction_in_week(records, :tax, first),
+    deduction_in_week(records, :pension, first),
+    deduction_in_week(records, :care_costs, first),
+  )
 }
 
 // A scheme's weeks are numbered from 0.
@@ -120,7 +146,7 @@ pub spec fn is_overpaid(scheme: Scheme, records: Records, how: Certainty, week: 
   first = first_day(scheme, week)
   has_gap = any day in first..first + 7 { record_on(records, day).earned is none }
   limit_in_force(scheme, first) is some(limit)
-    and (pay_in_week(records, first) > limit.units or how == :possibly and has_gap)
+    and (counted_in_week(scheme, records, first) > limit.units or how == :possibly and has_gap)
 }
 
 pub spec fn has_night_past_limit(

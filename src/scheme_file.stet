@@ -3,8 +3,8 @@
 // A line that isn't understood is refused, since a skipped condition would make weeks qualify.
 import unicode
 import ./calendar { parse_day }
-import ./diary { Amount, Money, Place }
-import ./schemes { BreakRule, Count, Event, NewLimit, Scheme, WeeklyHours }
+import ./diary { Amount, Deduction, Money, Place }
+import ./schemes { BreakRule, Count, Event, NewLimit, Percent, Scheme, WeeklyHours }
 
 pub data Mistake { line: Int, problem: Text }
 
@@ -73,6 +73,8 @@ fn parse_money(text: Str) -> Money? { Money.of(try Amount.read(text)) }
 fn parse_hours(text: Str) -> WeeklyHours? { WeeklyHours.of(try Amount.read(text)) }
 fn parse_count(text: Str) -> Count? { Count.of(try text.to_int()) }
 
+fn parse_percent(text: Str) -> Percent? { Percent.of(try text.strip_suffix("%")?.parse_digits(10)) }
+
 // The unit is required, so that a number of weeks or months isn't taken for days.
 fn parse_days(text: Str) -> Count? {
   parse_count(try (text.strip_suffix(" days") else text.strip_suffix(" day")))
@@ -123,6 +125,22 @@ fn read_earnings(edit section: Section, edit scheme: Scheme) {
   }
 }
 
+fn read_deductions(edit section: Section, edit scheme: Scheme) {
+  for kind in Deduction.all {
+    percent = section.extract("deduct {kind.words}", "50%", parse_percent) else continue
+    if scheme.max_earnings is none {
+      fail section.lacks("`max earnings` for `deduct {kind.words}`")
+    }
+
+    scheme.deducts[kind] = percent
+  }
+
+  scheme.max_care_costs = section.extract("max care costs", "50%", parse_percent)
+  if scheme.max_care_costs is not none and not scheme.deducts.has(:care_costs) {
+    fail section.lacks("`deduct care costs` for `max care costs`")
+  }
+}
+
 fn read_nights(edit section: Section, edit scheme: Scheme) {
   scheme.max_nights = section.extract("max nights away", "28", parse_count)
   if section.extract("link within", "28 days", parse_days) is some(days) {
@@ -158,6 +176,7 @@ fn read_scheme(take section: Section) -> Scheme {
   var scheme = Scheme { name: section.name, start }
   read_hours(edit section, edit scheme)
   read_earnings(edit section, edit scheme)
+  read_deductions(edit section, edit scheme)
   read_nights(edit section, edit scheme)
   read_reporting(edit section, edit scheme)
 

@@ -8,6 +8,10 @@ test "every condition is read" {
 
       Max  Earnings=196.50
       max earnings from 1970-01-11 = 204
+      deduct tax = 100%
+      Deduct  Pension=50%
+      deduct care costs = 0%
+      max care costs = 25%
       max nights away = 28
       link within = 1 day
       places = hospital, Care-Home
@@ -22,6 +26,8 @@ test "every condition is read" {
     breaks: BreakRule { allowed: 4, window: 26 },
     max_earnings: 196.5,
     new_limits: [NewLimit { from: 10, limit: 204 }],
+    deducts: Map.of_pairs([(:tax, 100), (:pension, 50), (:care_costs, 0)]),
+    max_care_costs: 25,
     places: [:hospital, :care_home],
     max_nights: 28,
     link_within: 1,
@@ -95,6 +101,18 @@ test "a mistake is refused, with its line" {
     ("min hours = 35\n[care]", 5, "a name of its own"),
     ("max earnings = 1\nmax earnings from april = 2", 5, "isn't a known condition"),
     ("max earnings from 2027-04-04 = 2", 1, "needs `max earnings`"),
+    ("max earnings = 1\ndeduct pension = 101%", 5, "`deduct pension = 50%`"),
+    ("max earnings = 1\ndeduct tax = -1%", 5, "`deduct tax = 50%`"),
+    ("max earnings = 1\ndeduct tax = 12.5%", 5, "`deduct tax = 50%`"),
+    ("max earnings = 1\ndeduct care costs = 50", 5, "`deduct care costs = 50%`"),
+    (
+      "max earnings = 1\ndeduct care costs = 1%\nmax care costs = 101%",
+      6,
+      "`max care costs = 50%`",
+    ),
+    ("max earnings = 1\ndeduct rent = 50%", 5, "isn't a known condition"),
+    ("max earnings = 1\ndeduct tax = 1%\nmax care costs = 50%", 1, "needs `deduct care costs`"),
+    ("min hours = 35\ndeduct tax = 0%", 1, "needs `max earnings`"),
     ("break weeks = 4 in 26", 1, "needs `min hours`"),
     ("max nights away = 28", 1, "needs `link within`"),
     ("link within = 4 weeks", 4, "28 days"),
@@ -131,6 +149,6 @@ expect parse("# nothing yet") fails Mistake { line: 1, .. }
 expect parse("\nmin hours = 35") fails Mistake { line: 2, .. }
 
 test "no value makes the reader panic" (value: Text) {
-  key = each("min hours", "max earnings", "break weeks", "places", "link within")
+  key = each("min hours", "max earnings", "break weeks", "places", "link within", "deduct tax")
   _ = parse("{heading}{key} = {value}") catch _ { return }
 }

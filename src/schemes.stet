@@ -1,10 +1,11 @@
 // The conditions of an allowance.
 import ./calendar { Day }
-import ./diary { Amount, Money, Place }
+import ./diary { Amount, Deduction, Money, Place }
 
 // A number of days, nights or weeks. The bound keeps a date that's moved by one in the calendar.
 pub type Count = Int where 0 <= it <= 9999
 pub type WeeklyHours = Amount where 0 <= it <= 168
+pub type Percent = Int where 0 <= it <= 100
 
 // Up to `allowed` break weeks in any `window` weeks in a row.
 pub data BreakRule { allowed: Count, window: Count } where window >= 1, allowed <= window
@@ -30,6 +31,8 @@ pub data Scheme {
   breaks: BreakRule = BreakRule { allowed: 0, window: 1 },
   max_earnings: Money? = none,
   new_limits: List<NewLimit> = [],  // later values of max_earnings, in any order
+  deducts: Map<Deduction, Percent> = Map(),
+  max_care_costs: Percent? = none,  // of what's left after tax and pension
   places: List<Place> = [],         // where a night counts as away
   max_nights: Count? = none,        // in one linked absence
   link_within: Count = 0,           // the most nights between two stays that are linked

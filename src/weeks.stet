@@ -3,7 +3,8 @@ import ./absences
 import ./answers { Answer, both, opposite }
 import ./calendar { Day }
 import ./diary { Amount, Records }
-import ./rules { Certainty, hours_in_week, is_filled_in, pay_in_week }
+import ./earnings { Payslip }
+import ./rules { Certainty, counted_in_week, hours_in_week, is_filled_in, pay_in_week }
 import ./schemes { BreakRule, Scheme, limit_in_force }
 
 part proofs/weeks
@@ -13,6 +14,7 @@ pub data Totals {
   hours: Amount,
   most_hours: Amount,  // if she cared around the clock on each day that has no entry
   earned: Amount,
+  counted: Amount,  // what's left of that after the scheme's deductions
   nights_away: Int,
   lacks_hours: Bool,
   lacks_earnings: Bool,
@@ -85,6 +87,7 @@ fn add_up(scheme: Scheme, records: Records, first: Day) -> Totals {
   claim result.hours.units == hours_in_week(records, first)
   claim result.most_hours.units == rules.most_hours_in_week(records, first)
   claim result.earned.units == pay_in_week(records, first)
+  claim result.counted.units == counted_in_week(scheme, records, first)
   claim result.is_complete() == every day in first..first + 7 { is_filled_in(scheme, records, day) }
   claim result.lacks_hours
     == (scheme.min_hours is not none
@@ -94,10 +97,18 @@ fn add_up(scheme: Scheme, records: Records, first: Day) -> Totals {
       and any day in first..first + 7 { rules.record_on(records, day).earned is none })
 
   days = List.filled_by(7, offset => records.on(first + offset))
+  payslip = Payslip {
+    pay: days.sum(day => (day.earned else 0) + day.extra),
+    tax: days.sum(day => day.tax),
+    pension: days.sum(day => day.pension),
+    care_costs: days.sum(day => day.care_costs),
+  }
+
   Totals {
     hours: days.sum(day => day.hours else 0),
     most_hours: days.sum(day => day.hours else 24),
-    earned: days.sum(day => (day.earned else 0) + day.extra),
+    earned: payslip.pay,
+    counted: earnings.counted(scheme, payslip),
     nights_away: days.count(day => day.night is some(place) and scheme.places.has(place)),
     lacks_hours: scheme.min_hours is not none and days.any(day => day.hours is none),
     lacks_earnings: scheme.max_earnings is not none and days.any(day => day.earned is none),
@@ -111,7 +122,7 @@ fn is_short_of_hours(scheme: Scheme, totals: Totals) -> Answer {
 }
 
 fn earns_too_much(scheme: Scheme, first: Day, totals: Totals) -> Answer {
-  is_over_so_far = scheme.earnings_limit(first) is some(limit) and totals.earned > limit
+  is_over_so_far = scheme.earnings_limit(first) is some(limit) and totals.counted > limit
   Answer.between(surely: is_over_so_far, possibly: totals.lacks_earnings)
 }
 
@@ -275,7 +286,8 @@ pub fn assess(scheme: Scheme, records: Records, today: Day) -> List<Week> {
     }
   }
 
-  // A week only qualifies on hours that were recorded, and never with earnings over the limit.
+  // A week only qualifies on hours that were recorded, and never with counted earnings over the
+  // limit.
   claim every week in result {
     if week.verdict() == :qualifies and scheme.min_hours is some(needed) {
       hours_in_week(records, week.first) >= needed.units
@@ -285,7 +297,7 @@ pub fn assess(scheme: Scheme, records: Records, today: Day) -> List<Week> {
   claim every week in result {
     if week.verdict() is :qualifies | :break_week
         and limit_in_force(scheme, week.first) is some(limit) {
-      pay_in_week(records, week.first) <= limit.units
+      counted_in_week(scheme, records, week.first) <= limit.units
     }
   }
 

@@ -66,6 +66,20 @@ test "a week that's lost to earnings uses no break week" {
   expect verdicts(records) == "lost break_week qualifies qualifies qualifies"
 }
 
+const deducting = Scheme { ..carers, deducts: Map.of_pairs([(:tax, 100)]) }
+
+test "a late deduction wins a week back, which takes a later week's break week" {
+  entries = [entry(0, 13, :hours(0)), in_week(0, :earned(101)), entry(3, 3, :deduction(:tax, 1))]
+  expect verdicts(five_weeks(entries), deducting) == "break_week lost qualifies qualifies qualifies"
+  expect verdicts(five_weeks(entries)) == "lost break_week qualifies qualifies qualifies"
+}
+
+test "a week with a gap is only surely over the limit by its counted earnings" {
+  (pay, answer) = each((Amount.units(10100), Answer.maybe), (101.01, :yes))
+  records = records_of([entry(0, 0, :earned(pay)), entry(6, 6, :deduction(:tax, 1))])
+  expect assess(deducting, records, 6)[0].earns_too_much == answer
+}
+
 test "an unknown week may have used the last break week" {
   var records = five_weeks([in_week(2, :hours(0))])
   _ = records.by_day.swap_remove(0)
