@@ -842,6 +842,110 @@ test "deductions come after pay, and a correction of one names its kind" with sc
   })
 }
 
+const deducting_schemes = """
+  [Carer]
+  first week = 2026-11-01
+  min hours = 35
+  break weeks = 1 in 26
+  max earnings = 196.00
+  deduct tax = 100%
+  deduct pension = 50%
+  deduct care costs = 100%
+  max care costs = 50%
+  report changes = 28 days
+
+  [Council]
+  first week = 2026-11-01
+  max earnings = 250.00
+  report changes = never
+  """
+
+// This is in the layout from before rates and deductions. Its first week has pay of 420.
+const earlier_diary: [u8] = embed "../test/before_deductions.json"
+
+test "late deductions win a week back, for just the scheme that deducts them" with scenarios {
+  today = "2026-11-17"
+  won_back = """
+    To report
+      No.  Deadline                  Scheme  Change
+        1  2026-11-29  12 days left  Carer   too few care hours from the week of 2026-11-01
+        2  2026-11-29  12 days left  Carer   earnings over the limit from the week of 2026-11-01 *
+        3  2026-12-06  19 days left  Carer   earnings within the limit from the week of 2026-11-08 *
+        4  2026-12-06  19 days left  Carer   no break week left for the week of 2026-11-08
+      * The diary no longer shows this. If it was a mistake, use `dismiss`.
+    """
+  with_diary(deducting_schemes, [], () => {
+    write_file("diary.json", earlier_diary)
+    expect output_of("add 2026-11-01..2026-11-07 --care-costs 250 --pension 16.01 --tax 20", today)
+      == """
+        Added entry 5, 2026-11-01..2026-11-07: tax of 20.00 over 7 days
+        Added entry 6, 2026-11-01..2026-11-07: pension of 16.01 over 7 days
+        Added entry 7, 2026-11-01..2026-11-07: care costs of 250.00 over 7 days
+
+        {won_back}
+        """
+    expect output_of("add 2026-11-15..2026-11-17 --earned 1000 --pension 100 --per month", today)
+      == """
+        Added entry 8, 2026-11-15..2026-11-17: earned 1000.00 a month (230.77 a week)
+        Added entry 9, 2026-11-15..2026-11-17: pension of 100.00 a month (23.08 a week)
+
+        {won_back}
+        """
+    expect output_of("weeks", today) == """
+      Carer
+        Week of     Care  Earned  Counted  Verdict
+        2026-11-01   14h  420.00   196.00  qualifies as a break week
+        2026-11-08   14h  150.00   150.00  doesn't qualify: too few hours, with no break week to use
+        2026-11-15   18h   98.90    93.96  unknown: no hours or earnings for 2026-11-18..2026-11-21
+
+      Council
+        Week of     Earned  Verdict
+        2026-11-01  420.00  doesn't qualify: earnings over the limit
+        2026-11-08  150.00  qualifies
+        2026-11-15   98.90  unknown: no earnings for 2026-11-18..2026-11-21
+      """
+    expect output_of("status", today) == """
+      Carer
+        Weeks: 1 qualifying (with 1 break week), 1 not qualifying, 1 unknown
+        Care this week: 18h recorded, 17h short of the 35h needed
+        Earnings this week: 98.90 recorded, 93.96 counted, 102.04 under the limit, with days still to enter
+        Break weeks left from 2026-11-15: 0 of 1
+        A used break week comes back on 2027-05-02
+
+      Council
+        Weeks: 1 qualifying, 1 not qualifying, 1 unknown
+        Earnings this week: 98.90 recorded, 151.10 under the limit, with days still to enter
+
+      {won_back}
+      """
+    expect output_of("add 2026-11-01..2026-11-14 --care-costs 195.99 --per week --replace", today)
+      == """
+        Added entry 10, 2026-11-01..2026-11-14: care costs of 195.99 a week, replacing earlier care costs
+
+        To report
+          No.  Deadline                  Scheme  Change
+            1  2026-11-29  12 days left  Carer   too few care hours from the week of 2026-11-01
+            2  2026-11-29  12 days left  Carer   earnings over the limit from the week of 2026-11-01
+            3  2026-12-06  19 days left  Carer   earnings within the limit from the week of 2026-11-08
+            4  2026-12-06  19 days left  Carer   no break week left for the week of 2026-11-08 *
+          * The diary no longer shows this. If it was a mistake, use `dismiss`.
+        """
+  })
+}
+
+test "the status measures counted earnings against the limit, even with 0% deducted"
+    with scenarios {
+  (percent, figures) = each(
+    (100, "190.00 counted, 6.00 under"),
+    (85, "196.00 counted, 0.00 under"),
+    (0, "230.00 counted, 34.00 over"),
+  )
+  with_diary("{earnings_scheme}\ndeduct tax = {percent}%", [], () => {
+    _ = after_two_weeks("add 2027-01-10..2027-01-16 --earned 230 --tax 40")
+    expect after_two_weeks("status").contains("this week: 230.00 recorded, {figures} the limit\n")
+  })
+}
+
 table Concurrent | arguments: Str {
   home           | "add 2027-01-03..2027-01-04 --hours 5 --nights home"
   away           | "add 2027-01-04 --nights hospital"

@@ -58,6 +58,7 @@ pub fn Scheme.earnings_limit(self, week_start: Day) -> Money? {
   latest?.limit else first_limit
 }
 
+pub fn Scheme.has_deductions(self) -> Bool { not @deducts.is_empty() }
 pub fn Scheme.counts_nights(self) -> Bool { not @places.is_empty() }
 
 // Whether the scheme has the condition that this event is about.

@@ -26,10 +26,11 @@ fn this_week_lines(scheme: Scheme, week: Week) -> Text {
   }
 
   if scheme.earnings_limit(week.first) is some(limit) {
-    earned = week.totals.earned
-    rest = if earned > limit { "{earned - limit} over" } else { "{limit - earned} under" }
+    (earned, counted) = (week.totals.earned, week.totals.counted)
+    as_counted = if scheme.has_deductions() { ", {counted} counted" } else { "" }
+    rest = if counted > limit { "{counted - limit} over" } else { "{limit - counted} under" }
     gaps = if week.totals.lacks_earnings { ", with days still to enter" } else { "" }
-    lines += "Earnings this week: {earned} recorded, {rest} the limit{gaps}\n"
+    lines += "Earnings this week: {earned} recorded{as_counted}, {rest} the limit{gaps}\n"
   }
 
   lines

@@ -68,6 +68,7 @@ fn figures(scheme: Scheme, totals: Totals) -> List<(Text, Text)> {
   var columns = List<(Text, Text)>()
   if scheme.min_hours is not none { columns.push(("Care", views.hours(totals.hours))) }
   if scheme.max_earnings is not none { columns.push(("Earned", "{totals.earned}")) }
+  if scheme.has_deductions() { columns.push(("Counted", "{totals.counted}")) }
   if scheme.counts_nights() { columns.push(("Nights away", "{totals.nights_away}")) }
   columns
 }
