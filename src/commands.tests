@@ -1,6 +1,7 @@
 import random
 import time
-import ./diary { DayRecord }
+import ./diary { Amount, DayRecord, Deduction }
+import ./fixtures
 import ./model { Life, ToReport, TrueDay }
 import ./scheme_file
 
@@ -98,7 +99,8 @@ test "the model's verdicts and leeway are what's printed" (seed: u64) {
   printed = printed_for(life, :weeks(Period { from: none }))
   rows = printed.trim_end().lines()[2..].map(line => line.cut(':').0.words().list().join(" "))
   expect rows.size == verdicts.size + 1
-  expect rows.last() == "1970-02-26 0h 0.00 0 unknown"
+  deducts = not life.office.percents.is_empty()
+  expect rows.last() == "1970-02-26 0h 0.00{if deducts { " 0.00" } else { "" }} 0 unknown"
   for week, verdict in verdicts {
     days = life.days[7 * week..7 * week + 7]
     away = days.count(day => day.place is :hospital | :care_home)
@@ -109,8 +111,9 @@ test "the model's verdicts and leeway are what's printed" (seed: u64) {
       :unknown => panic("the model knows every day")
     }
 
-    expect rows[week]
-      == "{date_of(7 * week)} {days.sum(day => day.hours)}h {days.sum(day => day.pay)}.00 {away} {words}"
+    counted = if deducts { " {Amount.units(life.counted(week))}" } else { "" }
+    pay = "{days.sum(day => day.pay)}.00{counted}"
+    expect rows[week] == "{date_of(7 * week)} {days.sum(day => day.hours)}h {pay} {away} {words}"
   }
 
   status = printed_for(life, :status)
@@ -174,7 +177,7 @@ test "the model's warnings are what's printed" (seed: u64) {
   var rng = random.new(seed)
   life = Life(edit rng)
   entries = life.forgetting_runs(edit rng)
-  worst = life.filled_with(entries, TrueDay { hours: 0, pay: 10, place: :hospital })
+  worst = life.filled_with(entries, TrueDay { hours: 0, pay: 1000, place: :hospital })
   best = life.filled_with(entries, TrueDay { hours: 24, pay: 0, place: :home })
   for row in listed_with(life, entries) {
     // With several gaps, these two aren't the extremes for break weeks. The next test has those.
@@ -190,4 +193,21 @@ test "one forgotten day brings a warning on just the changes that depend on it" 
   for row in listed_with(life, entries) {
     expect row.warning == model_warning(row.change, worst, best)
   }
+}
+
+test "a deduction changes nothing that's printed for a scheme that doesn't deduct its kind" (
+  seed: u64,
+  kind: Deduction,
+  amount: Money,
+) {
+  var rng = random.new(seed), life = Life(edit rng)
+  _ = life.office.percents.swap_remove(kind)
+  if kind == :care_costs { life.office.cap = none }
+  entries = life.forgetting_runs(edit rng)
+
+  // It starts before the scheme's first week, and ends after every other entry.
+  deduction = fixtures.entry(-9, life.days.size, :deduction(kind, amount))
+  command =
+    each(Command.status, :weeks(Period { from: none }), :absences, :changes(Listing { all: false }))
+  expect printed_with(life, entries + [deduction], command) == printed_with(life, entries, command)
 }

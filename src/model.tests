@@ -2,28 +2,66 @@
 // program's rules.
 import random
 import time
-import ./diary { Amount, Entry, Fact, Place }
+import ./diary { Amount, Deduction, Entry, Fact, Place }
 import ./fixtures { entry }
-import ./schemes { BreakRule, Scheme }
+import ./schemes { BreakRule, Percent, Scheme }
 import ./weeks { Verdict }
 
 pub const week_count = 8
 
 pub data TrueDay { hours: Int, pay: Int, place: Place }
 
-pub data Life { days: List<TrueDay>, breaks: Int, window: Int, max_nights: Int, link_within: Int }
+pub data Paid { day: Int, kind: Deduction, pennies: Int }
+
+// The percentages that an office deducts, and its cap on care costs.
+pub data Office { percents: Map<Deduction, Percent> = Map(), cap: Percent? = none }
+
+fn Office.new(edit rng: random.Rng) -> Office {
+  percents = [0, 33, 50, 100]
+  var office = Office {}
+  for kind in Deduction.all {
+    if rng.below(3) > 0 { office.percents[kind] = percents[rng.below(4)] }
+  }
+
+  if office.percents.has(:care_costs) and rng.below(2) == 0 { office.cap = rng.below(20) }
+  office
+}
+
+fn Office.lines(self) -> Text {
+  var lines = @percents.map((kind, percent) => "deduct {kind.name.replace("_", " ")} = {percent}%")
+  if @cap is some(percent) { lines.push("max care costs = {percent}%") }
+  lines.join("\n")
+}
+
+// Deductions are kept apart from the days, since they're never missing entries.
+pub data Life {
+  days: List<TrueDay>,
+  paid: List<Paid>,
+  office: Office,
+  breaks: Int,
+  window: Int,
+  max_nights: Int,
+  link_within: Int,
+}
 
 // The numbers are chosen so that weeks often fall on each side of each limit.
 pub fn Life.new(edit rng: random.Rng) -> Life {
-  var days = List<TrueDay>(), place = Place.home
-  for _ in 0..7 * week_count {
+  office = if rng.below(2) == 0 { Office(edit rng) } else { Office {} }
+  most_pay = if office.percents.is_empty() { 2 } else { 3 }
+  var days = List<TrueDay>(), paid = List<Paid>(), place = Place.home
+  for day in 0..7 * week_count {
     if rng.below(4) == 0 { place = Place.all[rng.below(5)] }
-    days.push(TrueDay { hours: 4 + rng.below(3), pay: rng.below(3), place })
+    days.push(TrueDay { hours: 4 + rng.below(3), pay: rng.below(most_pay + 1), place })
+    for _ in 0..rng.below(3) {
+      paid.push(Paid { day, kind: Deduction.all[rng.below(3)], pennies: rng.below(120) })
+    }
   }
 
   breaks = rng.below(3)
   Life {
     days,
+    paid,
+    office,
     breaks,
     window: max(breaks + rng.below(5), 1),
     max_nights: rng.below(15),
@@ -38,6 +76,8 @@ pub fn Life.scheme(self) -> Scheme {
     min_hours: 35,
     breaks: BreakRule { allowed: @breaks, window: @window },
     max_earnings: 9,
+    deducts: @office.percents,
+    max_care_costs: @office.cap,
     places: [:hospital, :care_home],
     max_nights: @max_nights,
     link_within: @link_within,
@@ -52,7 +92,24 @@ pub fn Life.entries(self) -> List<Entry> {
     entries.push(entry(day, day, :nights(truth.place)))
   }
 
-  entries
+  entries + @paid.map(
+    each => entry(each.day, each.day, :deduction(each.kind, Amount.units(each.pennies)))
+  )
+}
+
+fn Life.office_share(self, week: Int, kind: Deduction) -> Int {
+  total = @paid.filter(each => each.day / 7 == week and each.kind == kind).sum(each => each.pennies)
+  total * (@office.percents.get(kind) else 0) / 100
+}
+
+// In pennies.
+pub fn Life.counted(self, week: Int) -> Int {
+  var left = 100 * @days[7 * week..7 * week + 7].sum(day => day.pay)
+  left -= min(@office_share(week, :tax), left)
+  left -= min(@office_share(week, :pension), left)
+  var care = @office_share(week, :care_costs)
+  if @office.cap is some(percent) { care = min(care, left * percent / 100) }
+  left - min(care, left)
 }
 
 fn Life.is_past_limit(self, night: Int) -> Bool {
@@ -74,7 +131,7 @@ pub fn Life.verdicts(self) -> List<Verdict> {
   var verdicts = List<Verdict>()
   for week in 0..week_count {
     days = @days[7 * week..7 * week + 7]
-    var is_lost = days.sum(day => day.pay) > 9, breaks_taken = 0
+    var is_lost = @counted(week) > 900, breaks_taken = 0
     for night in 7 * week..7 * week + 7 {
       if @is_past_limit(night) { is_lost = true }
     }
@@ -123,6 +180,7 @@ pub fn Life.conditions(self) -> Text {
     min hours = 35
     break weeks = {@breaks} in {@window}
     max earnings = 9
+    {@office.lines()}
     places = hospital, care-home
     max nights away = {@max_nights}
     link within = {@link_within} days
@@ -179,11 +237,7 @@ fn Life.lapses(self) -> List<Lapses> {
     days = @days[7 * week..7 * week + 7]
     is_short = days.sum(day => day.hours) < 35
     breaks_taken = verdicts[..week].last_items(@window - 1).count(each => each == :break_week)
-    Lapses {
-      is_short,
-      is_out: is_short and breaks_taken >= @breaks,
-      is_over: days.sum(day => day.pay) > 9,
-    }
+    Lapses { is_short, is_out: is_short and breaks_taken >= @breaks, is_over: @counted(week) > 900 }
   })
 }
 
@@ -233,9 +287,10 @@ pub fn Life.forgetting_runs(self, edit rng: random.Rng) -> List<Entry> {
 }
 
 table kind_of(fact: Fact) -> Int {
-  :hours(_)  => 0
-  :nights(_) => 1
-  else       => 2
+  :hours(_)               => 0
+  :nights(_)              => 1
+  :earned(_) or :extra(_) => 2
+  :deduction(_, _)        => 3
 }
 
 // When the stay, the time past the limit or the run of weeks that `change` falls in truly began.
@@ -251,7 +306,8 @@ pub fn Life.filled_with(self, entries: [Entry], day: TrueDay) -> Life {
     match each_entry.fact {
       :hours(_) => filled.days[at].hours = @days[at].hours
       :nights(_) => filled.days[at].place = @days[at].place
-      else => filled.days[at].pay = @days[at].pay
+      :earned(_) | :extra(_) => filled.days[at].pay = @days[at].pay
+      :deduction(_, _) => {}
     }
   }
 

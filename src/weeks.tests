@@ -114,10 +114,11 @@ test "with entries missing, a week is either unknown or what it truly was" (seed
   var rng = random.new(seed)
   life = Life(edit rng)
   truth = life.verdicts()
-  var entries = life.entries()
+  deductions = life.entries().filter(each => each.fact is :deduction(_, _))
+  var entries = life.entries().filter(each => each.fact is not :deduction(_, _))
   for _ in 0..12 {
     _ = entries.swap_remove(rng.below(entries.size))
-    for index, week in assess(life.scheme(), records_of(entries), life.days.size - 1) {
+    for index, week in assess(life.scheme(), records_of(entries + deductions), life.days.size - 1) {
       expect week.verdict() == :unknown or week.verdict() == truth[index]
     }
   }
