@@ -162,6 +162,9 @@ spec fn weekly_pennies(rate: Money, per: Per) -> Int {
 pub fn weekly_figure(rate: Money, per: Per) -> Amount {
   claim result.units == weekly_pennies(rate, per)
 
+  // Fifty-two weeks of it are as near as they can be to twelve months of the rate.
+  claim per == :week or -26 <= 52 * result.units - 12 * rate.units <= 26
+
   match per {
     :week => rate
     :month => (rate * 12).div(52, :half_up)
@@ -290,6 +293,12 @@ spec fn keeps_other_kinds(before: DayRecord, after: DayRecord, fact: Fact) -> Bo
     and (fact is :nights(_) or after.night == before.night)
 }
 
+// Whether the two differ only in that `after` may have more of this kind of deduction.
+pub spec fn only_deducts_more(before: DayRecord, after: DayRecord, kind: Deduction) -> Bool {
+  after.deduction(kind) >= before.deduction(kind)
+    and keeps_other_kinds(before, after, :deduction(kind, 0))
+}
+
 // Whether the day can take the entry without a correction: it has none of that kind, or the entry
 // repeats it. Only pay of 0 can be repeated.
 spec fn has_room_for(record: DayRecord, fact: Fact) -> Bool {
@@ -349,6 +358,12 @@ pub fn Diary.add(
     every day in days.first..=days.last {
       records.on(day).deduction(kind).units
         == (old self).records().on(day).deduction(kind).units + pennies_for(amount, per, days, day)
+    }
+  }
+
+  claim if not may_replace and fact is :deduction(kind, _) {
+    every day: Day {
+      only_deducts_more((old self).records().on(day), @records().on(day), kind)
     }
   }
 

@@ -98,6 +98,7 @@ spec fn deducted(scheme: Scheme, kind: Deduction, total: Int) -> Int {
 
 // Tax and pension come off first, and the cap on care costs is a share of what they leave.
 pub spec fn counted(scheme: Scheme, pay: Int, tax: Int, pension: Int, care_costs: Int) -> Int {
+  opaque
   left = max(pay - deducted(scheme, :tax, tax) - deducted(scheme, :pension, pension), 0)
   care = deducted(scheme, :care_costs, care_costs)
   allowed = if scheme.max_care_costs is some(cap) { min(care, left * cap / 100) } else { care }

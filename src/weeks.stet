@@ -97,13 +97,7 @@ fn add_up(scheme: Scheme, records: Records, first: Day) -> Totals {
       and any day in first..first + 7 { rules.record_on(records, day).earned is none })
 
   days = List.filled_by(7, offset => records.on(first + offset))
-  payslip = Payslip {
-    pay: days.sum(day => (day.earned else 0) + day.extra),
-    tax: days.sum(day => day.tax),
-    pension: days.sum(day => day.pension),
-    care_costs: days.sum(day => day.care_costs),
-  }
-
+  payslip = Payslip(records, first)
   Totals {
     hours: days.sum(day => day.hours else 0),
     most_hours: days.sum(day => day.hours else 24),
