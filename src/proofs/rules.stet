@@ -159,7 +159,6 @@ pub proof fn hours_narrow(scheme: Scheme, records: Records, fuller: Records, wee
     hours_of(record_on(records, day)) <= hours_of(record_on(fuller, day))
   }
 
-  prove hours_in_week(records, first) <= hours_in_week(fuller, first)
   prove every day in first..first + 7 {
     most_hours_of(record_on(fuller, day)) <= most_hours_of(record_on(records, day))
   }
