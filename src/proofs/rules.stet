@@ -164,6 +164,20 @@ pub proof fn hours_narrow(scheme: Scheme, records: Records, fuller: Records, wee
   }
 }
 
+// This is why a week that's over the limit with gaps stays over it, even with a cap on care costs.
+proof fn more_pay_counts_no_less(
+  scheme: Scheme,
+  pay: Int,
+  more_pay: Int,
+  tax: Int,
+  pension: Int,
+  care_costs: Int,
+) {
+  require pay <= more_pay
+  claim counted(scheme, pay, tax, pension, care_costs)
+    <= counted(scheme, more_pay, tax, pension, care_costs)
+}
+
 proof fn pay_narrows(scheme: Scheme, records: Records, fuller: Records, week: Int) {
   require fills_gaps(scheme, records, fuller)
   claim if is_overpaid(scheme, records, :surely, week) {
@@ -181,6 +195,21 @@ proof fn pay_narrows(scheme: Scheme, records: Records, fuller: Records, week: In
   }
 
   prove pay_in_week(records, first) <= pay_in_week(fuller, first)
+
+  // Filling in gaps adds no deduction.
+  prove every kind: Deduction {
+    deduction_in_week(records, kind, first) == deduction_in_week(fuller, kind, first)
+  }
+
+  // So only the pay differs.
+  more_pay_counts_no_less(
+    scheme,
+    pay_in_week(records, first),
+    pay_in_week(fuller, first),
+    deduction_in_week(records, :tax, first),
+    deduction_in_week(records, :pension, first),
+    deduction_in_week(records, :care_costs, first),
+  )
 }
 
 pub proof fn limits_narrow(scheme: Scheme, records: Records, fuller: Records, week: Int) {
