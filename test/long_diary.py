@@ -39,6 +39,19 @@ assert run("weeks").count("earnings over the limit") == WEEKS
 run("add", f"{days[0]}..{days[-1]}", "--extra", str(7 * WEEKS), "--replace")
 assert run("weeks").count("147.00  qualifies") == WEEKS
 
+# A rate and the largest deductions cover all forty years. The cap leaves half of 390.00 a week.
+SCHEMES = pathlib.Path("deducting.txt")
+SCHEMES.write_text(
+    "[S]\nfirst week = 2026-11-29\nmax earnings = 196\nreport changes = 14 days\n"
+    "deduct tax = 100%\ndeduct pension = 50%\ndeduct care costs = 100%\nmax care costs = 50%"
+)
+years = f"{days[0]}..{days[-1]}"
+run("add", years, "--earned", "1690", "--extra", "0", "--per", "month", "--replace")
+run("add", years, "--care-costs", "1000000000", "--per", "week")
+assert run("weeks").count("390.00   195.00  qualifies") == WEEKS
+run("add", years, "--tax", "1000000000", "--pension", "1000000000", "--per", "week")
+assert "390.00 recorded, 0.00 counted, 196.00 under the limit" in run("status")
+
 # With only the nights in hospital recorded, every stay follows a gap, and each passes the limit.
 saved["diary"]["entries"] = [each for each in entries if each["fact"] == {"nights": "hospital"}]
 pathlib.Path("diary.json").write_text(json.dumps(saved))
