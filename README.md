@@ -44,6 +44,8 @@ The last command prints this. Leave out `--today` to use the real date.
 | `add DATES --hours 5.5` | Records the hours of care on **each** of the days. |
 | `add DATES --earned 600` | Records the **total** earned over the days, spread evenly across them. Enter 0 for days with no pay. |
 | `add DATES --extra 50` | Adds a bonus or a second job's pay on top. |
+| `add DATES --tax 20` | Records tax for the days. `--pension` and `--care-costs` record the other two deductions. Each adds up, as extra pay does. |
+| `add DATES --earned 845 --per month` | Makes every amount of money in the command a **rate**, per `week` or `month`, over any run of days. |
 | `add DATES --nights hospital` | Records where he spent the night **after** each day: `home`, `hospital`, `care-home`, `holiday` or `elsewhere`. |
 | `entries`, `remove N` | List the entries, and take one out. Removing it again is refused. |
 | `status` | Shows the leeway, and what to report. |
@@ -56,9 +58,31 @@ The last command prints this. Leave out `--today` to use the real date.
 
 One `add` can take several of its options. To correct days that already have an entry, add `--replace`. It corrects each kind that the command gives, and no other, on just the days that it names. Removing the correction brings back what it replaced.
 
-With `--replace`, the amount of `--extra` takes the place of all extra pay entered earlier for those days, and 0 clears it. Other days keep their shares, and a later `--extra` without `--replace` adds on top.
+With `--replace`, the amount of `--extra` takes the place of all extra pay entered earlier for those days, and 0 clears it. Other days keep their shares, and a later `--extra` without `--replace` adds on top. The same goes for each kind of deduction.
 
 The files are schemes.txt and diary.json in the current folder, unless `--schemes` or `--diary` names another. The exit code is 1 if a command was refused, and 2 for a bad command line or file. A diary that can't be read is left untouched. A command saves before it prints, so it has taken effect even if its output is lost.
+
+## Rates and deductions
+
+Say that December's payslip shows pay of 910.00, tax of 26.00 and a pension payment of 104.00. Enter the pay before deductions:
+
+    carediary add 2026-12-01..2026-12-31 --earned 910 --tax 26 --pension 104 --per month
+
+That prints:
+
+    Added entry 1, 2026-12-01..2026-12-31: earned 910.00 a month (210.00 a week)
+    Added entry 2, 2026-12-01..2026-12-31: tax of 26.00 a month (6.00 a week)
+    Added entry 3, 2026-12-01..2026-12-31: pension of 104.00 a month (24.00 a week)
+
+A monthly rate's weekly figure is the amount times 12, divided by 52, to the nearest penny. Each day gets a seventh of the weekly figure, rounded down, and the pennies left over go one each to Monday, Tuesday and so on. So you can enter a whole year, or this month's days so far. If you've entered those days as totals already, add `--replace`, and then `dismiss` the starred changes that never happened.
+
+What's compared with a scheme's limit is a week's counted earnings. They're worked out from its totals, with each percentage rounded down to the penny:
+
+1. Start with its pay, including extra pay.
+2. Take off the scheme's percentage of its tax and of its pension, stopping at 0.
+3. Take off the scheme's percentage of its care costs, stopping at 0. With `max care costs`, take off at most that percentage of what step 2 left.
+
+For a scheme with any `deduct` line, `weeks` and `status` show both figures. With `deduct tax = 100%` and `deduct pension = 50%`, each whole week of that payslip has 210.00 earned and 192.00 counted.
 
 ## When entries are missing
 
@@ -85,6 +109,8 @@ Each scheme starts with its `[Name]`, and `#` starts a comment. It needs `first 
 | `break weeks = 4 in 26` | Up to 4 weeks in any 26 still qualify with fewer hours. |
 | `max earnings = 196.00` | The most that you may earn in a week. |
 | `max earnings from 2027-04-11 = 204.00` | A new limit, for the weeks that begin on or after that date. |
+| `deduct tax = 100%` | How much of your tax comes off your earnings, as a whole percentage from 0 to 100. This needs `max earnings`, as do `deduct pension` and `deduct care costs`. A kind with no line isn't deducted. |
+| `max care costs = 50%` | Care costs take off at most this much of what tax and pension leave. This needs `deduct care costs`. |
 | `places = hospital, care-home` | Where a night counts as away. Without this, it's anywhere but home. |
 | `max nights away = 28` | A week doesn't qualify if it has the 29th or a later night of an absence. This needs `link within`. |
 | `link within = 28 days` | Stays with at most 28 nights between them are one absence. The nights between don't count. |
@@ -95,6 +121,8 @@ Each scheme starts with its `[Name]`, and `#` starts a comment. It needs `first 
 
 - Unrecorded nights before a scheme's first week count as at home, so enter any recent stay from before then.
 - A week doesn't wait for extra pay, so a bonus that you enter later can lose a week that qualified.
+- Nor does it wait for deductions, so one that you enter late can win a week back. If that week is short of hours, it may then take a later week's break week, and the later week no longer qualifies.
+- Don't go back to an older version of `carediary` once you've used `--per`. It would take each rate for a total, and save it as one.
 - A star means that the diary no longer shows a change, and lets you `dismiss` it if it's open. After you delete or rename a scheme, or move its first week, a starred change may be real and still need reporting.
 - A deadline is never put off, even by correcting a mistyped time to report.
 - Renaming a scheme lists its changes again, even those that you've reported.
@@ -104,18 +132,21 @@ Each scheme starts with its `[Name]`, and `#` starts a comment. It needs `first 
 Proved, for each entry:
 
 - Each of `add`'s amounts or places becomes one entry, for the days that it names.
-- After an entry of hours, earnings or nights, or any correction, each named day holds just what was entered for that kind: the hours, the place, or its share of the pay. Extra pay that isn't a correction adds on top.
+- After an entry of hours, earnings or nights, or any correction, each named day holds just what was entered for that kind: the hours, the place, or its share of the money. Extra pay or a deduction that isn't a correction adds on top of its own kind.
 - An entry is refused exactly when it names a day after today or, without `--replace`, one that has other hours, another place, or earnings already (unless both are 0).
-- Pay is spread with no penny lost or added, and any run of its days is less than a penny from its exact fraction.
+- A total is spread with no penny lost or added, and any run of its days is less than a penny from its exact fraction.
+- Any seven days in a row at one rate come to exactly its weekly figure, however they're split among entries. A monthly rate's weekly figure is right to the nearest penny.
 - No entry alters another day, or another kind.
 - Removing an entry leaves every day as if it had never been added. It's refused exactly when there's no such entry, or it has been removed already.
 
 Proved, starting from the conditions as they were read and what the diary says about each day:
 
+- A week's counted earnings follow the three steps above, and they're what verdicts, break weeks, changes and warnings compare with the limit. With no `deduct` line, they're just its pay.
+- Adding a deduction never raises a week's counted earnings or takes them below 0, and leaves them as they were for a scheme that doesn't deduct its kind. Correcting or removing one can raise them.
 - Every week is judged, from a scheme's first to today's. It's unknown if any of its days lacks an entry that the scheme needs, and never if it and all earlier weeks are filled in.
 - A week that's filled in qualifies if it meets every condition, or is only short of hours and has a break week left, unless earlier gaps leave that in doubt. It's only lost if it surely fails a condition. It's always lost if what's recorded is over a limit, or if it's short with no break week left and no earlier gaps.
-- A week never qualifies with a night past the limit, with earnings over the limit that's in force on its first day, or with too few recorded hours unless it's a break week.
-- A verdict other than unknown stands, whatever the missing entries turn out to say. A correction, a removal, extra pay, or a night away from before the scheme's first week can still change it.
+- A week never qualifies with a night past the limit, with counted earnings over the limit that's in force on its first day, or with too few recorded hours unless it's a break week.
+- A verdict other than unknown stands, whatever the missing entries turn out to say. A correction, a removal, extra pay, a deduction, or a night away from before the scheme's first week can still change it.
 - No run of weeks has more break weeks than the scheme allows.
 - Each night away is counted exactly once in a scheme's absences, and stays are linked exactly when they're close enough.
 - The true numbers of break weeks and nights left are in the ranges that are worked out, whatever the missing entries turn out to say. With none missing, each range is one number.
@@ -131,7 +162,8 @@ Only tested:
 
 - That those rules are the ones that were meant. Verdicts and leeway are compared with a plain model, with and without missing entries, and so are the changes in a full diary and the warnings in one with gaps.
 - That gaps leave no more in doubt than they have to. A lapse is listed once no missing entry in its week could undo it, and one forgotten day leaves unknown only the weeks that depend on it. With several weeks in doubt, the range of break weeks can be too wide, which can leave a week unknown, hold back "no break week left" or make its warning too early.
-- Reading the command line, the conditions and the saved diary, including which kinds of change a scheme asks to be told of.
+- That a deduction changes nothing else that's printed about a scheme that doesn't deduct its kind, that the day which gets a rate's first odd penny is the calendar's Monday, and the order of one command's entries.
+- Reading the command line, the conditions and the saved diary, including one from an earlier version, and which kinds of change a scheme asks to be told of.
 - Handing each command's options and today's date to the proved code, and all that's printed, including that each warning is beside its own change. The printed weeks, leeway, changes and warnings are compared with the same model.
 - That a refused command saves nothing, that a damaged diary is refused and left as it is, and that the diary survives a crash, a power cut or two commands at once.
 
