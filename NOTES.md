@@ -1,7 +1,7 @@
 # Notes
 
 ## Open questions
-None.
+- How should "Allowance due" show unknown weeks? It was asked for as all the weeks in the table less those that don't qualify. That would count an unknown week as due, against rules 1 and 2, and the table nearly always ends with one. So unknown weeks come off too, under their own name: `166.60 (333.20 less 83.30 lost and 83.30 unknown)`. With no unknown week in the table, the line is just as it was asked for. Is that the wording you want?
 
 ## Rules that must always hold
 1. A week with missing entries is shown as unknown, and is never assumed to qualify.
@@ -19,6 +19,8 @@ None.
 13. Any seven days in a row at one rate come to exactly its weekly figure, however I split them among entries.
 14. A deduction never raises counted earnings or takes them below 0, and changes nothing for a scheme that doesn't deduct its kind.
 15. The diaries and conditions from before rates and deductions give the same answers as they did.
+16. No week is counted twice in the allowance, and each is worth the amount in force on its first day.
+17. What a scheme pays changes no verdict, no leeway and no change to report.
 
 ## Other rules
 - A week needs an entry for every day, but only of the kinds that its scheme has a condition on. Neither `--extra` nor a deduction stands in for `--earned`.
@@ -32,7 +34,9 @@ None.
 - `--per` leaves the hours and nights in the same command as they'd be without it.
 - A week's counted earnings are what's compared with the limit everywhere, even while it has gaps. What its earnings can't absorb of a deduction isn't carried to another week.
 - A `deduct` line of 0% still brings the counted figure into `weeks` and `status`.
-- A `deduct` or `max care costs` line that lacks the line it needs is refused at the scheme's heading, as `break weeks` without `min hours` is.
+- A `deduct`, `max care costs` or `pays from` line that lacks the line it needs is refused at the scheme's heading, as `break weeks` without `min hours` is.
+- An unknown week's allowance is neither due nor lost, even if the week is already over a limit. The unknown figure is left out when it's 0.00.
+- `pays = 0` still brings the "Allowance due" line into `weeks`.
 - No entry or report can be dated after today, so pay for a period that hasn't ended is entered for the days so far.
 - Hours or a place can be entered again unchanged. Pay can't, unless it's 0, since it might be a second job's. That goes by the amount as it's typed, even for a rate that rounds to 0.00 a week.
 - Rule 14 is about adding a deduction. Correcting one to less, or removing it, can raise counted earnings again.
