@@ -4,7 +4,7 @@
 import unicode
 import ./calendar { parse_day }
 import ./diary { Amount, Deduction, Money, Place }
-import ./schemes { BreakRule, Count, Event, NewLimit, Percent, Scheme, WeeklyHours }
+import ./schemes { BreakRule, Count, Event, NewAmount, Percent, Scheme, WeeklyHours }
 
 pub data Mistake { line: Int, problem: Text }
 
@@ -110,19 +110,29 @@ fn read_hours(edit section: Section, edit scheme: Scheme) {
   }
 }
 
-fn read_earnings(edit section: Section, edit scheme: Scheme) {
-  scheme.max_earnings = section.extract("max earnings", "196.00", parse_money)
+// Takes the `NAME from DATE` settings. `first` is the amount for the weeks before them.
+fn read_new_amounts(
+  edit section: Section,
+  name: Str,
+  example: Str,
+  first: Money?,
+) -> List<NewAmount> {
+  var later = List<NewAmount>()
   for key in section.settings.keys() {
-    if key.strip_prefix("max earnings from ") is some(date)
+    if key.strip_prefix("{name} from ") is some(date)
         and parse_day(date) is some(from)
-        and section.extract(key, "204.00", parse_money) is some(limit) {
-      if scheme.max_earnings is none {
-        fail section.lacks("`max earnings` for the weeks before {date}")
-      }
-
-      scheme.new_limits.push(NewLimit { from, limit })
+        and section.extract(key, example, parse_money) is some(amount) {
+      if first is none { fail section.lacks("`{name}` for the weeks before {date}") }
+      later.push(NewAmount { from, amount })
     }
   }
+
+  later
+}
+
+fn read_earnings(edit section: Section, edit scheme: Scheme) {
+  scheme.max_earnings = section.extract("max earnings", "196.00", parse_money)
+  scheme.new_limits = read_new_amounts(edit section, "max earnings", "204.00", scheme.max_earnings)
 }
 
 fn read_deductions(edit section: Section, edit scheme: Scheme) {

@@ -25,7 +25,7 @@ test "every condition is read" {
     min_hours: 35,
     breaks: BreakRule { allowed: 4, window: 26 },
     max_earnings: 196.5,
-    new_limits: [NewLimit { from: 10, limit: 204 }],
+    new_limits: [NewAmount { from: 10, amount: 204 }],
     deducts: Map.of_pairs([(:tax, 100), (:pension, 50), (:care_costs, 0)]),
     max_care_costs: 25,
     places: [:hospital, :care_home],

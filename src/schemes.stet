@@ -10,7 +10,7 @@ pub type Percent = Int where 0 <= it <= 100
 // Up to `allowed` break weeks in any `window` weeks in a row.
 pub data BreakRule { allowed: Count, window: Count } where window >= 1, allowed <= window
 
-pub data NewLimit { from: Day, limit: Money }
+pub data NewAmount { from: Day, amount: Money }
 
 // The kinds of change that a scheme may want to be told of.
 pub table Event  | words: Str {
@@ -30,7 +30,7 @@ pub data Scheme {
   min_hours: WeeklyHours? = none,
   breaks: BreakRule = BreakRule { allowed: 0, window: 1 },
   max_earnings: Money? = none,
-  new_limits: List<NewLimit> = [],  // later values of max_earnings, in any order
+  new_limits: List<NewAmount> = [],  // later values of max_earnings, in any order
   deducts: Map<Deduction, Percent> = Map(),
   max_care_costs: Percent? = none,  // of what's left after tax and pension
   places: List<Place> = [],         // where a night counts as away
@@ -39,23 +39,30 @@ pub data Scheme {
   days_to_report: Map<Event, Count> = Map(),
 }
 
-// A new limit applies to the weeks that begin on or after its date, until a newer one does.
-spec fn is_in_force(scheme: Scheme, new: NewLimit, week_start: Int) -> Bool {
-  new.from <= week_start
-    and not any newer in scheme.new_limits { new.from < newer.from <= week_start }
+// A new amount applies to the weeks that begin on or after its date, until a newer one does.
+spec fn is_in_force(later: [NewAmount], new: NewAmount, week_start: Int) -> Bool {
+  new.from <= week_start and not any newer in later { new.from < newer.from <= week_start }
+}
+
+spec fn amount_in_force(first: Money, later: [NewAmount], week_start: Int) -> Money {
+  later.first_where(new => is_in_force(later, new, week_start))?.amount else first
+}
+
+fn amount_for_week(first: Money, later: [NewAmount], week_start: Day) -> Money {
+  claim result == amount_in_force(first, later, week_start)
+
+  latest = later.filter(new => new.from <= week_start).max_by(new => new.from)
+  latest?.amount else first
 }
 
 pub spec fn limit_in_force(scheme: Scheme, week_start: Int) -> Money? {
-  first_limit = try scheme.max_earnings
-  scheme.new_limits.first_where(new => is_in_force(scheme, new, week_start))?.limit else first_limit
+  amount_in_force(try scheme.max_earnings, scheme.new_limits, week_start)
 }
 
 pub fn Scheme.earnings_limit(self, week_start: Day) -> Money? {
   claim result == limit_in_force(self, week_start)
 
-  first_limit = try @max_earnings
-  latest = @new_limits.filter(new => new.from <= week_start).max_by(new => new.from)
-  latest?.limit else first_limit
+  amount_for_week(try @max_earnings, @new_limits, week_start)
 }
 
 pub fn Scheme.has_deductions(self) -> Bool { not @deducts.is_empty() }
