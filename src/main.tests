@@ -200,6 +200,17 @@ test "a percentage over 100 is a mistake in the conditions" with scenarios {
   })
 }
 
+test "`pays from` needs `pays`, and neither is a condition" with scenarios {
+  (lines, lacking) = each(
+    ("min hours = 35\npays from 2026-11-01 = 83.30", "`pays` for the weeks before 2026-11-01"),
+    ("pays = 83.30", "a condition on hours, earnings or nights"),
+  )
+  with_diary("[Carer]\nfirst week = 2026-11-01\n{lines}\nreport changes = 28 days\n", [], () => {
+    expect run_command(dated("add 2026-11-01 --hours 5", "2026-11-01"))
+      == failure(2, "schemes.txt, line 1: Carer needs {lacking}")
+  })
+}
+
 // A month with two stays away, a bonus, and a day that she forgot.
 fn record_december() {
   for entry in [

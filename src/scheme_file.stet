@@ -166,6 +166,11 @@ fn read_nights(edit section: Section, edit scheme: Scheme) {
   }
 }
 
+fn read_pays(edit section: Section, edit scheme: Scheme) {
+  scheme.pays = section.extract("pays", "83.30", parse_money)
+  scheme.new_pays = read_new_amounts(edit section, "pays", "86.45", scheme.pays)
+}
+
 fn read_reporting(edit section: Section, edit scheme: Scheme) {
   usual = section.extract("report changes", "14 days", parse_notice)
     else fail section.lacks("`report changes`, with a number of days or `never`")
@@ -188,6 +193,7 @@ fn read_scheme(take section: Section) -> Scheme {
   read_earnings(edit section, edit scheme)
   read_deductions(edit section, edit scheme)
   read_nights(edit section, edit scheme)
+  read_pays(edit section, edit scheme)
   read_reporting(edit section, edit scheme)
 
   if section.settings.entry_list().min_by(left => left.value.line) is some(unknown) {

@@ -17,6 +17,8 @@ test "every condition is read" {
       places = hospital, Care-Home
       report stay start = 7 days
       report stay end = never
+      Pays  From 1970-01-18=86.45
+      pays = 83.3
       """
   ) else panic("there's one scheme")
   expect Scheme { ..scheme, days_to_report: Map() } == Scheme {
@@ -31,6 +33,8 @@ test "every condition is read" {
     places: [:hospital, :care_home],
     max_nights: 28,
     link_within: 1,
+    pays: 83.3,
+    new_pays: [NewAmount { from: 17, amount: 86.45 }],
   }
 
   expect scheme.days_to_report.get(:stay_start) == 7
@@ -117,6 +121,18 @@ test "a mistake is refused, with its line" {
     ("max nights away = 28", 1, "needs `link within`"),
     ("link within = 4 weeks", 4, "28 days"),
     ("places = hospital, home", 4, "expected something like"),
+    ("pays = 1\npays from 2027-04-11 = 2", 1, "needs a condition"),
+    (
+      "max earnings = 1\npays from 2027-04-11 = 2",
+      1,
+      "needs `pays` for the weeks before 2027-04-11",
+    ),
+    ("min hours = 35\npays = -1", 5, "`pays = 83.30`"),
+    ("min hours = 35\npays = 83.305", 5, "`pays = 83.30`"),
+    ("min hours = 35\npays = 1000000000.01", 5, "`pays = 83.30`"),
+    ("pays = 1\npays from 2027-04-11 = more", 5, "`pays from 2027-04-11 = 86.45`"),
+    ("pays = 1\npays from 2027-02-30 = 2", 5, "isn't a known condition"),
+    ("pays = 1\npays from 2027-04-11 = 2\npays from  2027-04-11 = 3", 6, "given twice"),
   )
   _ = parse(heading + rest) catch mistake {
     expect mistake.line == line and mistake.problem.contains(words)
@@ -149,6 +165,14 @@ expect parse("# nothing yet") fails Mistake { line: 1, .. }
 expect parse("\nmin hours = 35") fails Mistake { line: 2, .. }
 
 test "no value makes the reader panic" (value: Text) {
-  key = each("min hours", "max earnings", "break weeks", "places", "link within", "deduct tax")
+  key = each(
+    "min hours",
+    "max earnings",
+    "break weeks",
+    "places",
+    "link within",
+    "deduct tax",
+    "pays",
+  )
   _ = parse("{heading}{key} = {value}") catch _ { return }
 }

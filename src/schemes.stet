@@ -37,6 +37,8 @@ pub data Scheme {
   max_nights: Count? = none,        // in one linked absence
   link_within: Count = 0,           // the most nights between two stays that are linked
   days_to_report: Map<Event, Count> = Map(),
+  pays: Money? = none,             // for a week
+  new_pays: List<NewAmount> = [],  // later values of pays, in any order
 }
 
 // A new amount applies to the weeks that begin on or after its date, until a newer one does.
