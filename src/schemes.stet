@@ -50,7 +50,7 @@ spec fn amount_in_force(first: Money, later: [NewAmount], week_start: Int) -> Mo
   later.first_where(new => is_in_force(later, new, week_start))?.amount else first
 }
 
-fn amount_for_week(first: Money, later: [NewAmount], week_start: Day) -> Money {
+pub fn amount_for_week(first: Money, later: [NewAmount], week_start: Day) -> Money {
   claim result == amount_in_force(first, later, week_start)
 
   latest = later.filter(new => new.from <= week_start).max_by(new => new.from)

@@ -1,6 +1,7 @@
 // The tables of a scheme's weeks and absences.
 import unicode
 import ./absences { Absence }
+import ./allowance
 import ./calendar { Day, Span, date_of }
 import ./diary { Records }
 import ./schemes { Scheme }
@@ -73,6 +74,12 @@ fn figures(scheme: Scheme, totals: Totals) -> List<(Text, Text)> {
   columns
 }
 
+fn allowance_line(scheme: Scheme, shown: [Week]) -> Text {
+  total = allowance.add_up(scheme, shown) else return ""
+  unknown = if total.unknown > 0 { " and {total.unknown} unknown" } else { "" }
+  "Allowance due: {total.due} ({total.full} less {total.lost} lost{unknown})\n"
+}
+
 pub fn weeks_table(scheme: Scheme, records: Records, shown: [Week]) -> Text {
   first = shown.first() else return "No weeks to show.\n"
   titles = figures(scheme, first.totals).map(column => copy column.0)
@@ -85,6 +92,7 @@ pub fn weeks_table(scheme: Scheme, records: Records, shown: [Week]) -> Text {
   }
 
   unicode.format_table(rows, [unicode.Align.left] + List.filled(titles.size, unicode.Align.right))
+    + allowance_line(scheme, shown)
 }
 
 pub fn absences_table(scheme: Scheme, found: [Absence]) -> Text {
