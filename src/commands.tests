@@ -2,7 +2,7 @@ import random
 import time
 import ./diary { Amount, DayRecord, Deduction }
 import ./fixtures
-import ./model { Life, ToReport, TrueDay }
+import ./model { Life, Pays, ToReport, TrueDay }
 import ./scheme_file
 
 // There are only six days, so that entries often overlap.
@@ -210,4 +210,45 @@ test "a deduction changes nothing that's printed for a scheme that doesn't deduc
   command =
     each(Command.status, :weeks(Period { from: none }), :absences, :changes(Listing { all: false }))
   expect printed_with(life, entries + [deduction], command) == printed_with(life, entries, command)
+}
+
+// What follows "Allowance due: " on the last day of a life, with these entries for it.
+fn allowance_with(life: Life, take entries: List<Entry>, from: Int) -> Text {
+  records = Diary { entries }.records()
+  period = Period { from: date_of(from) }
+  printed = show_weeks(scheme_file.parse(life.conditions()), records, period, life.days.size - 1)
+  printed.trim_end().cut_text("\n  Allowance due: ").1 else panic("expected an allowance")
+}
+
+test "the model's allowance is what's printed" (seed: u64) {
+  var rng = random.new(seed), life = Life(edit rng)
+  life.pays = Pays(edit rng)
+  from = rng.below(life.days.size + 7) - 7
+  (all, lost) = life.allowance(from)
+  expect allowance_with(life, life.entries(), from) == "{all - lost} ({all} less {lost} lost)"
+}
+
+test "missing entries never make more due, or more lost, than truly is" (seed: u64) {
+  var rng = random.new(seed), life = Life(edit rng)
+  life.pays = Pays(edit rng)
+  from = rng.below(life.days.size)
+  (truly_all, truly_lost) = life.allowance(from)
+  printed = allowance_with(life, life.forgetting_runs(edit rng), from)
+  figures = printed.words().filter_map(word => Amount.read(word.trim_prefix("(")))
+  [due, all, lost, ..] = figures else panic("expected three figures")
+  expect all == truly_all and lost <= truly_lost and due <= truly_all - truly_lost
+  expect due == all - figures[2..].sum()
+}
+
+test "what a scheme pays changes nothing that's printed but the allowance" (seed: u64) {
+  var rng = random.new(seed)
+  life = Life(edit rng)
+  entries = life.forgetting_runs(edit rng)
+  paying = Life { ..life, pays: Pays(edit rng) }
+  command =
+    each(Command.status, :weeks(Period { from: none }), :absences, :changes(Listing { all: false }))
+  printed = printed_with(paying, entries, command)
+  rest = printed.lines().filter(line => not line.starts_with("  Allowance due: "))
+  expect rest == printed_with(life, entries, command).lines()
+  expect printed.count("Allowance due: ") == Int(command is :weeks(_))
 }

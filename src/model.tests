@@ -33,6 +33,31 @@ fn Office.lines(self) -> Text {
   lines.join("\n")
 }
 
+// What a scheme pays for a week, in pennies: at first, and from each of some days.
+pub data Pays { first: Int, from_day: Map<Int, Int> }
+
+pub fn Pays.new(edit rng: random.Rng) -> Pays {
+  var pays = Pays { first: 1 + rng.below(9999), from_day: Map() }
+  for _ in 0..rng.below(6) {
+    pays.from_day[rng.below(7 * week_count + 14) - 7] = 1 + rng.below(9999)
+  }
+
+  pays
+}
+
+fn Pays.lines(self) -> Text {
+  later = @from_day.map(
+    (day, pennies) => "pays from {time.Date.from_day_number(day)} = {Amount.units(pennies)}"
+  )
+  "{later.join("\n")}\npays = {Amount.units(@first)}"
+}
+
+pub fn Pays.for_week(self, week: Int) -> Amount {
+  var pennies = @first
+  for day in -7..=7 * week { pennies = @from_day.get(day) else pennies }
+  Amount.units(pennies)
+}
+
 // Deductions are kept apart from the days, since they're never missing entries.
 pub data Life {
   days: List<TrueDay>,
@@ -42,6 +67,7 @@ pub data Life {
   window: Int,
   max_nights: Int,
   link_within: Int,
+  pays: Pays? = none,
 }
 
 // The numbers are chosen so that weeks often fall on each side of each limit.
@@ -152,6 +178,19 @@ pub fn Life.verdicts(self) -> List<Verdict> {
   verdicts
 }
 
+// What the weeks from the one with `from` in it come to: all of them, and those that were lost.
+pub fn Life.allowance(self, from: Int) -> (Amount, Amount) {
+  pays = @pays else panic("the scheme doesn't say what it pays")
+  var all: Amount = 0, lost: Amount = 0
+  for week, verdict in @verdicts() {
+    if week < from / 7 { continue }
+    all += pays.for_week(week)
+    if verdict == :lost { lost += pays.for_week(week) }
+  }
+
+  (all, lost)
+}
+
 // How many nights in a row he could now spend away within the limit, found by trying them.
 pub fn Life.nights_left(self) -> Int {
   var future = copy self, nights = 0
@@ -181,6 +220,7 @@ pub fn Life.conditions(self) -> Text {
     break weeks = {@breaks} in {@window}
     max earnings = 9
     {@office.lines()}
+    {@pays?.lines() else ""}
     places = hospital, care-home
     max nights away = {@max_nights}
     link within = {@link_within} days
