@@ -1,13 +1,38 @@
 // Works out what a scheme's weeks come to.
 import ./diary { Total }
-import ./schemes { Scheme, amount_for_week }
-import ./weeks { Week }
+import ./schemes { Scheme, amount_for_week, amount_in_force }
+import ./weeks { Verdict, Week }
 
 // `full` is for all of the weeks, and each of them is in just one of the other figures.
 pub data Allowance { full: Total = 0, due: Total = 0, lost: Total = 0, unknown: Total = 0 }
 
+// In pennies.
+spec fn worth_of(scheme: Scheme, week: Week) -> Int {
+  first_amount = scheme.pays else return 0
+  amount_in_force(first_amount, scheme.new_pays, week.first).units
+}
+
+spec fn worth_with(scheme: Scheme, shown: [Week], verdict: Verdict) -> Int {
+  shown.sum(week => if week.verdict() == verdict { worth_of(scheme, week) } else { 0 })
+}
+
 // Returns none if the scheme doesn't say what it pays.
 pub fn add_up(scheme: Scheme, shown: [Week]) -> Allowance? {
+  claim (result is none) == (scheme.pays is none)
+
+  // Each week counts once, at the amount that's in force on its first day.
+  claim if result is some(told) {
+    told.full.units == shown.sum(week => worth_of(scheme, week))
+      and told.lost.units == worth_with(scheme, shown, :lost)
+      and told.unknown.units == worth_with(scheme, shown, :unknown)
+      and told.due == told.full - told.lost - told.unknown
+  }
+
+  // She's told to expect all the money for the weeks that are known to qualify, and no other.
+  claim if result is some(told) {
+    told.due.units == worth_with(scheme, shown, :qualifies) + worth_with(scheme, shown, :break_week)
+  }
+
   first_amount = try scheme.pays
   var total = Allowance {}
   for week in shown {

@@ -11,7 +11,7 @@ import ./status_view
 import ./storage { Saved }
 import ./views
 import ./week_views
-import ./weeks
+import ./weeks { Week }
 
 pub type Command =
   | add(dates: Span, Additions)    // record a day, or a range such as 2027-01-03..2027-01-09
@@ -132,11 +132,25 @@ fn show_leeway(conditions: [Scheme], records: Records, today: Day) -> Text {
   each_scheme(conditions, scheme => status_view.standing(scheme, records, today))
 }
 
+fn weeks_from(scheme: Scheme, records: Records, from: Day, today: Day) -> List<Week> {
+  // No week is listed twice, and none is left out.
+  claim every i, week in result {
+    every later in result[i + 1..] { week.first + 7 <= later.first }
+  }
+
+  claim if weeks.assess(scheme, records, today) returns all_weeks {
+    every week: Week {
+      result.has(week) == (all_weeks.has(week) and from < week.first + 7)
+    }
+  }
+
+  weeks.assess(scheme, records, today).filter(week => week.first + 6 >= from)
+}
+
 fn show_weeks(conditions: [Scheme], records: Records, period: Period, today: Day) -> Text {
   each_scheme(conditions, scheme => {
     from = period.from?.day_number() else scheme.start
-    shown = weeks.assess(scheme, records, today).filter(week => week.first + 6 >= from)
-    week_views.weeks_table(scheme, records, shown)
+    week_views.weeks_table(scheme, records, weeks_from(scheme, records, from, today))
   })
 }
 

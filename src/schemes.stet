@@ -46,7 +46,7 @@ spec fn is_in_force(later: [NewAmount], new: NewAmount, week_start: Int) -> Bool
   new.from <= week_start and not any newer in later { new.from < newer.from <= week_start }
 }
 
-spec fn amount_in_force(first: Money, later: [NewAmount], week_start: Int) -> Money {
+pub spec fn amount_in_force(first: Money, later: [NewAmount], week_start: Int) -> Money {
   later.first_where(new => is_in_force(later, new, week_start))?.amount else first
 }
 
