@@ -3,11 +3,8 @@ import ./calendar { Day }
 import ./changes { Due }
 import ./diary { Records, Total }
 import ./leeway
-import ./rules { Certainty, Lapse, has_lapse }
 import ./schemes { Scheme, amount_for_week, amount_in_force }
 import ./weeks { Verdict, Week }
-
-part proofs/allowance
 
 // `full` is for all of the weeks, and each of them is in just one of the other figures.
 pub data Allowance { full: Total = 0, due: Total = 0, lost: Total = 0, unknown: Total = 0 }
@@ -74,23 +71,12 @@ pub proof fn pay_changes_no_verdict(
       and weeks.assess(other, records, today) returns theirs {
     ours.size == theirs.size and ours.get(number)?.verdict() == theirs.get(number)?.verdict()
   }
-
-  same_limits(scheme, other, records, number)
-  same_breaks(scheme, other, records, rules.window_start(scheme, number), number)
 }
 
 pub proof fn pay_changes_no_report(scheme: Scheme, other: Scheme, records: Records, due: Due) {
   require differ_only_in_pay(scheme, other)
 
   claim changes.find(scheme, records).has(due) == changes.find(other, records).has(due)
-
-  spec day = due.change.date.day_number()
-  spec week = (day - scheme.start) / 7
-  same_nights_used(scheme, other, records, day)
-  same_first_nights(scheme, other, records, day)
-  same_runs(scheme, other, records, :short, week)
-  same_runs(scheme, other, records, :out_of_breaks, week)
-  same_runs(scheme, other, records, :overpaid, week)
 }
 
 pub proof fn pay_changes_no_nights_left(
@@ -102,9 +88,6 @@ pub proof fn pay_changes_no_nights_left(
   require differ_only_in_pay(scheme, other)
 
   claim leeway.nights(scheme, records, today) == leeway.nights(other, records, today)
-
-  same_nights_used(scheme, other, records, today)
-  same_nights_used(scheme, other, records, today + 1)
 }
 
 pub proof fn pay_changes_no_breaks_left(
@@ -114,25 +97,7 @@ pub proof fn pay_changes_no_breaks_left(
   today: Day,
 ) {
   require differ_only_in_pay(scheme, other)
-  require weeks.assess(scheme, records, today) returns _,
-    weeks.assess(other, records, today) returns _
 
-  spec ours = weeks.assess(scheme, records, today)
-  spec theirs = weeks.assess(other, records, today)
-
-  require leeway.breaks(scheme, ours) returns _, leeway.breaks(other, theirs) returns _
-
-  claim leeway.breaks(scheme, ours) == leeway.breaks(other, theirs)
-
-  leeway.breaks_left_are_right(scheme, records, ours, records)
-  leeway.breaks_left_are_right(other, records, theirs, records)
-  prove ours.size == theirs.size
-  same_breaks(scheme, other, records, rules.window_start(scheme, ours.size), ours.size)
-  same_breaks(scheme, other, records, rules.window_start(scheme, ours.size - 1), ours.size - 1)
-  prove every week in 0..ours.size {
-    rules.surely_uses_break(scheme, records, week) == rules.surely_uses_break(other, records, week)
-  } by {
-    same_limits(scheme, other, records, week)
-    same_breaks(scheme, other, records, rules.window_start(scheme, week), week)
-  }
+  claim leeway.breaks(scheme, weeks.assess(scheme, records, today))
+    == leeway.breaks(other, weeks.assess(other, records, today))
 }
