@@ -52,6 +52,18 @@ assert run("weeks").count("390.00   195.00  qualifies") == WEEKS
 run("add", years, "--tax", "1000000000", "--pension", "1000000000", "--per", "week")
 assert "390.00 recorded, 0.00 counted, 196.00 under the limit" in run("status")
 
+# The amount rises by a penny every week, and ends at the largest that's allowed.
+SCHEMES = pathlib.Path("paying.txt")
+pennies = [100_000_000_000 - WEEKS + 1 + week for week in range(WEEKS)]
+money = lambda amount: f"{amount // 100}.{amount % 100:02}"
+SCHEMES.write_text(
+    "[S]\nfirst week = 2026-11-29\nmin hours = 35\nreport changes = never\npays = 0\n"
+    + "".join(f"pays from {day} = {money(amount)}\n" for day, amount in zip(days[::7], pennies))
+)
+run("add", str(days[0]), "--hours", "0", "--replace")
+due, full, lost = money(sum(pennies[1:])), money(sum(pennies)), money(pennies[0])
+assert run("weeks").endswith(f"  Allowance due: {due} ({full} less {lost} lost)\n")
+
 # With only the nights in hospital recorded, every stay follows a gap, and each passes the limit.
 saved["diary"]["entries"] = [each for each in entries if each["fact"] == {"nights": "hospital"}]
 pathlib.Path("diary.json").write_text(json.dumps(saved))
