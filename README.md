@@ -49,7 +49,7 @@ The last command prints this. Leave out `--today` to use the real date.
 | `add DATES --nights hospital` | Records where he spent the night **after** each day: `home`, `hospital`, `care-home`, `holiday` or `elsewhere`. |
 | `entries`, `remove N` | List the entries, and take one out. Removing it again is refused. |
 | `status` | Shows the leeway, and what to report. |
-| `weeks [--from DATE]` | Shows which weeks qualify, and what an unknown week is missing. |
+| `weeks [--from DATE]` | Shows which weeks qualify, what an unknown week is missing, and what the allowance comes to. |
 | `absences` | Shows which stays count as one. |
 | `changes [--all]` | Lists what's unreported, or every change. |
 | `reported N [--on DATE]` | Records that you've reported change N. If that's already recorded, only `--on` alters its date. |
@@ -84,6 +84,27 @@ What's compared with a scheme's limit is a week's counted earnings. They're work
 
 For a scheme with any `deduct` line, `weeks` and `status` show both figures. With `deduct tax = 100%` and `deduct pension = 50%`, each whole week of that payslip has 210.00 earned and 192.00 counted.
 
+## What an allowance comes to
+
+Add what a scheme pays for a week to its conditions:
+
+    pays = 83.30
+    pays from 2027-04-11 = 86.45
+
+`weeks` then has a total under that scheme's table. With the entries from "Getting started", `carediary weeks --today 2026-12-12` begins:
+
+    Carer's Allowance
+      Week of     Care  Earned  Verdict
+      2026-11-29   42h  150.00  qualifies
+      2026-12-06    7h  150.00  qualifies as a break week
+      Allowance due: 166.60 (166.60 less 0.00 lost)
+
+The first figure in the bracket is for all the weeks in the table, so `--from` narrows it. What's lost is for those that don't qualify. Each week is worth the amount in force on its first day, and a break week is paid in full.
+
+An unknown week, such as one that hasn't ended, is never assumed to qualify. It's neither due nor lost until you fill in the missing entries, so on 2026-12-16 the line is:
+
+    Allowance due: 166.60 (249.90 less 0.00 lost and 83.30 unknown)
+
 ## When entries are missing
 
 A change is dated from the first entries that show it. If it may have happened in a gap before them, and so be due before its listed deadline, every list warns you while it's open:
@@ -114,6 +135,8 @@ Each scheme starts with its `[Name]`, and `#` starts a comment. It needs `first 
 | `places = hospital, care-home` | Where a night counts as away. Without this, it's anywhere but home. |
 | `max nights away = 28` | A week doesn't qualify if it has the 29th or a later night of an absence. This needs `link within`. |
 | `link within = 28 days` | Stays with at most 28 nights between them are one absence. The nights between don't count. |
+| `pays = 83.30` | What the scheme pays for a week. This doesn't count as its one condition. |
+| `pays from 2027-04-11 = 86.45` | A new amount, for the weeks that begin on or after that date, until a newer one takes over. This needs `pays`, and isn't a condition either. |
 | `report changes = 28 days` | How long you have to report a change, or `never`. |
 | `report stay start = 14 days` | The same for one kind of change. The others are `stay end`, `nights used up`, `low hours`, `enough hours`, `breaks used up`, `high earnings` and `lower earnings`. |
 
@@ -147,6 +170,8 @@ Proved, starting from the conditions as they were read and what the diary says a
 - A week that's filled in qualifies if it meets every condition, or is only short of hours and has a break week left, unless earlier gaps leave that in doubt. It's only lost if it surely fails a condition. It's always lost if what's recorded is over a limit, or if it's short with no break week left and no earlier gaps.
 - A week never qualifies with a night past the limit, with counted earnings over the limit that's in force on its first day, or with too few recorded hours unless it's a break week.
 - A verdict other than unknown stands, whatever the missing entries turn out to say. A correction, a removal, extra pay, a deduction, or a night away from before the scheme's first week can still change it.
+- The weeks that are picked for `weeks` are just those from `--from` on, with none twice. The allowance for a list of weeks counts each once, at the amount in force on its first day. What's due is for just those that qualify, including break weeks, and the rest is lost or unknown as its verdict says.
+- What a scheme pays changes no verdict, no change to report or its dates, and neither the break weeks nor the nights that are left.
 - No run of weeks has more break weeks than the scheme allows.
 - Each night away is counted exactly once in a scheme's absences, and stays are linked exactly when they're close enough.
 - The true numbers of break weeks and nights left are in the ranges that are worked out, whatever the missing entries turn out to say. With none missing, each range is one number.
@@ -163,8 +188,9 @@ Only tested:
 - That those rules are the ones that were meant. Verdicts and leeway are compared with a plain model, with and without missing entries, and so are the changes in a full diary and the warnings in one with gaps.
 - That gaps leave no more in doubt than they have to. A lapse is listed once no missing entry in its week could undo it, and one forgotten day leaves unknown only the weeks that depend on it. With several weeks in doubt, the range of break weeks can be too wide, which can leave a week unknown, hold back "no break week left" or make its warning too early.
 - That a deduction changes nothing else that's printed about a scheme that doesn't deduct its kind, that the day which gets a rate's first odd penny is the calendar's Monday, and the order of one command's entries.
+- That the allowance under a table is for that table's weeks, and that what a scheme pays changes nothing else that's printed, such as this week's leeway in hours and earnings.
 - Reading the command line, the conditions and the saved diary, including one from an earlier version, and which kinds of change a scheme asks to be told of.
-- Handing each command's options and today's date to the proved code, and all that's printed, including that each warning is beside its own change. The printed weeks, leeway, changes and warnings are compared with the same model.
+- Handing each command's options and today's date to the proved code, and all that's printed, including that each warning is beside its own change. The printed weeks, allowances, leeway, changes and warnings are compared with the same model.
 - That a refused command saves nothing, that a damaged diary is refused and left as it is, and that the diary survives a crash, a power cut or two commands at once.
 
 Numbers and dates are checked as they're read. Arithmetic that isn't proved safe is checked at run time.
