@@ -152,45 +152,54 @@ Each scheme starts with its `[Name]`, and `#` starts a comment. It needs `first 
 
 ## What you can rely on
 
-Proved, for each entry:
+Proved, about entries:
 
 - Each of `add`'s amounts or places becomes one entry, for the days that it names.
-- After an entry of hours, earnings or nights, or any correction, each named day holds just what was entered for that kind: the hours, the place, or its share of the money. Extra pay or a deduction that isn't a correction adds on top of its own kind.
-- An entry is refused exactly when it names a day after today or, without `--replace`, one that has other hours, another place, or earnings already (unless both are 0).
-- A total is spread with no penny lost or added, and any run of its days is less than a penny from its exact fraction.
-- Any seven days in a row at one rate come to exactly its weekly figure, however they're split among entries. A monthly rate's weekly figure is right to the nearest penny.
+- An entry leaves each of its days with just what was entered: the hours, the place, or that day's share of the money. Without `--replace`, extra pay or a deduction adds on top of its own kind instead.
 - No entry alters another day, or another kind.
-- Removing an entry leaves every day as if it had never been added. It's refused exactly when there's no such entry, or it has been removed already.
+- An entry is refused if it names a day after today. Without `--replace`, it's also refused if a day already has other hours, another place, or earnings (unless the old and the new are both 0). It's refused for no other reason.
+- A total is spread with no penny lost or added, and any run of its days is less than a penny from its exact share.
+- Any seven days in a row at one rate come to exactly its weekly figure, however they're split among entries. A monthly rate's weekly figure is right to the nearest penny.
+- Removing an entry leaves every day as if it had never been added. It's only refused if there's no such entry, or it has been removed already.
+- Only `add` and `remove` alter the entries.
 
-Proved, starting from the conditions as they were read and what the diary says about each day:
+Proved, about weeks and money:
 
-- A week's counted earnings follow the three steps above, and they're what verdicts, break weeks, changes and warnings compare with the limit. With no `deduct` line, they're just its pay.
-- Adding a deduction never raises a week's counted earnings or takes them below 0, and leaves them as they were for a scheme that doesn't deduct its kind. Correcting or removing one can raise them.
-- Every week is judged, from a scheme's first to today's. It's unknown if any of its days lacks an entry that the scheme needs, and never if it and all earlier weeks are filled in.
-- A week that's filled in qualifies if it meets every condition, or is only short of hours and has a break week left, unless earlier gaps leave that in doubt. It's only lost if it surely fails a condition. It's always lost if what's recorded is over a limit, or if it's short with no break week left and no earlier gaps.
+- A week's counted earnings follow the three steps above, and they're what is compared with the limit everywhere. With no `deduct` line, they're just its pay.
+- Adding a deduction never raises a week's counted earnings or takes them below 0. It leaves them as they were for a scheme that doesn't deduct its kind. Correcting or removing one can raise them.
+- Every week is judged, from a scheme's first to today's. It's unknown if any of its days lacks an entry that the scheme needs. It's never unknown once it and all earlier weeks are filled in.
+- A filled-in week qualifies if it meets every condition, or is only short of hours and has a break week left. It's lost if it's over a limit, or is short with no break week left. Where earlier gaps leave that in doubt, it's unknown.
 - A week never qualifies with a night past the limit, with counted earnings over the limit that's in force on its first day, or with too few recorded hours unless it's a break week.
-- A verdict other than unknown stands, whatever the missing entries turn out to say. A correction, a removal, extra pay, a deduction, or a night away from before the scheme's first week can still change it.
-- The weeks that are picked for `weeks` are just those from `--from` on, with none twice. The allowance for a list of weeks counts each once, at the amount in force on its first day. What's due is for just those that qualify, including break weeks, and the rest is lost or unknown as its verdict says.
-- What a scheme pays changes no verdict, no change to report or its dates, and neither the break weeks nor the nights that are left.
 - No run of weeks has more break weeks than the scheme allows.
-- Each night away is counted exactly once in a scheme's absences, and stays are linked exactly when they're close enough.
-- The true numbers of break weeks and nights left are in the ranges that are worked out, whatever the missing entries turn out to say. With none missing, each range is one number.
-- A break week is said to come back when the oldest that was surely used leaves the window. The count of nights is said to start afresh once the last night that may have been away is too far back to link.
-- After any command that succeeds, every reportable change that the entries show is open or reported, with a deadline no later than the scheme gives it. Each comes from the entries, though a stay or a run of weeks that carries on after a gap is listed as a new one.
-- Each of those changes has the earliest date that "When entries are missing" gives it. However the missing entries turn out, it's never due before that date, unless it proves to continue an earlier change. With no entry missing before it, that date is just its deadline.
-- No command removes a change or puts off its deadline. It stays open until `reported` or `dismiss` names it, and only `reported` marks it as reported. A report keeps its date until `reopen` or `reported --on` names it.
-- Only `add` and `remove` alter the entries, and every write goes through one function.
+- A verdict other than unknown stands, whatever the missing entries turn out to say. A correction, a removal, extra pay, a deduction, or a night away from before the scheme's first week can still change it.
+- `weeks` picks each week once. With `--from`, it starts at the week which has that date in it, and takes that week whole.
+- The allowance counts each week once, at the amount in force on its first day. What's due is for just the weeks that qualify, including break weeks. The rest is lost or unknown, as each week's verdict says.
+- What a scheme pays changes no verdict, no change to report or its dates, and neither the break weeks nor the nights that are left.
 
-These proofs judge the code by a separate statement of the rules, most of it in src/rules.stet. They cover the commands that finish, and don't rule out a crash.
+Proved, about leeway:
+
+- Each night away is counted exactly once in a scheme's absences, and stays are linked exactly when they're close enough.
+- With entries missing, the break weeks and nights left are each worked out as a range, and the true number is always in it. With none missing, each is one number.
+- A break week is said to come back when the oldest one that was surely used stops counting: 26 weeks after it began, for `4 in 26`.
+- The count of nights is said to start afresh once the last night that may have been away is too far back to link.
+
+Proved, about changes to report:
+
+- After any command that succeeds, every reportable change that the entries show is open or reported, with a deadline no later than the scheme gives it. **A change isn't listed if it's dated before the scheme's first week, or while missing entries leave it in doubt.**
+- A change is only added to the list if the entries show it. A stay or a run of weeks that carries on after a gap is listed as a new one.
+- Each change that the entries show has the earliest date that "When entries are missing" gives it. However those entries turn out, it's never due before that date, unless it proves to continue an earlier change. With no entry missing before it, that date is just its deadline.
+- No command removes a change or puts off its deadline. It stays open until `reported` or `dismiss` names it, and only `reported` marks it as reported. A report keeps its date until `reopen` or `reported --on` names it.
+
+All of these proofs start from the command, the conditions and the diary as they were read, and end before anything is printed or saved. They cover the commands that finish, and don't rule out a crash. They judge the code by a separate statement of the rules, most of it in src/rules.stet. It's also proved that all saving is done by one piece of code, but that code is only tested.
 
 Only tested:
 
-- That those rules are the ones that were meant. Verdicts and leeway are compared with a plain model, with and without missing entries, and so are the changes in a full diary and the warnings in one with gaps.
-- That gaps leave no more in doubt than they have to. A lapse is listed once no missing entry in its week could undo it, and one forgotten day leaves unknown only the weeks that depend on it. With several weeks in doubt, the range of break weeks can be too wide, which can leave a week unknown, hold back "no break week left" or make its warning too early.
-- That a deduction changes nothing else that's printed about a scheme that doesn't deduct its kind, that the day which gets a rate's first odd penny is the calendar's Monday, and the order of one command's entries.
-- That the allowance under a table is for that table's weeks, and that what a scheme pays changes nothing else that's printed, such as this week's leeway in hours and earnings.
-- Reading the command line, the conditions and the saved diary, including one from an earlier version, and which kinds of change a scheme asks to be told of.
-- Handing each command's options and today's date to the proved code, and all that's printed, including that each warning is beside its own change. The printed weeks, allowances, leeway, changes and warnings are compared with the same model.
+- That those rules are the ones that were meant. Verdicts, leeway, changes and warnings are compared with a second, simpler version of the rules. That's done with and without missing entries for verdicts and leeway, in a full diary for changes, and in one with gaps for warnings.
+- That gaps leave no more in doubt than they have to. A short or overpaid week is listed once no missing entry in it could undo that, and one forgotten day leaves unknown only the weeks that depend on it. With several weeks in doubt, the range of break weeks can be too wide. That can leave a week unknown, hold back "no break week left" or make its warning too early.
+- Reading the command line, today's date, the conditions and the saved diary, including one from an earlier version, and handing them to the proved code. That includes which kinds of change a scheme asks to be told of.
+- All that's printed, including that each warning is beside its own change, and that the allowance under a table is for that table's weeks. The printed weeks, allowances, leeway, changes and warnings are compared with the simpler version too.
+- That what a scheme pays, or a deduction that it doesn't make, changes nothing else that's printed about it, such as this week's leeway in hours and earnings.
+- That the day which gets a rate's first odd penny is the calendar's Monday, and the order of one command's entries.
 - That a refused command saves nothing, that a damaged diary is refused and left as it is, and that the diary survives a crash, a power cut or two commands at once.
 
 Numbers and dates are checked as they're read. Arithmetic that isn't proved safe is checked at run time.
