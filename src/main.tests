@@ -1,4 +1,5 @@
 // These tests run the real main on a simulated machine.
+import file_details
 import json { Tree }
 import server/scenarios {
   CommandResult, check_all_or_nothing, check_concurrent, read_file, run_command, write_file,
@@ -27,8 +28,7 @@ fn failure(exit_code: u8, message: Str) -> CommandResult {
 
 test "entries are added, listed and removed" with scenarios {
   with_tool(() => {
-    expect run_command(dated("entries"))
-      == failure(2, "there's no diary in diary.json. Use `add` to start one")
+    expect run_command(dated("entries")) == no_diary()
     expect output_of("add 2027-01-03..2027-01-05 --hours 5.5 --earned 90 --nights holiday") == """
       Added entry 1, 2027-01-03..2027-01-05: 5.5h of care a day
       Added entry 2, 2027-01-03..2027-01-05: earned 90.00 over 3 days
@@ -90,6 +90,24 @@ test "a bad command line writes nothing" with scenarios {
   with_tool(() => {
     expect run_command(dated("add 2027-01-03 {options}")).exit_code == 2
     expect read_file("diary.json") is none
+  })
+}
+
+fn no_diary() -> CommandResult {
+  failure(2, "there's no diary in diary.json. Use `add` to start one")
+}
+
+test "a link to a diary that was moved isn't taken for an empty diary" with scenarios {
+  with_tool(() => {
+    io.make_folders("sync")
+    file_details.make_symlink("sync/diary.json", "diary.json")
+    _ = output_of("add 2027-01-04..2027-01-07 --nights hospital")
+    io.rename("sync/diary.json", "moved.json")
+    expect run_command(dated("changes")) == no_diary()
+    expect not io.exists("sync/diary.json")
+
+    _ = output_of("add 2027-01-04 --hours 5")
+    expect output_of("entries --diary sync/diary.json") == "1  2027-01-04: 5h of care a day"
   })
 }
 
