@@ -4,6 +4,7 @@ import json { Tree }
 import server/scenarios {
   CommandResult, check_all_or_nothing, check_concurrent, read_file, run_command, write_file,
 }
+import sim
 
 const example_schemes: [u8] = embed "../example/schemes.txt"
 
@@ -108,6 +109,89 @@ test "a link to a diary that was moved isn't taken for an empty diary" with scen
 
     _ = output_of("add 2027-01-04 --hours 5")
     expect output_of("entries --diary sync/diary.json") == "1  2027-01-04: 5h of care a day"
+  })
+}
+
+// Each of these succeeds after `start_diary`.
+const commands_but_add: List<Text> = [
+  "entries",
+  "remove 1",
+  "status",
+  "weeks",
+  "absences",
+  "changes",
+  "reported 1",
+  "dismiss 2",
+  "reopen 1",
+]
+
+// Where the diary is kept, and what's moved to take it away.
+table Loss      | kept: Str         | moved: Str {
+  file          | "diary.json"      | "diary.json"
+  linked_file   | "sync/diary.json" | "sync/diary.json"
+  linked_folder | "sync/diary.json" | "sync"
+}
+
+// Starts a diary with a stay to report, and another that was a mistake.
+fn start_diary(loss: Loss) {
+  if loss != :file {
+    io.make_folders("sync")
+    file_details.make_symlink("sync/diary.json", "diary.json")
+  }
+
+  for command in [
+    "add 2027-01-04 --nights hospital",
+    "add 2027-01-07 --nights hospital",
+    "remove 2",
+  ] {
+    _ = output_of(command)
+  }
+}
+
+fn move_diary(loss: Loss) { io.rename(system.any_path(loss.moved), "moved") }
+
+test "only `add` starts a diary, however the last one went missing" with scenarios {
+  (command, loss) = (each(commands_but_add), each(Loss.all))
+  with_tool(() => {
+    start_diary(loss)
+    move_diary(loss)
+    expect run_command(dated(command)) == no_diary()
+    expect read_file(loss.kept) is none
+  })
+}
+
+test "a diary that's moved at any point in a command gives its own answer, or none" with scenarios {
+  (command, loss) = (each(commands_but_add), each(Loss.all))
+  with_tool(() => {
+    start_diary(loss)
+    before = read_file(loss.kept) else panic("it was saved")
+    answer = output_of(command)
+    after = read_file(loss.kept) else panic("it was saved")
+
+    var left_behind = List<Text>(), operation = 1
+    loop {
+      write_file(loss.kept, before)
+      (outcome, move) = sim.pause_at_file_operation(
+        operation,
+        1m,
+        () => run_command(dated(command)),
+        _ => move_diary(loss),
+      )
+      if move is none { break }
+
+      expect outcome == CommandResult { exit_code: 0, stdout: "{answer}\n" }
+        or outcome == no_diary()
+      if read_file(loss.kept) is some(contents) { left_behind.push(contents) }
+      io.remove_tree("moved")
+      operation += 1
+    }
+
+    expect operation > 1
+
+    // `io.update` can't notice a move in the four operations between its last read and the end of
+    // its rename. What it saves then is the real diary, and only if the command altered that.
+    expect left_behind.all(contents => contents == after)
+    expect left_behind.size <= if after == before { 0 } else { 4 }
   })
 }
 
