@@ -1,7 +1,7 @@
 # Notes
 
 ## Open questions
-- How should "Allowance due" show unknown weeks? It was asked for as all the weeks in the table less those that don't qualify. That would count an unknown week as due, against rules 1 and 2, and the table nearly always ends with one. So unknown weeks come off too, under their own name: `166.60 (333.20 less 83.30 lost and 83.30 unknown)`. With no unknown week in the table, the line is just as it was asked for. Is that the wording you want?
+- Is rule 18's one exception acceptable? A save looks at the diary once more, and then renames the new file into its place. If another program moves the diary in the instant between, the real diary, with that command's change, is saved under the old name. It's never an empty one, and a command with nothing to save never does it. Closing that gap would take saving code of our own in place of the library's, at some risk to rule 7.
 
 ## Rules that must always hold
 1. A week with missing entries is shown as unknown, and is never assumed to qualify.
@@ -21,6 +21,7 @@
 15. The diaries and conditions from before rates and deductions give the same answers as they did.
 16. No week is counted twice in the allowance, and each is worth the amount in force on its first day.
 17. What a scheme pays changes no verdict, no leeway and no change to report.
+18. Only `add` creates a diary, apart from the instant that the open question describes.
 
 ## Other rules
 - A week needs an entry for every day, but only of the kinds that its scheme has a condition on. Neither `--extra` nor a deduction stands in for `--earned`.
@@ -52,6 +53,7 @@
 - A shorter time to report brings listed deadlines forward.
 - A dismissed change reopens if the diary shows it again.
 - Changes from before a scheme's first week aren't listed.
-- Any command may save newly found changes, but only `add` creates a diary.
+- Any command may save newly found changes.
+- If the diary is moved while `add` runs, it may start a new one with just that command's entries.
 - A diary is damaged if it has lost any field that every released version writes, such as its list of entries or an entry's `is_removed`, or a deduction's `replaces_extra`. A whole entry or change that's cut from its list, a lost `per`, or another entry's lost `replaces_extra`, can't be noticed.
 - Dates have to be before the year 9000, counts in the conditions at most 9999, and an amount of money at most a billion.

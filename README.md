@@ -60,7 +60,7 @@ One `add` can take several of its options. To correct days that already have an 
 
 With `--replace`, the amount of `--extra` takes the place of all extra pay entered earlier for those days, and 0 clears it. Other days keep their shares, and a later `--extra` without `--replace` adds on top. The same goes for each kind of deduction.
 
-The files are schemes.txt and diary.json in the current folder, unless `--schemes` or `--diary` names another. The exit code is 1 if a command was refused, and 2 for a bad command line or file. A diary that can't be read is left untouched. A command saves before it prints, so it has taken effect even if its output is lost.
+The files are schemes.txt and diary.json in the current folder, unless `--schemes` or `--diary` names another. The exit code is 1 if a command was refused, and 2 for a bad command line or file. A diary that can't be read is left untouched. Only `add` starts a diary, through a link too. If the diary is missing, or is moved before they've answered from it, the other commands say that there's none and exit with 2. A command saves before it prints, so it has taken effect even if its output is lost.
 
 ## Rates and deductions
 
@@ -201,5 +201,6 @@ Only tested:
 - That what a scheme pays, or a deduction that it doesn't make, changes nothing else that's printed about it, such as this week's leeway in hours and earnings.
 - That the day which gets a rate's first odd penny is the calendar's Monday, and the order of one command's entries.
 - That a refused command saves nothing, that a damaged diary is refused and left as it is, and that the diary survives a crash, a power cut or two commands at once.
+- That a missing diary is never taken for an empty one, and that only `add` creates one. A move in the last instant of a save goes unnoticed, so the real diary is then saved under its old name too.
 
 Numbers and dates are checked as they're read. Arithmetic that isn't proved safe is checked at run time.

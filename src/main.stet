@@ -22,8 +22,6 @@ data Options {
 
 Options is cli.Cli { today as "--today DATE", command as "COMMAND" }
 
-data NoDiary {}
-
 // Only `storage.update` is safe against a crash or a second command, so nothing else may write.
 claim never uses files except [files.read, storage.update]
 
@@ -36,9 +34,13 @@ fn run(options: Options) -> Text {
   conditions = scheme_file.parse(io.read_text(options.schemes?.path() else "schemes.txt"))
   path = options.diary?.path() else "diary.json"
 
-  // A mistyped name mustn't look like a diary with nothing in it.
-  if options.command is not :add(_, _) and not io.exists(path) { fail NoDiary {} }
-  storage.update(path, (edit saved) => commands.run(edit saved, conditions, options.command, today))
+  // A mistyped name or a moved file mustn't look like a diary with nothing in it.
+  may_create = options.command is :add(_, _)
+  storage.update(
+    path,
+    may_create,
+    (edit saved) => commands.run(edit saved, conditions, options.command, today),
+  )
 }
 
 // Prints the message on standard error, with any control characters escaped, and returns the code.
@@ -56,7 +58,7 @@ fn main() -> u8 {
         name = options.schemes?.text() else "schemes.txt"
         report_error(2, "{name}, line {mistake.line}: {mistake.problem}")
       }
-      NoDiary(_) => {
+      storage.Missing(_) => {
         name = options.diary?.text() else "diary.json"
         report_error(2, "there's no diary in {name}. Use `add` to start one")
       }
