@@ -955,6 +955,61 @@ test "deductions come after pay, and a correction of one names its kind" with sc
   })
 }
 
+const pension_scheme = """
+  [Carer]
+  first week = 2026-11-15
+  max earnings = 196.00
+  deduct tax = 100%
+  deduct pension = 50%
+  pays = 83.30
+  report changes = never
+  """
+
+test "a deduction that's entered twice is refused, and doesn't win a lost week" with scenarios {
+  today = "2026-12-06"
+  week = "2026-11-29..2026-12-05"
+  with_diary(pension_scheme, ["2026-11-15..2026-11-28 --earned 280"], () => {
+    _ = output_of("add {week} --earned 210 --pension 20")
+    before = read_file("diary.json")
+    expect run_command(dated("add {week} --tax 50 --pension 20", today))
+      == failure(1, "entry 3 already has that deduction. Use --replace to enter the total")
+    expect read_file("diary.json") == before
+    expect output_of("weeks", today) == """
+      Carer
+        Week of     Earned  Counted  Verdict
+        2026-11-15  140.00   140.00  qualifies
+        2026-11-22  140.00   140.00  qualifies
+        2026-11-29  210.00   200.00  doesn't qualify: earnings over the limit
+        2026-12-06    0.00     0.00  unknown: no earnings for 2026-12-06..2026-12-12
+        Allowance due: 166.60 (333.20 less 83.30 lost and 83.30 unknown)
+      """
+    expect output_of("add {week} --pension 20 --replace", today)
+      == "Added entry 4, {week}: pension of 20.00 over 7 days, replacing earlier pension"
+  })
+}
+
+test "a deduction of 0, or one that's short of an exact repeat, is still added" with scenarios {
+  week = "2026-11-29..2026-12-05"
+  with_diary(pension_scheme, [], () => {
+    for command in [
+      "add {week} --pension 20",
+      "remove 1",
+      "add {week} --pension 20 --per month",
+      "add {week} --pension 20.01",
+      "add 2026-11-29..2026-12-04 --pension 20",
+      "add {week} --tax 20",
+      "add {week} --tax 0",
+    ] {
+      _ = output_of(command)
+    }
+
+    expect output_of("add {week} --tax 0 --pension 20", "2026-12-06") == """
+      Added entry 7, 2026-11-29..2026-12-05: tax of 0.00 over 7 days
+      Added entry 8, 2026-11-29..2026-12-05: pension of 20.00 over 7 days
+      """
+  })
+}
+
 const deducting_schemes = """
   [Carer]
   first week = 2026-11-01
