@@ -68,6 +68,17 @@ test "a correction sets just the kinds and days that it names, and removing it u
   expect saved.diary.records() == before
 }
 
+test "running the same `add` twice counts each of its deductions once" (
+  history: List<Step>,
+  added: Added,
+) {
+  once = saved_after(history + [:add(added)]).diary.records()
+  twice = saved_after(history + [:add(added), :add(added)]).diary.records()
+  for day in 0..=today + 1 {
+    expect twice.on(day) == DayRecord { ..once.on(day), extra: twice.on(day).extra }
+  }
+}
+
 // What a command prints on the day after a life, with these entries for it.
 fn printed_with(life: Life, take entries: List<Entry>, command: Command) -> Text {
   var saved = Saved { diary: Diary { entries }, changes: checklist.Checklist() }

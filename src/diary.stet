@@ -310,6 +310,11 @@ spec fn has_room_for(record: DayRecord, fact: Fact) -> Bool {
   }
 }
 
+// Whether she has already entered just this, and not removed it.
+spec fn Entry.is_repeated_by(self, days: Span, fact: Fact, per: Per?) -> Bool {
+  @is_for(days, fact, per, false) or @is_for(days, fact, per, true)
+}
+
 // Returns the new entry's number. `per` only applies to money.
 pub fn Diary.add(
   edit self,
@@ -365,6 +370,13 @@ pub fn Diary.add(
     every day: Day {
       only_deducts_more((old self).records().on(day), @records().on(day), kind)
     }
+  }
+
+  // But a deduction that the diary already has is never counted again.
+  claim if not may_replace
+      and fact is :deduction(_, _)
+      and any entry in old @entries { entry.is_repeated_by(days, fact, per) } {
+    every day: Day { @records().on(day) == (old self).records().on(day) }
   }
 
   // No entry alters another day, or another kind.
