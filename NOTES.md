@@ -22,6 +22,7 @@
 16. No week is counted twice in the allowance, and each is worth the amount in force on its first day.
 17. What a scheme pays changes no verdict, no leeway and no change to report.
 18. Only `add` creates a diary, apart from the instant that the open question describes.
+19. Running the same `add` twice never counts a deduction twice.
 
 ## Other rules
 - A week needs an entry for every day, but only of the kinds that its scheme has a condition on. Neither `--extra` nor a deduction stands in for `--earned`.
@@ -40,6 +41,7 @@
 - `pays = 0` still brings the "Allowance due" line into `weeks`.
 - No entry or report can be dated after today, so pay for a period that hasn't ended is entered for the days so far.
 - Hours or a place can be entered again unchanged. Pay can't, unless it's 0, since it might be a second job's. That goes by the amount as it's typed, even for a rate that rounds to 0.00 a week.
+- A refused `add` gives only its first reason, in the order of hours, pay, tax, pension, care costs and nights. So with two repeated deductions, the entry that it names is the earliest for the first of them.
 - Rule 14 is about adding a deduction. Correcting one to less, or removing it, can raise counted earnings again.
 - Removing a correction restores the days, but a change that it put on the list stays there, as rule 6 says.
 - The text of an entry made with `--extra` and `--replace` ends with ", replacing earlier extra pay", even if there was none to replace, and a deduction's ends likewise with its own kind. Saved extra pay or deductions without those words add up.

@@ -44,7 +44,7 @@ The last command prints this. Leave out `--today` to use the real date.
 | `add DATES --hours 5.5` | Records the hours of care on **each** of the days. |
 | `add DATES --earned 600` | Records the **total** earned over the days, spread evenly across them. Enter 0 for days with no pay. |
 | `add DATES --extra 50` | Adds a bonus or a second job's pay on top. |
-| `add DATES --tax 20` | Records tax for the days. `--pension` and `--care-costs` record the other two deductions. Each adds up, as extra pay does. |
+| `add DATES --tax 20` | Records tax for the days. `--pension` and `--care-costs` record the other two deductions. Each adds up, as extra pay does, but an exact repeat is refused. |
 | `add DATES --earned 845 --per month` | Makes every amount of money in the command a **rate**, per `week` or `month`, over any run of days. |
 | `add DATES --nights hospital` | Records where he spent the night **after** each day: `home`, `hospital`, `care-home`, `holiday` or `elsewhere`. |
 | `entries`, `remove N` | List the entries, and take one out. Removing it again is refused. |
@@ -75,6 +75,8 @@ That prints:
     Added entry 3, 2026-12-01..2026-12-31: pension of 104.00 a month (24.00 a week)
 
 A monthly rate's weekly figure is the amount times 12, divided by 52, to the nearest penny. Each day gets a seventh of the weekly figure, rounded down, and the pennies left over go one each to Monday, Tuesday and so on. So you can enter a whole year, or this month's days so far. If you've entered those days as totals already, add `--replace`, and then `dismiss` the starred changes that never happened.
+
+Without `--replace`, a deduction above 0 is refused if an entry that you haven't removed has the same kind, dates, amount and `--per` (or none), even if you've since corrected it. If you really paid it twice, enter the total with `--replace`. **Only an exact repeat is caught.** The same payment still counts twice if you enter it again with other dates, another amount or another `--per`. So does repeated extra pay, and so do repeats that an earlier version saved, which you can find with `entries` and `remove`.
 
 What's compared with a scheme's limit is a week's counted earnings. They're worked out from its totals, with each percentage rounded down to the penny:
 
@@ -157,7 +159,8 @@ Proved, about entries:
 - Each of `add`'s amounts or places becomes one entry, for the days that it names.
 - An entry leaves each of its days with just what was entered: the hours, the place, or that day's share of the money. Without `--replace`, extra pay or a deduction adds on top of its own kind instead.
 - No entry alters another day, or another kind.
-- An entry is refused if it names a day after today. Without `--replace`, it's also refused if a day already has other hours, another place, or earnings (unless the old and the new are both 0). It's refused for no other reason.
+- An entry is refused if it names a day after today. Without `--replace`, it's also refused if a day already has other hours, another place, or earnings (unless the old and the new are both 0), or if it exactly repeats a deduction above 0. It's refused for no other reason.
+- Without `--replace`, a deduction that the diary already has alters no day.
 - A total is spread with no penny lost or added, and any run of its days is less than a penny from its exact share.
 - Any seven days in a row at one rate come to exactly its weekly figure, however they're split among entries. A monthly rate's weekly figure is right to the nearest penny.
 - Removing an entry leaves every day as if it had never been added. It's only refused if there's no such entry, or it has been removed already.

@@ -234,6 +234,7 @@ fn DayRecord.clashes_with(self, fact: Fact) -> Bool {
 pub type Refusal =
   | in_future(Day)
   | clash(day: Day, fact: Fact)
+  | repeats_deduction(entry: Int)
   | no_such_entry(Int)
   | already_removed(Int)
 
@@ -315,6 +316,27 @@ spec fn Entry.is_repeated_by(self, days: Span, fact: Fact, per: Per?) -> Bool {
   @is_for(days, fact, per, false) or @is_for(days, fact, per, true)
 }
 
+spec fn is_refused_as_repeat(entries: [Entry], days: Span, fact: Fact, per: Per?) -> Bool {
+  fact is :deduction(_, amount)
+    and amount.units > 0
+    and any entry in entries { entry.is_repeated_by(days, fact, per) }
+}
+
+// The number of the earliest entry that already has this deduction, even if it has been corrected.
+fn Diary.earlier_deduction(self, days: Span, fact: Fact, per: Per?) -> Int? {
+  claim (result is not none) == is_refused_as_repeat(@entries, days, fact, per)
+  claim if result is some(number) {
+    @entries[number - 1].is_repeated_by(days, fact, per)
+      and not is_refused_as_repeat(@entries[..number - 1], days, fact, per)
+  }
+
+  if not (fact is :deduction(_, amount) and amount > 0) { return none }
+  index = try @entries.find_where(
+    entry => not entry.is_removed and entry.days == days and entry.fact == fact and entry.per == per
+  )
+  index + 1
+}
+
 // Returns the new entry's number. `per` only applies to money.
 pub fn Diary.add(
   edit self,
@@ -325,11 +347,12 @@ pub fn Diary.add(
   per: Per? = none,
 ) -> Int {
   // A correction is only refused for a day that hasn't come. Any other entry also has to fit with
-  // what each of its days holds. One that's refused changes nothing.
+  // what each of its days holds, and not repeat a deduction. One that's refused changes nothing.
   claim if may_replace { fails == (days.last > today) }
   claim if not may_replace and (old self).records() returns before {
     succeeds
       == (days.last <= today
+        and not is_refused_as_repeat(old @entries, days, fact, per)
         and every day in days.first..=days.last { has_room_for(before.on(day), fact) })
   }
 
@@ -398,6 +421,10 @@ pub fn Diary.add(
   if days.last > today { fail Refusal.in_future(days.last) }
 
   if not may_replace {
+    if @earlier_deduction(days, fact, per) is some(number) {
+      fail Refusal.repeats_deduction(number)
+    }
+
     records = @records()
     for day in days.first..=days.last {
       if records.on(day).clashes_with(fact) { fail Refusal.clash(day, fact) }

@@ -65,6 +65,25 @@ test "a deduction adds up within its own kind, and doesn't stand in for a missin
   expect diary.records().on(2) == DayRecord { tax: 6, pension: 7, care_costs: 3 }
 }
 
+test "a repeated deduction is refused by its earliest entry's number, even once corrected" {
+  (fact, per) =
+    (Fact.deduction(each(Deduction.all), 20), each(none, some(Per.week), some(Per.month)))
+  var diary = Diary {}
+  for _ in 0..3 {
+    _ = diary.add(span(1, 7), fact, today, may_replace: true, per: per)
+  }
+
+  _ = diary.remove(1)
+  expect diary.add(span(1, 7), fact, today, per: per) fails :repeats_deduction(2)
+}
+
+test "repeats that are already saved add up, and so does repeated extra pay" {
+  pension = Entry { days: span(1, 1), fact: :deduction(:pension, 20) }
+  var diary = Diary { entries: [pension, pension] }
+  for _ in 0..2 { _ = diary.add(span(1, 1), :extra(5), today) }
+  expect diary.records().on(1) == DayRecord { extra: 10, pension: 40 }
+}
+
 test "spreading pay loses no penny" (total: Money, last: u8) {
   days = span(0, last)
   var sum: Amount = 0

@@ -50,6 +50,8 @@ pub fn entry_refusal(refusal: diary.Refusal) -> Text {
     :clash(day, :nights(_)) => "the diary has another place for the night of {date_of(day)}. "
       + "Use --replace to correct it"
     :clash(day, _) => "the diary has other hours for {date_of(day)}. Use --replace to correct them"
+    :repeats_deduction(number) =>
+      "entry {number} already has that deduction. Use --replace to enter the total"
     :no_such_entry(number) => "there's no entry {number}"
     :already_removed(number) => "entry {number} has been removed already"
   }
