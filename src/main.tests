@@ -754,6 +754,72 @@ test "a link to a stay before the first week dates a warning from that week" wit
   })
 }
 
+const hours_scheme = "[Carer]\nfirst week = 2026-11-29\nmin hours = 35\n"
+
+test "a gap that may hide a change is named, even with nothing to report" with scenarios {
+  entries: List<Str> = ["2026-11-29..2026-12-04 --hours 2"]
+  with_diary("{hours_scheme}report changes = 28 days", entries, () => {
+    expect output_of(each("changes", "changes --all")) == """
+      Nothing in the diary needs reporting.
+      Entries are missing for Carer from 2026-12-05, and may hide a change.
+      """
+  })
+}
+
+test "the status names each scheme that lacks an entry it needs, before today" with scenarios {
+  conditions = """
+    [Carer]
+    first week = 2026-11-29
+    min hours = 35
+    max earnings = 196.00
+    report changes = 28 days
+
+    [Council]
+    first week = 2026-11-29
+    max earnings = 250.00
+    report changes = never
+
+    [Local]
+    first week = 2026-11-29
+    min hours = 20
+    report changes = 28 days
+
+    [Attendance]
+    first week = 2026-11-30
+    places = hospital
+    report changes = 14 days
+    """
+  entries: List<Str> = [
+    "2026-11-29..2026-12-02 --hours 6",
+    "2026-11-29..2026-12-01 --earned 60",
+    "2026-12-01..2026-12-02 --nights home",
+  ]
+  with_diary(conditions, entries, () => {
+    expect output_of("status", "2026-12-03") == """
+      Carer
+        Weeks: 0 qualifying, 0 not qualifying, 1 unknown
+        Care this week: 24h recorded, 11h short of the 35h needed
+        Earnings this week: 60.00 recorded, 136.00 under the limit, with days still to enter
+
+      Council
+        Weeks: 0 qualifying, 0 not qualifying, 1 unknown
+        Earnings this week: 60.00 recorded, 190.00 under the limit, with days still to enter
+
+      Local
+        Weeks: 0 qualifying, 0 not qualifying, 1 unknown
+        Care this week: 24h recorded, which meets the 20h needed
+
+      Attendance
+        Weeks: 0 qualifying, 0 not qualifying, 1 unknown
+
+      To report
+        Nothing in the diary needs reporting.
+        Entries are missing for Carer from 2026-12-02, and may hide a change.
+        Entries are missing for Attendance from 2026-11-30, and may hide a change.
+      """
+  })
+}
+
 const earnings_scheme = """
   [Carer]
   first week = 2027-01-03
