@@ -179,6 +179,44 @@ test "no change is truly due before the earliest date that's printed for it" (se
   }
 }
 
+fn gap_lines(printed: Str) -> List<Text> {
+  printed.lines().filter(line => line.contains("may hide a change")).map(line => copy line)
+}
+
+test "a list that differs from the true one says that entries are missing" (seed: u64) {
+  var rng = random.new(seed)
+  life = Life(edit rng)
+  command = each(Command.status, :changes(Listing { all: false }), :changes(Listing { all: true }))
+
+  // A day's three entries come before any deduction, which can't be missing.
+  var entries = life.entries()
+  _ = entries.remove(rng.below(3 * life.days.size))
+  printed = printed_with(life, entries, command)
+  expect printed == printed_for(life, command) or gap_lines(printed).size == 1
+}
+
+test "the model's first gap is named last, by `changes` and `status` alone" (seed: u64) {
+  var rng = random.new(seed)
+  life = Life(edit rng)
+  entries = if each(false, true) { life.forgetting_runs(edit rng) } else { life.entries() }
+  (command, indent) = each(
+    (Command.status, some("  ")),
+    (:changes(Listing { all: false }), some("")),
+    (:changes(Listing { all: true }), some("")),
+    (:weeks(Period { from: none }), none),
+    (:absences, none),
+    (:entries, none),
+    (:remove(1), none),
+  )
+  printed = printed_with(life, entries, command)
+  if indent is some(spaces) and life.first_gap(entries) is some(day) {
+    line = "{spaces}Entries are missing for M from {date_of(day)}, and may hide a change."
+    expect gap_lines(printed) == [line] and printed.trim_end().ends_with("\n{line}")
+  } else {
+    expect gap_lines(printed).is_empty()
+  }
+}
+
 fn model_warning(change: ToReport, worst: Life, best: Life) -> time.Date? {
   days_sooner = change.day - model.earliest_day(change, worst, best)
   if days_sooner > 0 { date_of(change.deadline.day_number() - days_sooner) } else { none }

@@ -326,6 +326,17 @@ pub fn Life.forgetting_runs(self, edit rng: random.Rng) -> List<Entry> {
   entries
 }
 
+// The first day of this life for which the entries don't give hours, pay and a night.
+pub fn Life.first_gap(self, entries: [Entry]) -> Int? {
+  for day in 0..@days.size {
+    if entries.count(each => each.days.first == day and each.fact is not :deduction(_, _)) < 3 {
+      return day
+    }
+  }
+
+  none
+}
+
 table kind_of(fact: Fact) -> Int {
   :hours(_)               => 0
   :nights(_)              => 1
