@@ -18,11 +18,12 @@
 12. A damaged diary is never written over, and one that the program wrote, in any version, still opens.
 13. Any seven days in a row at one rate come to exactly its weekly figure, however I split them among entries.
 14. A deduction never raises counted earnings or takes them below 0, and changes nothing for a scheme that doesn't deduct its kind.
-15. The diaries and conditions from before rates and deductions give the same answers as they did.
+15. The diaries and conditions from before rates and deductions give the same verdicts, amounts and deadlines as they did.
 16. No week is counted twice in the allowance, and each is worth the amount in force on its first day.
 17. What a scheme pays changes no verdict, no leeway and no change to report.
 18. Only `add` creates a diary, apart from the instant that the open question describes.
 19. Running the same `add` twice never counts a deduction twice.
+20. `changes` and `status` name every scheme whose gaps before today could hide a change.
 
 ## Other rules
 - A week needs an entry for every day, but only of the kinds that its scheme has a condition on. Neither `--extra` nor a deduction stands in for `--earned`.
@@ -31,7 +32,7 @@
 - A full week is unknown too if earlier gaps may have used its break week, or linked its nights past the limit. With several weeks in doubt, this errs toward unknown, and a warning on "no break week left" errs toward an earlier date.
 - Break weeks go to the earliest short weeks.
 - A break week excuses only a shortfall in care hours. It doesn't excuse earnings or nights over their limits, and a week that's lost to those uses no break week.
-- Before a scheme's first week, no break weeks were used. Nights away from then that are in the diary count toward a linked absence. Unrecorded nights from then, extra pay and deductions aren't missing entries under rules 2, 10 and 11.
+- Before a scheme's first week, no break weeks were used. Nights away from then that are in the diary count toward a linked absence. Unrecorded nights from then, extra pay and deductions aren't missing entries under rules 2, 10, 11 and 20.
 - Without `--per`, an amount of money is spread evenly over the days that it's entered for. With it, a day's part depends only on the rate and the day of the week.
 - `--per` leaves the hours and nights in the same command as they'd be without it.
 - A week's counted earnings are what's compared with the limit everywhere, even while it has gaps. What its earnings can't absorb of a deduction isn't carried to another week.
@@ -46,6 +47,7 @@
 - Removing a correction restores the days, but a change that it put on the list stays there, as rule 6 says.
 - The text of an entry made with `--extra` and `--replace` ends with ", replacing earlier extra pay", even if there was none to replace, and a deduction's ends likewise with its own kind. Saved extra pay or deductions without those words add up.
 - A run of short weeks, or of weeks over the earnings limit, is one change. After a gap in the entries, the run or the stay is listed as a new one.
+- A scheme's gap is named even if no way of filling it in would show a change. That includes a scheme whose `report changes` gives a time, while each of its kinds of change has a `never` of its own.
 - Filling a gap can list a change again, with an earlier deadline.
 - A warning uses the scheme's present time to report, even if the listed deadline came from a shorter one.
 - A move between two places that count ends one stay and starts another. A stay ends on the day after its last recorded night.

@@ -36,6 +36,7 @@ The last command prints this. Leave out `--today` to use the real date.
         2  2026-12-20  4 days left   Attendance Allowance  a stay in hospital began on 2026-12-06
         1  2027-01-03  18 days left  Carer's Allowance     too few care hours from the week of 2026-12-06
         3  2027-01-10  25 days left  Attendance Allowance  a stay in hospital ended on 2026-12-13
+      Entries are missing for Carer's Allowance from 2026-12-13, and may hide a change.
 
 ## Commands
 
@@ -108,6 +109,12 @@ An unknown week, such as one that hasn't ended, is never assumed to qualify. It'
     Allowance due: 166.60 (249.90 less 0.00 lost and 83.30 unknown)
 
 ## When entries are missing
+
+A change isn't listed while missing entries leave it in doubt. So `changes` and `status` end with a line for each scheme that has a gap:
+
+    Entries are missing for Carer from 2026-12-05, and may hide a change.
+
+That's the first day, from the scheme's first week through yesterday, that lacks an entry which the scheme needs. A scheme whose `report` lines all say `never` gets no line.
 
 A change is dated from the first entries that show it. If it may have happened in a gap before them, and so be due before its listed deadline, every list warns you while it's open:
 
@@ -191,6 +198,7 @@ Proved, about changes to report:
 - After any command that succeeds, every reportable change that the entries show is open or reported, with a deadline no later than the scheme gives it. **A change isn't listed if it's dated before the scheme's first week, or while missing entries leave it in doubt.**
 - A change is only added to the list if the entries show it. A stay or a run of weeks that carries on after a gap is listed as a new one.
 - Each change that the entries show has the earliest date that "When entries are missing" gives it. However those entries turn out, it's never due before that date, unless it proves to continue an earlier change. With no entry missing before it, that date is just its deadline.
+- The day from which a scheme's gaps may hide a change is the first that lacks an entry which it needs, from its first week through yesterday. There's only no such day if there's no such gap, or the scheme asks to be told of nothing.
 - No command removes a change or puts off its deadline. It stays open until `reported` or `dismiss` names it, and only `reported` marks it as reported. A report keeps its date until `reopen` or `reported --on` names it.
 
 All of these proofs start from the command, the conditions and the diary as they were read, and end before anything is printed or saved. They cover the commands that finish, and don't rule out a crash. They judge the code by a separate statement of the rules, most of it in src/rules.stet. It's also proved that all saving is done by one piece of code, but that code is only tested.
@@ -200,7 +208,7 @@ Only tested:
 - That those rules are the ones that were meant. Verdicts, leeway, changes and warnings are compared with a second, simpler version of the rules. That's done with and without missing entries for verdicts and leeway, in a full diary for changes, and in one with gaps for warnings.
 - That gaps leave no more in doubt than they have to. A short or overpaid week is listed once no missing entry in it could undo that, and one forgotten day leaves unknown only the weeks that depend on it. With several weeks in doubt, the range of break weeks can be too wide. That can leave a week unknown, hold back "no break week left" or make its warning too early.
 - Reading the command line, today's date, the conditions and the saved diary, including one from an earlier version, and handing them to the proved code. That includes which kinds of change a scheme asks to be told of.
-- All that's printed, including that each warning is beside its own change, and that the allowance under a table is for that table's weeks. The printed weeks, allowances, leeway, changes and warnings are compared with the simpler version too.
+- All that's printed, including that each warning is beside its own change, that `changes` and `status` name each scheme with a gap, and that the allowance under a table is for that table's weeks. The printed weeks, allowances, leeway, changes and warnings are compared with the simpler version too.
 - That what a scheme pays, or a deduction that it doesn't make, changes nothing else that's printed about it, such as this week's leeway in hours and earnings.
 - That the day which gets a rate's first odd penny is the calendar's Monday, and the order of one command's entries.
 - That a refused command saves nothing, that a damaged diary is refused and left as it is, and that the diary survives a crash, a power cut or two commands at once.

@@ -1,9 +1,12 @@
 // The words for the list of changes to report.
 import printf
 import unicode
-import ./calendar { Day }
+import ./calendar { Day, date_of }
 import ./changes { Change, Due }
 import ./checklist { Checklist, Item, State }
+import ./diary { Records }
+import ./gaps
+import ./schemes { Scheme }
 
 fn describe(change: Change) -> Text {
   stay = "a stay {change.place?.phrase else "away"}"
@@ -70,6 +73,18 @@ pub fn listing(list: Checklist, shown: [Due], today: Day, with_closed: Bool = fa
   }
 
   unicode.format_table(rows, [:right]) + footnote(starred)
+}
+
+// A line for each scheme whose list may be incomplete.
+pub fn gap_lines(conditions: [Scheme], records: Records, today: Day) -> Text {
+  var lines = ""
+  for scheme in conditions {
+    first = gaps.hiding_from(scheme, records, today) else continue
+    name = printf.replace_control_chars(scheme.name)
+    lines += "Entries are missing for {name} from {date_of(first)}, and may hide a change.\n"
+  }
+
+  lines
 }
 
 pub fn refusal(reason: checklist.Refusal) -> Text {

@@ -200,18 +200,22 @@ fn apply(edit saved: Saved, conditions: [Scheme], command: Command, today: Day) 
   }
 }
 
-fn to_report(saved: Saved, shown: [Due], today: Day) -> Text {
-  views.section("To report", change_views.listing(saved.changes, shown, today))
+fn to_report(saved: Saved, shown: [Due], today: Day, ending: Str = "") -> Text {
+  views.section("To report", change_views.listing(saved.changes, shown, today) + ending)
 }
 
 fn show(saved: Saved, conditions: [Scheme], command: Command, shown: [Due], today: Day) -> Text {
   match command {
     :entries => views.entries(saved.diary)
-    :status =>
-      show_leeway(conditions, saved.diary.records(), today) + to_report(saved, shown, today)
+    :status => {
+      records = saved.diary.records()
+      show_leeway(conditions, records, today)
+        + to_report(saved, shown, today, change_views.gap_lines(conditions, records, today))
+    }
     :weeks(period) => show_weeks(conditions, saved.diary.records(), period, today)
     :absences => show_absences(conditions, saved.diary.records(), today)
     :changes(listing) => change_views.listing(saved.changes, shown, today, with_closed: listing.all)
+      + change_views.gap_lines(conditions, saved.diary.records(), today)
     :add(_, _) | :remove(_) => {
       has_open = saved.changes.items.any(item => item.state == :open)
       if has_open { "\n{to_report(saved, shown, today)}" } else { "" }

@@ -154,9 +154,12 @@ fn read_row(line: Str) -> Row {
   }
 }
 
+fn is_gap_line(line: Str) -> Bool { line.contains("may hide a change") }
+
 fn listed_with(life: Life, take entries: List<Entry>) -> List<Row> {
   printed_with(life, entries, :changes(Listing { all: false }))
     .lines()[1..]
+    .filter(line => not is_gap_line(line))
     .map(line => read_row(line))
 }
 
@@ -180,7 +183,7 @@ test "no change is truly due before the earliest date that's printed for it" (se
 }
 
 fn gap_lines(printed: Str) -> List<Text> {
-  printed.lines().filter(line => line.contains("may hide a change")).map(line => copy line)
+  printed.lines().filter(line => is_gap_line(line)).map(line => copy line)
 }
 
 test "a list that differs from the true one says that entries are missing" (seed: u64) {

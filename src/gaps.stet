@@ -1,4 +1,4 @@
-// How far back missing entries may have hidden a change that the diary shows.
+// Where missing entries may hide a change, and how far back they may put one that the diary shows.
 import ./absences { Absence }
 import ./answers { Answer }
 import ./calendar { Day }
@@ -8,6 +8,36 @@ import ./schemes { Event, Scheme }
 import ./weeks { Week }
 
 part proofs/gaps
+
+// The day from which she has to be told that missing entries may hide a change from this scheme.
+pub fn hiding_from(scheme: Scheme, records: Records, today: Day) -> Day? {
+  claim (result is none)
+    == (not scheme.asks_for_reports() or rules.has_no_gaps(scheme, records, today))
+  claim if result is some(first) {
+    scheme.start <= first < today
+      and not rules.is_filled_in(scheme, records, first)
+      and rules.has_no_gaps(scheme, records, first)
+  }
+
+  // She's only left unwarned of a gap if the scheme could have no change to report.
+  claim every event: Event {
+    if result is none and scheme.days_to_report.has(event) {
+      rules.has_no_gaps(scheme, records, today)
+    }
+  }
+
+  if not scheme.asks_for_reports() { return none }
+  for day in scheme.start..today {
+    record = records.on(day)
+    if scheme.min_hours is not none and record.hours is none
+        or scheme.max_earnings is not none and record.earned is none
+        or scheme.counts_nights() and record.night is none {
+      return day
+    }
+  }
+
+  none
+}
 
 fn first_unrecorded(scheme: Scheme, records: Records, night: Day) -> Day {
   claim result == rules.first_unrecorded(scheme, records, night)

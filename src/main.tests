@@ -27,6 +27,16 @@ fn failure(exit_code: u8, message: Str) -> CommandResult {
   CommandResult { exit_code, stderr: "carediary: {message}\n" }
 }
 
+// The line that follows a list of changes, with the line break before it.
+fn gap_line(scheme: Str, date: Str, indent: Str = "") -> Text {
+  "\n{indent}Entries are missing for {scheme} from {date}, and may hide a change."
+}
+
+// The example's two schemes, with a gap on each one's first day.
+fn example_gaps() -> Text {
+  gap_line("Carer's Allowance", "2026-11-29") + gap_line("Attendance Allowance", "2026-11-30")
+}
+
 test "entries are added, listed and removed" with scenarios {
   with_tool(() => {
     expect run_command(dated("entries")) == no_diary()
@@ -382,6 +392,8 @@ test "the status gives the leeway, and the nearest deadline first" with scenario
           6  2027-01-17  9 days left   Carer's Allowance     earnings over the limit from the week of 2026-12-20
           5  2027-01-19  11 days left  Attendance Allowance  a stay in a care home began on 2027-01-05
           7  2027-01-24  16 days left  Carer's Allowance     earnings within the limit from the week of 2026-12-27
+        Entries are missing for Carer's Allowance from 2026-12-27, and may hide a change.
+        Entries are missing for Attendance Allowance from 2026-12-27, and may hide a change.
       """
   })
 }
@@ -518,7 +530,7 @@ test "a change stays on the list until it's reported" with scenarios {
     expect output_of("reported 1 --on 2027-01-04")
       == "Change 1 for Attendance Allowance, a stay in hospital began on 2026-12-25: reported 2027-01-04"
     _ = output_of("add 2026-12-26..2026-12-31 --nights hospital")
-    expect output_of("changes") == "Nothing in the diary needs reporting."
+    expect output_of("changes") == "Nothing in the diary needs reporting.{example_gaps()}"
     expect output_of("changes --all").contains("reported 2027-01-04")
 
     _ = output_of("reopen 1")
@@ -542,6 +554,8 @@ test "a week that a forgotten day can't make up is listed as short" with scenari
     expect output_of("changes") == """
       No.  Deadline                 Scheme             Change
         1  2027-01-10  2 days left  Carer's Allowance  too few care hours from the week of 2026-12-13 (entries are missing: may be due as early as 2026-12-27)
+      Entries are missing for Carer's Allowance from 2026-11-29, and may hide a change.
+      Entries are missing for Attendance Allowance from 2026-11-30, and may hide a change.
       """
     expect output_of("weeks").contains("6h    0.00  unknown: no hours for 2026-12-19;")
   })
@@ -586,13 +600,14 @@ test "a change outlasts its entry and its scheme, until it's dismissed" with sce
       _ = output_of("remove 1")
     }
 
+    gaps = if drops_scheme { "" } else { example_gaps() }
     expect output_of("changes") == """
       No.  Deadline                Scheme                Change
         1  2027-01-09  1 day left  Attendance Allowance  a stay in hospital began on 2026-12-26 *
-      * The diary no longer shows this. If it was a mistake, use `dismiss`.
+      * The diary no longer shows this. If it was a mistake, use `dismiss`.{gaps}
       """
     _ = output_of("dismiss 1")
-    expect output_of("changes") == "Nothing in the diary needs reporting."
+    expect output_of("changes") == "Nothing in the diary needs reporting.{gaps}"
   })
 }
 
@@ -614,6 +629,7 @@ test "a reported change keeps its star, with no advice to dismiss it" with scena
         1  2026-12-16  reported 2026-12-03  Attendance  a stay in hospital began on 2026-12-02 *
         2  2027-01-03  reported 2026-12-21  Attendance  a stay in hospital began on 2026-12-20
       * The diary no longer shows this.
+      Entries are missing for Attendance from 2026-11-30, and may hide a change.
       """
   })
 }
@@ -654,8 +670,9 @@ test "a stay that may have begun in a gap has a warning, which follows the entri
 
     expect output_of("remove 3", today).ends_with("as early as 2026-12-15)")
     _ = output_of("add 2026-12-10 --nights holiday", today)
-    for command in ["status", "changes", "changes --all"] {
-      expect output_of(command, today).ends_with("as early as 2026-12-25)")
+    for (command, indent) in [("status", "  "), ("changes", ""), ("changes --all", "")] {
+      gap = gap_line("Attendance", "2026-12-01", indent)
+      expect output_of(command, today).ends_with("as early as 2026-12-25){gap}")
     }
   })
 }
@@ -663,10 +680,11 @@ test "a stay that may have begun in a gap has a warning, which follows the entri
 test "only an open change has a warning, and only in a list" with scenarios {
   with_diary(attendance_scheme, ["2026-12-26 --nights hospital"], () => {
     change = "Change 1 for Attendance, a stay in hospital began on 2026-12-26"
+    gap = gap_line("Attendance", "2026-11-30")
     expect output_of("reported 1") == "{change}: reported 2027-01-08"
-    expect output_of("changes --all").ends_with("began on 2026-12-26")
+    expect output_of("changes --all").ends_with("began on 2026-12-26{gap}")
     expect output_of("reopen 1") == "{change}: 1 day left"
-    expect output_of("changes").ends_with("as early as 2026-12-14)")
+    expect output_of("changes").ends_with("as early as 2026-12-14){gap}")
   })
 }
 
@@ -676,7 +694,8 @@ test "a warning uses today's time to report, and has to beat the listed deadline
   with_diary(attendance_scheme, entries, () => {
     write_file("schemes.txt", "{attendance_scheme}\nreport stay start = {days} days")
     listed = output_of("changes")
-    expect listed.contains("1  2027-01-03  OVERDUE") and listed.ends_with(ending)
+    expect listed.contains("1  2027-01-03  OVERDUE")
+      and listed.ends_with(ending + gap_line("Attendance", "2026-11-30"))
   })
 }
 
@@ -703,6 +722,7 @@ test "a change in hours or earnings may date from the undecided weeks before it"
         2  2026-12-20  DUE TODAY     Carer   earnings over the limit from the week of 2026-11-22 (entries are missing: may be due as early as 2026-12-13)
         3  2027-01-03  14 days left  Carer   earnings within the limit from the week of 2026-12-06 (entries are missing: may be due as early as 2026-12-27)
         4  2027-01-10  21 days left  Carer   enough care hours again from the week of 2026-12-13 (entries are missing: may be due as early as 2027-01-03)
+      Entries are missing for Carer from 2026-11-07, and may hide a change.
       """
   })
 }
@@ -718,6 +738,7 @@ test "the break weeks may have run out in the undecided weeks before" with scena
     expect output_of("changes", "2026-12-07") == """
       No.  Deadline                  Scheme  Change
         1  2026-12-20  13 days left  Carer   no break week left for the week of 2026-11-29 (entries are missing: may be due as early as 2026-12-06)
+      Entries are missing for Carer from 2026-11-15, and may hide a change.
       """
   })
 }
@@ -738,6 +759,7 @@ test "unrecorded nights may have passed the limit sooner" with scenarios {
         2  2026-12-21  4 days left   Attendance  a stay in hospital ended on 2026-12-07
         3  2026-12-25  8 days left   Attendance  a stay in hospital began on 2026-12-11
         4  2026-12-28  11 days left  Attendance  nights away passed the limit on 2026-12-14 (entries are missing: may be due as early as 2026-12-21)
+      Entries are missing for Attendance from 2026-11-30, and may hide a change.
       """
   })
 }
@@ -750,6 +772,7 @@ test "a link to a stay before the first week dates a warning from that week" wit
   with_diary(limited_scheme, entries, () => {
     expect output_of("changes").ends_with(
       "passed the limit on 2026-12-27 (entries are missing: may be due as early as 2026-12-14)"
+        + gap_line("Attendance", "2026-11-30")
     )
   })
 }
@@ -763,6 +786,29 @@ test "a gap that may hide a change is named, even with nothing to report" with s
       Nothing in the diary needs reporting.
       Entries are missing for Carer from 2026-12-05, and may hide a change.
       """
+  })
+}
+
+test "a gap is named unless all of its scheme's `report` lines say never" with scenarios {
+  (lines, is_named) = each(
+    ("report changes = never", false),
+    ("report changes = never\nreport low hours = never", false),
+    ("report changes = never\nreport low hours = 0 days", true),
+    ("report changes = 7 days\nreport low hours = never\nreport enough hours = never", true),
+  )
+  with_diary("{hours_scheme}{lines}", ["2026-11-29 --hours 5"], () => {
+    gap = if is_named { gap_line("Carer", "2026-11-30") } else { "" }
+    expect output_of("changes") == "Nothing in the diary needs reporting.{gap}"
+  })
+}
+
+test "a gap only counts from the first week through yesterday, and never after `add`"
+    with scenarios {
+  with_diary(attendance_scheme, ["2026-11-20 --nights home"], () => {
+    nothing = "Nothing in the diary needs reporting."
+    expect output_of("changes", each("2026-11-25", "2026-11-30")) == nothing
+    expect output_of("changes", "2026-12-01") == nothing + gap_line("Attendance", "2026-11-30")
+    expect not output_of("add 2026-12-20 --nights hospital").contains("may hide")
   })
 }
 
@@ -919,7 +965,8 @@ test "an old diary keeps its totals, and a correction to 0 clears its extra pay"
     // The change that was listed stays until she dismisses it.
     expect after_two_weeks("changes").contains("over the limit from the week of 2027-01-03 *")
     _ = after_two_weeks("dismiss 1")
-    expect after_two_weeks("changes") == "Nothing in the diary needs reporting."
+    expect after_two_weeks("changes")
+      == "Nothing in the diary needs reporting." + gap_line("Carer", "2027-01-10")
   })
 }
 

@@ -174,6 +174,7 @@ fn read_pays(edit section: Section, edit scheme: Scheme) {
 fn read_reporting(edit section: Section, edit scheme: Scheme) {
   usual = section.extract("report changes", "14 days", parse_notice)
     else fail section.lacks("`report changes`, with a number of days or `never`")
+  scheme.has_usual_time = usual is :within(_)
   for event in Event.all {
     own = section.extract("report {event.words}", "14 days", parse_notice)
     :within(days) = (own else usual) else continue

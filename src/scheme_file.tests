@@ -33,6 +33,7 @@ test "every condition is read" {
     places: [:hospital, :care_home],
     max_nights: 28,
     link_within: 1,
+    has_usual_time: true,
     pays: 83.3,
     new_pays: [NewAmount { from: 17, amount: 86.45 }],
   }

@@ -37,6 +37,7 @@ pub data Scheme {
   max_nights: Count? = none,        // in one linked absence
   link_within: Count = 0,           // the most nights between two stays that are linked
   days_to_report: Map<Event, Count> = Map(),
+  has_usual_time: Bool = false,    // whether `report changes` gives one, even if no event uses it
   pays: Money? = none,             // for a week
   new_pays: List<NewAmount> = [],  // later values of pays, in any order
 }
@@ -69,6 +70,9 @@ pub fn Scheme.earnings_limit(self, week_start: Day) -> Money? {
 
 pub fn Scheme.has_deductions(self) -> Bool { not @deducts.is_empty() }
 pub fn Scheme.counts_nights(self) -> Bool { not @places.is_empty() }
+
+// This is false if all of its `report` lines say `never`.
+pub fn Scheme.asks_for_reports(self) -> Bool { @has_usual_time or not @days_to_report.is_empty() }
 
 // Whether the scheme has the condition that this event is about.
 pub fn Scheme.can_have(self, event: Event) -> Bool {
