@@ -677,6 +677,29 @@ test "a stay that may have begun in a gap has a warning, which follows the entri
   })
 }
 
+test "a stay that may have ended in a gap says how late, until that night is entered"
+    with scenarios {
+  entries: List<Str> = ["2026-11-30..2026-12-19 --nights home", "2026-12-20 --nights hospital"]
+  with_diary(attendance_scheme, entries, () => {
+    expect output_of("add 2027-01-05 --nights home") == """
+      Added entry 3, 2027-01-05: 1 night at home
+
+      To report
+        No.  Deadline                       Scheme      Change
+          1  2027-01-03  OVERDUE by 5 days  Attendance  a stay in hospital began on 2026-12-20
+          2  2027-01-04  OVERDUE by 4 days  Attendance  a stay in hospital ended on 2026-12-21 (entries are missing: may have ended as late as 2027-01-05)
+      """
+    expect output_of("add 2026-12-21 --nights home") == """
+      Added entry 4, 2026-12-21: 1 night at home
+
+      To report
+        No.  Deadline                       Scheme      Change
+          1  2027-01-03  OVERDUE by 5 days  Attendance  a stay in hospital began on 2026-12-20
+          2  2027-01-04  OVERDUE by 4 days  Attendance  a stay in hospital ended on 2026-12-21
+      """
+  })
+}
+
 test "only an open change has a warning, and only in a list" with scenarios {
   with_diary(attendance_scheme, ["2026-12-26 --nights hospital"], () => {
     change = "Change 1 for Attendance, a stay in hospital began on 2026-12-26"
