@@ -139,18 +139,20 @@ test "the model's verdicts and leeway are what's printed" (seed: u64) {
   ) == (life.breaks > 0)
 }
 
-data Row { change: ToReport, warning: time.Date? }
+data Row { change: ToReport, warning: time.Date?, latest_end: time.Date? }
 
 fn date_in(text: Str) -> time.Date { time.Date.parse(text) else panic("expected a date") }
 
 fn read_row(line: Str) -> Row {
-  (plain, warning) = line.cut_text(" (entries are missing: may be due as early as ")
+  (start, latest_end) = line.cut_text(" (entries are missing: may have ended as late as ")
+  (plain, warning) = start.cut_text(" (entries are missing: may be due as early as ")
   (kind, some(date)) =
     (plain.cut_text("  M  ").1 else "").trim().cut_last(' ') else panic("expected a change")
   deadline = date_in(plain.words().list()[1])
   Row {
     change: ToReport { kind, day: date_in(date).day_number(), deadline },
     warning: warning.map(rest => date_in(rest.trim_suffix(")"))),
+    latest_end: latest_end.map(rest => date_in(rest.trim_suffix(")"))),
   }
 }
 
@@ -179,6 +181,28 @@ test "no change is truly due before the earliest date that's printed for it" (se
       other => other.change.kind == truth.kind and truth.day <= other.change.day < row.change.day
     )
     expect continues_another or truth.deadline >= (row.warning else row.change.deadline)
+  }
+}
+
+test "a stay truly ended between the dates that are printed, and could have on either" (seed: u64) {
+  var rng = random.new(seed)
+  life = Life(edit rng)
+  entries = life.forgetting_runs(edit rng)
+  for row in listed_with(life, entries) {
+    if not row.change.kind.ends_with("ended on") {
+      expect row.latest_end is none
+      continue
+    }
+
+    first = row.change.day
+    last = row.latest_end?.day_number() else first
+    expect first <= life.end_of_stay(first - 1) <= last
+    expect (row.latest_end is none) == (last == first)
+
+    staying = TrueDay { hours: 0, pay: 0, place: life.days[first - 1].place }
+    expect life.filled_with(entries, staying).end_of_stay(first - 1) == last
+    expect life.filled_with(entries, TrueDay { ..staying, place: :home }).end_of_stay(first - 1)
+      == first
   }
 }
 

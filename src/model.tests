@@ -349,6 +349,13 @@ pub fn Life.beginning_of(self, change: ToReport) -> ToReport? {
   @changes().last_where(each => each.kind == change.kind and each.day <= change.day)
 }
 
+// The first day after `night` on which he slept somewhere else.
+pub fn Life.end_of_stay(self, night: Int) -> Int {
+  var day = night
+  while day < @days.size and @days[day].place == @days[night].place { day += 1 }
+  day
+}
+
 // This life with each thing that the entries leave out as it is on `day`.
 pub fn Life.filled_with(self, entries: [Entry], day: TrueDay) -> Life {
   var filled = Life { ..self, days: List.filled(@days.size, day) }
