@@ -126,7 +126,11 @@ That date is the change's earliest day plus the scheme's time to report it. It m
 - For passing the limit on nights, the night on which its absence would pass the limit if every unrecorded night from the first week on were away.
 - For a change in hours, earnings or break weeks, the first day of the weeks just before it in which that same question is undecided. A week with gaps may still be decided, as when it has enough hours already.
 
-A stay's end is already dated as early as it can be. It gets no warning, and nor does a change that's starred because the diary no longer shows it.
+A stay's end is already dated as early as it can be, so its deadline is safe. But if the night of that date is unrecorded, the date is a guess. While the change is open, every list says so, with the date of the next recorded night:
+
+    a stay in hospital ended on 2026-12-21 (entries are missing: may have ended as late as 2027-01-05)
+
+A change that's starred because the diary no longer shows it gets neither warning.
 
 ## The conditions
 
@@ -198,6 +202,7 @@ Proved, about changes to report:
 - After any command that succeeds, every reportable change that the entries show is open or reported, with a deadline no later than the scheme gives it. **A change isn't listed if it's dated before the scheme's first week, or while missing entries leave it in doubt.**
 - A change is only added to the list if the entries show it. A stay or a run of weeks that carries on after a gap is listed as a new one.
 - Each change that the entries show has the earliest date that "When entries are missing" gives it. However those entries turn out, it's never due before that date, unless it proves to continue an earlier change. With no entry missing before it, that date is just its deadline.
+- Each end of a stay that the entries show has the next recorded night as its latest date. However the missing entries turn out, the stay ended between its listed date and that one.
 - The day from which a scheme's gaps may hide a change is the first that lacks an entry which it needs, from its first week through yesterday. There's only no such day if there's no such gap, or the scheme asks to be told of nothing.
 - No command removes a change or puts off its deadline. It stays open until `reported` or `dismiss` names it, and only `reported` marks it as reported. A report keeps its date until `reopen` or `reported --on` names it.
 

@@ -61,6 +61,10 @@ pub fn listing(list: Checklist, shown: [Due], today: Day, with_closed: Bool = fa
   for (number, item) in numbered.sorted_by(each => each.1.deadline) {
     var what = describe(item.change)
     if item.find_in(shown) is some(due) {
+      if item.later_end(due) is some(date) {
+        what += " (entries are missing: may have ended as late as {date})"
+      }
+
       if item.earlier_deadline(due) is some(date) {
         what += " (entries are missing: may be due as early as {date})"
       }

@@ -17,7 +17,8 @@ pub data Change { scheme: Text, event: Event, date: time.Date, place: Place? = n
 pub data Due {
   change: Change,
   deadline: time.Date,
-  earliest_deadline: time.Date,  // however the missing entries turn out
+  earliest_deadline: time.Date,   // however the missing entries turn out
+  latest_end: time.Date? = none,  // for a stay's end, the next night that's recorded
 }
 
 data Happening { event: Event, day: Day, place: Place? = none }
@@ -150,7 +151,7 @@ fn happenings(
     + runs(all_weeks, :high_earnings, :lower_earnings, week => week.earns_too_much)
 }
 
-// Whether the scheme has to be told of this change, and by just these deadlines.
+// Whether the scheme has to be told of this change, and with just these dates.
 pub spec fn is_due(scheme: Scheme, records: Records, due: Due) -> Bool {
   change = due.change
   day = change.date.day_number()
@@ -161,6 +162,12 @@ pub spec fn is_due(scheme: Scheme, records: Records, due: Due) -> Bool {
     and due.deadline.day_number() == day + days_allowed
     and due.earliest_deadline.day_number()
       == rules.earliest(scheme, records, change.event, day) + days_allowed
+    and match due.latest_end {
+      some(latest) => change.event == :stay_end
+        and change.place is some(place)
+        and rules.shows_end_of_stay(scheme, records, day, place, latest.day_number())
+      none => change.event != :stay_end
+    }
 }
 
 // This depends on the entries and not on today's date, so a wrong clock can't hide a change.
@@ -195,6 +202,7 @@ pub fn find(scheme: Scheme, records: Records) -> List<Due> {
       change: Change { scheme: scheme.name, event, date: date_of(day), place },
       deadline: date_of(day + days_allowed),
       earliest_deadline: date_of(earliest + days_allowed),
+      latest_end: if event == :stay_end { date_of(gaps.next_recorded(records, day)) } else { none },
     })
   }
 
@@ -224,6 +232,25 @@ pub proof fn is_never_due_sooner(
     or any earlier in from..day { rules.happens(scheme, records, event, earlier, place) }
 
   rules.never_happens_sooner(scheme, records, fuller, event, place, from, day)
+}
+
+// However the gaps are filled in, a stay ends neither before its listed date nor after its latest.
+pub proof fn stay_ends_between(
+  scheme: Scheme,
+  records: Records,
+  fuller: Records,
+  shown: Due,
+  real_end: Day,
+) {
+  spec place = shown.change.place
+  spec day = shown.change.date.day_number()
+
+  require rules.fills_gaps(scheme, records, fuller)
+  require is_due(scheme, records, shown), shown.change.event == :stay_end
+  require real_end >= day - 1, rules.record_on(fuller, real_end).night != place
+  require every night in day - 1..real_end { rules.record_on(fuller, night).night == place }
+
+  claim shown.latest_end is some(latest) and day <= real_end <= latest.day_number()
 }
 
 // With no entry missing before a change, it has nothing earlier to warn of.

@@ -124,3 +124,9 @@ pub fn Item.earlier_deadline(self, due: Due) -> time.Date? {
 
   if @state == :open and due.earliest_deadline < @deadline { due.earliest_deadline } else { none }
 }
+
+// How late she has to be warned that this stay may have ended, if its date is only a guess.
+pub fn Item.later_end(self, due: Due) -> time.Date? {
+  latest = try due.latest_end
+  if @state == :open and latest > @change.date { latest } else { none }
+}

@@ -1,4 +1,4 @@
-// Where missing entries may hide a change, and how far back they may put one that the diary shows.
+// Where missing entries may hide a change, and how far they may move one that the diary shows.
 import ./absences { Absence }
 import ./answers { Answer }
 import ./calendar { Day }
@@ -37,6 +37,21 @@ pub fn hiding_from(scheme: Scheme, records: Records, today: Day) -> Day? {
   }
 
   none
+}
+
+// The first night from this one on that has an entry.
+pub fn next_recorded(records: Records, night: Day) -> Day {
+  proved require any later: Day {
+    later >= night and rules.record_on(records, later).night is not none
+  }
+
+  claim result >= night and rules.record_on(records, result).night is not none
+  claim every between in night..result { rules.record_on(records, between).night is none }
+
+  var next = night
+  while records.on(next).night is none { next += 1 }
+
+  next
 }
 
 fn first_unrecorded(scheme: Scheme, records: Records, night: Day) -> Day {

@@ -700,6 +700,23 @@ test "a stay that may have ended in a gap says how late, until that night is ent
   })
 }
 
+test "only an open, unstarred end of a stay says how late, and only in a list" with scenarios {
+  entries: List<Str> = ["2026-12-20 --nights hospital", "2027-01-05 --nights home"]
+  with_diary(attendance_scheme, entries, () => {
+    ended = "a stay in hospital ended on 2026-12-21"
+    expect output_of("reported 2") == "Change 2 for Attendance, {ended}: reported 2027-01-08"
+    expect output_of("changes --all").contains("{ended}\n")
+    expect output_of("reopen 2") == "Change 2 for Attendance, {ended}: OVERDUE by 4 days"
+    for command in ["status", "changes", "changes --all"] {
+      expect output_of(command)
+        .contains("{ended} (entries are missing: may have ended as late as 2027-01-05)\n")
+    }
+
+    expect output_of("remove 2").contains("{ended} *\n")
+    expect output_of("dismiss 2") == "Change 2 for Attendance, {ended}: dismissed"
+  })
+}
+
 test "only an open change has a warning, and only in a list" with scenarios {
   with_diary(attendance_scheme, ["2026-12-26 --nights hospital"], () => {
     change = "Change 1 for Attendance, a stay in hospital began on 2026-12-26"
@@ -779,7 +796,7 @@ test "unrecorded nights may have passed the limit sooner" with scenarios {
     expect output_of("changes", "2026-12-17") == """
       No.  Deadline                  Scheme      Change
         1  2026-12-17  DUE TODAY     Attendance  a stay in hospital began on 2026-12-03 (entries are missing: may be due as early as 2026-12-14)
-        2  2026-12-21  4 days left   Attendance  a stay in hospital ended on 2026-12-07
+        2  2026-12-21  4 days left   Attendance  a stay in hospital ended on 2026-12-07 (entries are missing: may have ended as late as 2026-12-09)
         3  2026-12-25  8 days left   Attendance  a stay in hospital began on 2026-12-11
         4  2026-12-28  11 days left  Attendance  nights away passed the limit on 2026-12-14 (entries are missing: may be due as early as 2026-12-21)
       Entries are missing for Attendance from 2026-11-30, and may hide a change.
