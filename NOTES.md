@@ -29,7 +29,7 @@
 - A week needs an entry for every day, but only of the kinds that its scheme has a condition on. Neither `--extra` nor a deduction stands in for `--earned`.
 - A week with a missing entry is unknown even if it's already over a limit. That's shown beside it, and the change is listed at once.
 - A week with hours missing is listed as short once 24 hours on each missing day couldn't make it up.
-- A full week is unknown too if earlier gaps may have used its break week, or linked its nights past the limit. With several weeks in doubt, this errs toward unknown, and a warning on "no break week left" errs toward an earlier date.
+- A full week is unknown too if earlier gaps may have used its break week, or linked its nights past the limit. With a night missing, or several weeks in doubt, this errs toward unknown, and a warning on "no break week left" errs toward an earlier date.
 - Break weeks go to the earliest short weeks.
 - A break week excuses only a shortfall in care hours. It doesn't excuse earnings or nights over their limits, and a week that's lost to those uses no break week.
 - Before a scheme's first week, no break weeks were used. Nights away from then that are in the diary count toward a linked absence. Unrecorded nights from then, extra pay and deductions aren't missing entries under rules 2, 10, 11 and 20.

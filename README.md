@@ -156,6 +156,7 @@ Each scheme starts with its `[Name]`, and `#` starts a comment. It needs `first 
 ## Things to watch for
 
 - Unrecorded nights before a scheme's first week count as at home, so enter any recent stay from before then.
+- Even one forgotten night can leave a later week unknown whose verdict is the same however you fill it in, since a night bears on both the limit and the break weeks. So can gaps in several weeks. Either can also make the range of break weeks too wide, hold back "no break week left" or make its warning too early. This errs toward unknown, and filling in the entries settles it.
 - A week doesn't wait for extra pay, so a bonus that you enter later can lose a week that qualified.
 - Nor does it wait for deductions, so one that you enter late can win a week back. If that week is short of hours, it may then take a later week's break week, and the later week no longer qualifies.
 - Don't go back to an older version of `carediary` once you've used `--per`. It would take each rate for a total, and save it as one.
@@ -211,7 +212,7 @@ All of these proofs start from the command, the conditions and the diary as they
 Only tested:
 
 - That those rules are the ones that were meant. Verdicts, leeway, changes and warnings are compared with a second, simpler version of the rules. That's done with and without missing entries for verdicts and leeway, in a full diary for changes, and in one with gaps for warnings.
-- That gaps leave no more in doubt than they have to. A short or overpaid week is listed once no missing entry in it could undo that, and one forgotten day leaves unknown only the weeks that depend on it. With several weeks in doubt, the range of break weeks can be too wide. That can leave a week unknown, hold back "no break week left" or make its warning too early.
+- How much a gap leaves in doubt. A short or overpaid week is listed once no missing entry in it could undo that. If all that's missing is one day's hours or pay, just its own week and those that depend on it are unknown. That doesn't hold for a forgotten night or for several gaps, as "Things to watch for" says.
 - Reading the command line, today's date, the conditions and the saved diary, including one from an earlier version, and handing them to the proved code. That includes which kinds of change a scheme asks to be told of.
 - All that's printed, including that each warning is beside its own change, that `changes` and `status` name each scheme with a gap, and that the allowance under a table is for that table's weeks. The printed weeks, allowances, leeway, changes and warnings are compared with the simpler version too.
 - That what a scheme pays, or a deduction that it doesn't make, changes nothing else that's printed about it, such as this week's leeway in hours and earnings.

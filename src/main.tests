@@ -587,6 +587,36 @@ test "one forgotten day doesn't hide that the break weeks have run out" with sce
   })
 }
 
+test "one forgotten night can leave unknown a week that's lost either way" with scenarios {
+  conditions = """
+    [S]
+    first week = 2026-09-06
+    min hours = 35
+    break weeks = 1 in 26
+    places = hospital
+    max nights away = 28
+    link within = 28 days
+    report changes = never
+    """
+  entries: List<Str> = [
+    "2026-09-06..2026-10-03 --hours 6 --nights hospital",
+    "2026-10-04..2026-10-17 --hours 6 --nights home",
+    "2026-10-18..2026-10-23 --hours 0 --nights home",
+    "2026-10-24 --hours 0",
+    "2026-10-25..2026-11-01 --hours 6 --nights home",
+    "2026-11-02..2026-11-07 --hours 0 --nights hospital",
+  ]
+  with_diary(conditions, entries, () => {
+    last_week = "weeks --from 2026-11-01"
+    expect output_of(last_week, "2026-11-07").ends_with(
+      "unknown: depends on earlier nights that have no entry; "
+        + "earlier unknown weeks may have used the break weeks"
+    )
+    _ = output_of("add 2026-10-24 --nights {each("home", "hospital")}")
+    expect output_of(last_week, "2026-11-07").contains("doesn't qualify")
+  })
+}
+
 test "a change outlasts its entry and its scheme, until it's dismissed" with scenarios {
   drops_scheme = each(false, true)
   with_tool(() => {

@@ -1,7 +1,7 @@
 import random
 import ./diary { Entry, Fact }
 import ./fixtures { entry, records_of }
-import ./model { Life }
+import ./model { Life, TrueDay }
 
 const carers = Scheme {
   name: "C",
@@ -124,7 +124,7 @@ test "with entries missing, a week is either unknown or what it truly was" (seed
   }
 }
 
-test "a forgotten day leaves another week unknown only if that week depends on it" (seed: u64) {
+test "a day's forgotten hours leave another week unknown only if it depends on them" (seed: u64) {
   var rng = random.new(seed)
   life = Life(edit rng)
   gap = each(0..model.week_count)
@@ -132,5 +132,23 @@ test "a forgotten day leaves another week unknown only if that week depends on i
   for index, week in assess(life.scheme(), records_of(entries), life.days.size - 1) {
     is_settled = index != gap and worst.verdicts()[index] == best.verdicts()[index]
     expect week.verdict() == if is_settled { best.verdicts()[index] } else { :unknown }
+  }
+}
+
+test "a day's forgotten pay leaves another week unknown only if it depends on that day" (
+  seed: u64,
+  lacks_hours: Bool,
+) {
+  var rng = random.new(seed)
+  life = Life(edit rng)
+  gap = each(0..model.week_count)
+  var entries = if lacks_hours { life.forgetting_hours(7 * gap).0 } else { life.entries() }
+  entries.retain(each => each.days.first != 7 * gap or each.fact is not :earned(_))
+  outcomes = [(0, 0), (0, 1000), (24, 0), (24, 1000)].map(
+    ((hours, pay)) => life.filled_with(entries, TrueDay { hours, pay, place: :home }).verdicts()
+  )
+  for index, week in assess(life.scheme(), records_of(entries), life.days.size - 1) {
+    is_settled = index != gap and outcomes.all(verdicts => verdicts[index] == outcomes[0][index])
+    expect week.verdict() == if is_settled { outcomes[0][index] } else { :unknown }
   }
 }
