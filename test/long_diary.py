@@ -52,6 +52,13 @@ assert run("weeks").count("390.00   195.00  qualifies") == WEEKS
 run("add", years, "--tax", "1000000000", "--pension", "1000000000", "--per", "week")
 assert "390.00 recorded, 0.00 counted, 196.00 under the limit" in run("status")
 
+# The last of all those entries is found when it's repeated.
+repeat = [os.environ["PROGRAM"], "--schemes", SCHEMES, "--today", str(days[-1]), "add", years]
+refused = subprocess.run(
+    [*repeat, "--pension", "1000000000", "--per", "week"], capture_output=True, text=True, timeout=60
+)
+assert refused.returncode == 1 and f"entry {len(entries) + 8} already has" in refused.stderr
+
 # The amount rises by a penny every week, and ends at the largest that's allowed.
 SCHEMES = pathlib.Path("paying.txt")
 pennies = [100_000_000_000 - WEEKS + 1 + week for week in range(WEEKS)]
@@ -74,3 +81,11 @@ SCHEMES.write_text(
 listed = run("changes")
 assert listed.count("(entries are missing: ") == 2 * WEEKS
 assert listed.count("as early as 2026-12-13)") == WEEKS + 1
+assert listed.endswith("Entries are missing for S from 2026-11-29, and may hide a change.\n")
+
+# With each Saturday night at home too, every stay also ends in a gap.
+saved["diary"]["entries"] += [
+    {"days": str(day), "fact": {"nights": "home"}, "is_removed": False} for day in days[6::7]
+]
+pathlib.Path("diary.json").write_text(json.dumps(saved))
+assert run("status").count("may have ended as late as") == WEEKS
