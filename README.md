@@ -61,7 +61,7 @@ One `add` can take several of its options. To correct days that already have an 
 
 With `--replace`, the amount of `--extra` takes the place of all extra pay entered earlier for those days, and 0 clears it. Other days keep their shares, and a later `--extra` without `--replace` adds on top. The same goes for each kind of deduction.
 
-The files are schemes.txt and diary.json in the current folder, unless `--schemes` or `--diary` names another. The exit code is 1 if a command was refused, and 2 for a bad command line or file. A diary that can't be read is left untouched. Only `add` starts a diary, through a link too. If the diary is missing, or is moved before they've answered from it, the other commands say that there's none and exit with 2. A command saves before it prints, so it has taken effect even if its output is lost.
+The files are schemes.txt and diary.json in the current folder, unless `--schemes` or `--diary` names another. The exit code is 1 if a command was refused, and 2 for a bad command line or file. A diary that can't be read is left untouched. Only `add` starts a diary, through a link too. Any other command either answers from the real diary, or says that there's none and exits with 2, even if it's moved meanwhile. A command saves before it prints, so it has taken effect even if its output is lost.
 
 ## Rates and deductions
 
