@@ -1,29 +1,19 @@
 # Notes
 
-## Open questions
-- Is rule 18's one exception acceptable? A save looks at the diary once more, and then renames the new file into its place. If another program moves the diary in the instant between, the real diary, with that command's change, is saved under the old name. It's never an empty one, and a command with nothing to save never does it. Closing that gap would take saving code of our own in place of the library's, at some risk to rule 7.
-
 ## Rules that must always hold
-1. A week with missing entries is shown as unknown, and is never assumed to qualify.
-2. A week that I'm told qualifies still does, whatever the missing entries turn out to say.
-3. Each night away counts once within a scheme.
-4. Stays that fall close enough together count as one absence, and no others do.
-5. I'm never given more break weeks than the scheme allows.
-6. A reportable change stays on the list, with its deadline, until I record having reported it. The one exception is that I may dismiss a change that the diary no longer shows.
-7. A crash, or a second command at the same time, never loses what I've recorded.
-8. After a correction, the named days hold just what I entered for that kind, whatever they held before.
-9. A correction alters no other day and no other kind of entry, and removing it undoes it.
-10. However I fill in missing entries, an open change never turns out to be due before the earliest date shown for it, unless it proves to continue an earlier change.
-11. With no entry missing, there's no warning of an earlier deadline.
-12. A damaged diary is never written over, and one that the program wrote, in any version, still opens.
-13. Any seven days in a row at one rate come to exactly its weekly figure, however I split them among entries.
-14. A deduction never raises counted earnings or takes them below 0, and changes nothing for a scheme that doesn't deduct its kind.
-15. The diaries and conditions from before rates and deductions give the same verdicts, amounts and deadlines as they did.
-16. No week is counted twice in the allowance, and each is worth the amount in force on its first day.
-17. What a scheme pays changes no verdict, no leeway and no change to report.
-18. Only `add` creates a diary, apart from the instant that the open question describes.
-19. Running the same `add` twice never counts a deduction twice.
-20. `changes` and `status` name every scheme whose gaps before today could hide a change.
+1. A week with missing entries is shown as unknown, and is never assumed to qualify. A week that I'm told qualifies still does, whatever the missing entries turn out to say.
+2. Each night away counts once within a scheme. Stays that fall close enough together count as one absence, and no others do.
+3. I'm never given more break weeks than the scheme allows.
+4. A reportable change stays on the list, with its deadline, until I record having reported it. The one exception is that I may dismiss a change that the diary no longer shows.
+5. However I fill in missing entries, an open change never turns out to be due before the earliest date shown for it, unless it proves to continue an earlier change. With no entry missing, there's no warning of an earlier deadline.
+6. `changes` and `status` name every scheme whose gaps before today could hide a change.
+7. After a correction, the named days hold just what I entered for that kind, whatever they held before. It alters no other day and no other kind of entry, and removing it undoes it.
+8. Any seven days in a row at one rate come to exactly its weekly figure, however I split them among entries.
+9. Adding a deduction never raises counted earnings or takes them below 0, and changes nothing for a scheme that doesn't deduct its kind. Running the same `add` twice never counts a deduction twice.
+10. No week is counted twice in the allowance, and each is worth the amount in force on its first day. What a scheme pays changes no verdict, no leeway and no change to report.
+11. A crash, or a second command at the same time, never loses what I've recorded.
+12. A damaged diary is never written over. One that the program wrote, in any version, still opens, and diaries and conditions from before rates and deductions give the same verdicts, amounts and deadlines as they did.
+13. Only `add` creates a diary. The one exception is when another program moves the diary in the instant between a save's last look at it and its rename. The real diary, with that command's change, is then saved under the old name too. It's never an empty one, and a command with nothing to save never does this.
 
 ## Other rules
 - A week needs an entry for every day, but only of the kinds that its scheme has a condition on. Neither `--extra` nor a deduction stands in for `--earned`.
@@ -32,7 +22,7 @@
 - A full week is unknown too if earlier gaps may have used its break week, or linked its nights past the limit. With a night missing, or several weeks in doubt, this errs toward unknown, and a warning on "no break week left" errs toward an earlier date.
 - Break weeks go to the earliest short weeks.
 - A break week excuses only a shortfall in care hours. It doesn't excuse earnings or nights over their limits, and a week that's lost to those uses no break week.
-- Before a scheme's first week, no break weeks were used. Nights away from then that are in the diary count toward a linked absence. Unrecorded nights from then, extra pay and deductions aren't missing entries under rules 2, 10, 11 and 20.
+- Before a scheme's first week, no break weeks were used. Nights away from then that are in the diary count toward a linked absence. Unrecorded nights from then, extra pay and deductions aren't missing entries under rules 1, 5 and 6.
 - Without `--per`, an amount of money is spread evenly over the days that it's entered for. With it, a day's part depends only on the rate and the day of the week.
 - `--per` leaves the hours and nights in the same command as they'd be without it.
 - A week's counted earnings are what's compared with the limit everywhere, even while it has gaps. What its earnings can't absorb of a deduction isn't carried to another week.
@@ -43,8 +33,7 @@
 - No entry or report can be dated after today, so pay for a period that hasn't ended is entered for the days so far.
 - Hours or a place can be entered again unchanged. Pay can't, unless it's 0, since it might be a second job's. That goes by the amount as it's typed, even for a rate that rounds to 0.00 a week.
 - A refused `add` gives only its first reason, in the order of hours, pay, tax, pension, care costs and nights. So with two repeated deductions, the entry that it names is the earliest for the first of them.
-- Rule 14 is about adding a deduction. Correcting one to less, or removing it, can raise counted earnings again.
-- Removing a correction restores the days, but a change that it put on the list stays there, as rule 6 says.
+- Removing a correction restores the days, but a change that it put on the list stays there, as rule 4 says.
 - The text of an entry made with `--extra` and `--replace` ends with ", replacing earlier extra pay", even if there was none to replace, and a deduction's ends likewise with its own kind. Saved extra pay or deductions without those words add up.
 - A run of short weeks, or of weeks over the earnings limit, is one change. After a gap in the entries, the run or the stay is listed as a new one.
 - A scheme's gap is named even if no way of filling it in would show a change. That includes a scheme whose `report changes` gives a time, while each of its kinds of change has a `never` of its own.
