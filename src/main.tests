@@ -6,11 +6,14 @@ import server/scenarios {
 }
 import sim
 
-const example_schemes: [u8] = embed "../example/schemes.txt"
+const example_schemes: Str = embed "../example/schemes.txt"
 
-fn with_tool(scene: fn()) {
-  scenarios.run(main, autostart: false, files: [("schemes.txt", example_schemes)], scene)
-}
+const attendance_scheme = """
+  [Attendance]
+  first week = 2026-11-30
+  places = hospital
+  report changes = 14 days
+  """
 
 const usual_today = "2027-01-08"
 
@@ -23,8 +26,23 @@ fn output_of(arguments: Str, today: Str = usual_today) -> Text {
   outcome.stdout.trim_suffix("\n")
 }
 
+// Starts with these conditions, and with what `add` makes of each of the entries.
+fn with_diary(conditions: Str, entries: [Str], today: Str = usual_today, scene: fn()) {
+  scenarios.run(main, autostart: false, files: [("schemes.txt", conditions.bytes)], () => {
+    for entry in entries { _ = output_of("add {entry}", today) }
+    scene()
+  })
+}
+
+// Starts with the example's conditions, and no diary.
+fn with_tool(scene: fn()) { with_diary(example_schemes, [], scene) }
+
 fn failure(exit_code: u8, message: Str) -> CommandResult {
   CommandResult { exit_code, stderr: "carediary: {message}\n" }
+}
+
+fn no_diary() -> CommandResult {
+  failure(2, "there's no diary in diary.json. Use `add` to start one")
 }
 
 // The line that follows a list of changes, with the line break before it.
@@ -55,8 +73,7 @@ test "entries are added, listed and removed" with scenarios {
 }
 
 test "an entry can't be removed twice" with scenarios {
-  with_tool(() => {
-    _ = output_of("add 2027-01-04 --hours 5 --nights holiday")
+  with_diary(example_schemes, ["2027-01-04 --hours 5 --nights holiday"], () => {
     _ = output_of("remove 1")
 
     // With this, a command that succeeded would save a new change.
@@ -71,8 +88,7 @@ test "an entry can't be removed twice" with scenarios {
 }
 
 test "a command that's partly refused adds nothing" with scenarios {
-  with_tool(() => {
-    _ = output_of("add 2027-01-04 --nights hospital")
+  with_diary(example_schemes, ["2027-01-04 --nights hospital"], () => {
     week = "add 2027-01-03..2027-01-08 --hours 5 --nights home"
     expect run_command(dated(week)) == failure(
       1,
@@ -102,10 +118,6 @@ test "a bad command line writes nothing" with scenarios {
     expect run_command(dated("add 2027-01-03 {options}")).exit_code == 2
     expect read_file("diary.json") is none
   })
-}
-
-fn no_diary() -> CommandResult {
-  failure(2, "there's no diary in diary.json. Use `add` to start one")
 }
 
 test "a link to a diary that was moved isn't taken for an empty diary" with scenarios {
@@ -220,18 +232,7 @@ test "a damaged diary is left as it is" with scenarios {
 
 test "a diary that has lost its list of entries isn't taken for an empty one" with scenarios {
   contents = `{"diary": {}, "changes": {"items": []}}`
-  command = each(
-    "add 2027-01-03 --hours 5",
-    "entries",
-    "remove 1",
-    "status",
-    "weeks",
-    "absences",
-    "changes",
-    "reported 1",
-    "dismiss 1",
-    "reopen 1",
-  )
+  command = each(commands_but_add + ["add 2027-01-03 --hours 5"])
   with_tool(() => expect_unreadable(contents, command))
 }
 
@@ -265,11 +266,11 @@ fn with_a_field_lost(tree: Tree) -> List<Tree> {
 }
 
 test "a diary that has lost any one field is left as it is" with scenarios {
-  with_tool(() => {
-    _ = output_of(
-      "add 2026-12-06..2026-12-12 --hours 1 --earned 9 --extra 4 --nights hospital --replace"
-    )
-    _ = output_of("add 2026-12-13 --nights home")
+  entries: List<Str> = [
+    "2026-12-06..2026-12-12 --hours 1 --earned 9 --extra 4 --nights hospital --replace",
+    "2026-12-13 --nights home",
+  ]
+  with_diary(example_schemes, entries, () => {
     _ = output_of("remove 2")
     _ = output_of("reported 1")
     whole = json.decode<Tree>(read_file("diary.json") else panic("it was saved"))
@@ -278,8 +279,7 @@ test "a diary that has lost any one field is left as it is" with scenarios {
 }
 
 test "a deduction that has lost its mark of a correction isn't added on top" with scenarios {
-  with_tool(() => {
-    _ = output_of("add 2027-01-05 --tax 4 --replace")
+  with_diary(example_schemes, ["2027-01-05 --tax 4 --replace"], () => {
     saved = read_file("diary.json") else panic("it was saved")
     expect_unreadable(saved.replace("replaces_extra", "lost"), "entries")
   })
@@ -301,12 +301,14 @@ test "a mistake in the conditions is reported with its line" with scenarios {
 }
 
 test "a percentage over 100 is a mistake in the conditions" with scenarios {
-  with_tool(() => {
-    write_file(
-      "schemes.txt",
-      "[Carer]\nfirst week = 2026-01-04\nmax earnings = 196.00\ndeduct pension = 101%\n"
-        + "report changes = 28 days\n",
-    )
+  conditions = """
+    [Carer]
+    first week = 2026-01-04
+    max earnings = 196.00
+    deduct pension = 101%
+    report changes = 28 days
+    """
+  with_diary(conditions, [], () => {
     expect run_command(dated("add 2026-01-04 --earned 10", "2026-01-04"))
       == failure(2, "schemes.txt, line 4: expected something like `deduct pension = 50%`")
   })
@@ -324,23 +326,18 @@ test "`pays from` needs `pays`, and neither is a condition" with scenarios {
 }
 
 // A month with two stays away, a bonus, and a day that she forgot.
-fn record_december() {
-  for entry in [
-    "2026-11-29..2026-12-05 --hours 6 --nights home",
-    "2026-12-06..2026-12-15 --hours 1 --nights hospital",
-    "2026-12-16..2026-12-26 --hours 8 --nights home",
-    "2026-12-28..2027-01-04 --hours 6 --nights home",
-    "2027-01-05..2027-01-07 --hours 2 --nights care-home",
-    "2026-11-29..2027-01-02 --earned 750",
-    "2026-12-23 --extra 50",
-  ] {
-    _ = output_of("add {entry}")
-  }
-}
+const december: List<Str> = [
+  "2026-11-29..2026-12-05 --hours 6 --nights home",
+  "2026-12-06..2026-12-15 --hours 1 --nights hospital",
+  "2026-12-16..2026-12-26 --hours 8 --nights home",
+  "2026-12-28..2027-01-04 --hours 6 --nights home",
+  "2027-01-05..2027-01-07 --hours 2 --nights care-home",
+  "2026-11-29..2027-01-02 --earned 750",
+  "2026-12-23 --extra 50",
+]
 
 test "weeks and absences are shown for each scheme" with scenarios {
-  with_tool(() => {
-    record_december()
+  with_diary(example_schemes, december, () => {
     expect output_of("weeks --from 2026-12-12") == """
       Carer's Allowance
         Week of     Care  Earned  Verdict
@@ -370,8 +367,7 @@ test "weeks and absences are shown for each scheme" with scenarios {
 }
 
 test "the status gives the leeway, and the nearest deadline first" with scenarios {
-  with_tool(() => {
-    record_december()
+  with_diary(example_schemes, december, () => {
     for number in [1, 2, 3] { _ = output_of("reported {number}") }
     expect output_of("status") == """
       Carer's Allowance
@@ -421,17 +417,13 @@ const strict_schemes = """
 
 test "two early gaps leave later weeks unknown, and each verdict says why" with scenarios {
   saturday = "2027-01-09"
-  with_tool(() => {
-    write_file("schemes.txt", strict_schemes)
-    for entry in [
-      "2026-12-08..2027-01-09 --hours 1 --earned 330 --nights home",
-      "2026-12-13 --nights holiday --replace",
-      "2026-12-27..2026-12-29 --nights holiday --replace",
-      "2027-01-03..2027-01-09 --hours 5 --replace",
-    ] {
-      _ = output_of("add {entry}", saturday)
-    }
-
+  entries: List<Str> = [
+    "2026-12-08..2027-01-09 --hours 1 --earned 330 --nights home",
+    "2026-12-13 --nights holiday --replace",
+    "2026-12-27..2026-12-29 --nights holiday --replace",
+    "2027-01-03..2027-01-09 --hours 5 --replace",
+  ]
+  with_diary(strict_schemes, entries, saturday, () => {
     expect output_of("weeks", saturday) == """
       Care
         Week of     Care  Earned  Verdict
@@ -504,8 +496,7 @@ test "a refusal says why, and leaves the diary as it was" with scenarios {
     ("remove 4", "there's no entry 4"),
     ("reported 1 --on 2027-01-09", "a report can only be recorded once it has been made"),
   )
-  with_tool(() => {
-    _ = output_of("add 2027-01-04 --hours 5 --earned 9 --nights hospital")
+  with_diary(example_schemes, ["2027-01-04 --hours 5 --earned 9 --nights hospital"], () => {
     before = read_file("diary.json")
     expect run_command(dated(arguments)) == failure(1, message)
     expect read_file("diary.json") == before
@@ -539,8 +530,7 @@ test "a change stays on the list until it's reported" with scenarios {
 }
 
 test "a report keeps its date, unless she gives another" with scenarios {
-  with_tool(() => {
-    _ = output_of("add 2026-12-01 --nights hospital")
+  with_diary(example_schemes, ["2026-12-01 --nights hospital"], () => {
     _ = output_of("reported 1 --on 2026-12-03")
     expect output_of("reported 1").ends_with("reported 2026-12-03")
     expect output_of("changes --all").contains("reported 2026-12-03")
@@ -549,8 +539,7 @@ test "a report keeps its date, unless she gives another" with scenarios {
 }
 
 test "a week that a forgotten day can't make up is listed as short" with scenarios {
-  with_tool(() => {
-    _ = output_of("add 2026-12-13..2026-12-18 --hours 1")
+  with_diary(example_schemes, ["2026-12-13..2026-12-18 --hours 1"], () => {
     expect output_of("changes") == """
       No.  Deadline                 Scheme             Change
         1  2027-01-10  2 days left  Carer's Allowance  too few care hours from the week of 2026-12-13 (entries are missing: may be due as early as 2026-12-27)
@@ -562,16 +551,13 @@ test "a week that a forgotten day can't make up is listed as short" with scenari
 }
 
 test "one forgotten day doesn't hide that the break weeks have run out" with scenarios {
-  with_tool(() => {
-    today = "2027-01-16"
-    for entry in [
-      "2026-11-29..2027-01-16 --earned 0",
-      "2026-11-29..2026-12-04 --hours 5",
-      "2026-12-06..2027-01-16 --hours 0",
-    ] {
-      _ = output_of("add {entry}", today)
-    }
-
+  today = "2027-01-16"
+  entries: List<Str> = [
+    "2026-11-29..2027-01-16 --earned 0",
+    "2026-11-29..2026-12-04 --hours 5",
+    "2026-12-06..2027-01-16 --hours 0",
+  ]
+  with_diary(example_schemes, entries, today, () => {
     // The fourth break week went either to the first week, or to the week of 2026-12-27.
     expect output_of("weeks --from 2026-12-20", today).cut_text("\n\n").0 == """
       Carer's Allowance
@@ -619,8 +605,7 @@ test "one forgotten night can leave unknown a week that's lost either way" with 
 
 test "a change outlasts its entry and its scheme, until it's dismissed" with scenarios {
   drops_scheme = each(false, true)
-  with_tool(() => {
-    _ = output_of("add 2026-12-26 --nights hospital")
+  with_diary(example_schemes, ["2026-12-26 --nights hospital"], () => {
     if drops_scheme {
       write_file(
         "schemes.txt",
@@ -642,15 +627,9 @@ test "a change outlasts its entry and its scheme, until it's dismissed" with sce
 }
 
 test "a reported change keeps its star, with no advice to dismiss it" with scenarios {
-  with_tool(() => {
-    write_file("schemes.txt", attendance_scheme)
-    for command in [
-      "add 2026-12-02 --nights hospital",
-      "add 2026-12-20 --nights hospital",
-      "reported 1 --on 2026-12-03",
-      "reported 2 --on 2026-12-21",
-      "remove 1",
-    ] {
+  entries: List<Str> = ["2026-12-02 --nights hospital", "2026-12-20 --nights hospital"]
+  with_diary(attendance_scheme, entries, () => {
+    for command in ["reported 1 --on 2026-12-03", "reported 2 --on 2026-12-21", "remove 1"] {
       _ = output_of(command)
     }
 
@@ -661,22 +640,6 @@ test "a reported change keeps its star, with no advice to dismiss it" with scena
       * The diary no longer shows this.
       Entries are missing for Attendance from 2026-11-30, and may hide a change.
       """
-  })
-}
-
-const attendance_scheme = """
-  [Attendance]
-  first week = 2026-11-30
-  places = hospital
-  report changes = 14 days
-  """
-
-// Starts with these conditions, and with what `add` makes of each of the entries.
-fn with_diary(conditions: Str, entries: [Str], scene: fn()) {
-  with_tool(() => {
-    write_file("schemes.txt", conditions)
-    for entry in entries { _ = output_of("add {entry}") }
-    scene()
   })
 }
 
@@ -954,8 +917,7 @@ fn with_saved_pay(pay: [(Str, Str, Int)], scene: fn()) {
       + "{total}.00"
       + `}, "is_removed": false}`
   )
-  with_tool(() => {
-    write_file("schemes.txt", earnings_scheme)
+  with_diary(earnings_scheme, [], () => {
     write_file(
       "diary.json",
       `{"diary": {"entries": [` + entries.join(", ") + `]}, "changes": {"items": []}}`,
@@ -1041,15 +1003,18 @@ test "an old diary keeps its totals, and a correction to 0 clears its extra pay"
 }
 
 test "only corrected extra pay says so, even if there was none to replace" with scenarios {
-  with_tool(() => {
-    _ = output_of("add 2027-01-05 --hours 5 --earned 9 --extra 4 --nights home --replace")
-    expect output_of("entries") == """
-      1  2027-01-05: 5h of care a day
-      2  2027-01-05: earned 9.00 over 1 day
-      3  2027-01-05: earned an extra 4.00 over 1 day, replacing earlier extra pay
-      4  2027-01-05: 1 night at home
-      """
-  })
+  with_diary(
+    example_schemes,
+    ["2027-01-05 --hours 5 --earned 9 --extra 4 --nights home --replace"],
+    () => {
+      expect output_of("entries") == """
+        1  2027-01-05: 5h of care a day
+        2  2027-01-05: earned 9.00 over 1 day
+        3  2027-01-05: earned an extra 4.00 over 1 day, replacing earlier extra pay
+        4  2027-01-05: 1 night at home
+        """
+    },
+  )
 }
 
 const monthly_scheme = """
@@ -1101,9 +1066,11 @@ test "a rate clashes with monthly totals, and corrects them on request" with sce
 }
 
 test "--per applies to every amount of money in the command, and nothing else" with scenarios {
-  with_tool(() => {
-    _ = output_of("add 2027-01-05 --hours 5 --earned 9 --extra 20 --nights home --per week")
-    _ = output_of("add 2027-01-05 --extra 100 --per month --replace")
+  entries: List<Str> = [
+    "2027-01-05 --hours 5 --earned 9 --extra 20 --nights home --per week",
+    "2027-01-05 --extra 100 --per month --replace",
+  ]
+  with_diary(example_schemes, entries, () => {
     expect output_of("entries") == """
       1  2027-01-05: 5h of care a day
       2  2027-01-05: earned 9.00 a week
@@ -1115,13 +1082,12 @@ test "--per applies to every amount of money in the command, and nothing else" w
 }
 
 test "deductions come after pay, and a correction of one names its kind" with scenarios {
-  with_tool(() => {
-    _ = output_of(
-      "add 2027-01-01..2027-01-07 --nights home --care-costs 3 --pension 2 --tax 20 --extra 4 "
-        + "--earned 9 --hours 5"
-    )
-    _ = output_of("add 2027-01-05 --care-costs 0 --pension 1 --tax 2 --replace")
-    _ = output_of("add 2027-01-05 --pension 100 --per month")
+  entries: List<Str> = [
+    "2027-01-01..2027-01-07 --nights home --care-costs 3 --pension 2 --tax 20 --extra 4 --earned 9 --hours 5",
+    "2027-01-05 --care-costs 0 --pension 1 --tax 2 --replace",
+    "2027-01-05 --pension 100 --per month",
+  ]
+  with_diary(example_schemes, entries, () => {
     expect output_of("entries") == """
        1  2027-01-01..2027-01-07: 5h of care a day
        2  2027-01-01..2027-01-07: earned 9.00 over 7 days
@@ -1151,8 +1117,11 @@ const pension_scheme = """
 test "a deduction that's entered twice is refused, and doesn't win a lost week" with scenarios {
   today = "2026-12-06"
   week = "2026-11-29..2026-12-05"
-  with_diary(pension_scheme, ["2026-11-15..2026-11-28 --earned 280"], () => {
-    _ = output_of("add {week} --earned 210 --pension 20")
+  entries: List<Str> = [
+    "2026-11-15..2026-11-28 --earned 280",
+    "2026-11-29..2026-12-05 --earned 210 --pension 20",
+  ]
+  with_diary(pension_scheme, entries, () => {
     before = read_file("diary.json")
     expect run_command(dated("add {week} --tax 50 --pension 20", today))
       == failure(1, "entry 3 already has that deduction. Use --replace to enter the total")
@@ -1472,15 +1441,13 @@ test "two commands at once act as if one ran after the other" (
   first: Concurrent,
   second: Concurrent,
 ) with scenarios {
-  with_tool(() => {
-    _ = output_of("add 2027-01-01 --nights hospital")
+  with_diary(example_schemes, ["2027-01-01 --nights hospital"], () => {
     check_concurrent(dated(first.arguments), dated(second.arguments))
   })
 }
 
 test "whatever fails, the diary is the old one or the new one" with scenarios {
-  with_tool(() => {
-    _ = output_of("add 2027-01-01 --nights hospital")
+  with_diary(example_schemes, ["2027-01-01 --nights hospital"], () => {
     check_all_or_nothing(dated("add 2027-01-03 --hours 5 --nights hospital"))
   })
 }
