@@ -15,6 +15,16 @@ const attendance_scheme = """
   report changes = 14 days
   """
 
+const usual_reporting = "report changes = 28 days"
+
+fn hours_scheme(first_week: Str, reporting: Str = usual_reporting) -> Text {
+  "[Carer]\nfirst week = {first_week}\nmin hours = 35\n{reporting}"
+}
+
+fn earnings_scheme(first_week: Str, reporting: Str = usual_reporting) -> Text {
+  "[Carer]\nfirst week = {first_week}\nmax earnings = 196.00\n{reporting}"
+}
+
 const usual_today = "2027-01-08"
 
 fn dated(arguments: Str, today: Str = usual_today) -> Text { "--today {today} {arguments}" }
@@ -394,36 +404,35 @@ test "the status gives the leeway, and the nearest deadline first" with scenario
   })
 }
 
-const strict_schemes = """
-  [Care]
-  first week = 2026-12-06
-  min hours = 35
-  break weeks = 1 in 26
-  max earnings = 100
-  max earnings from 2026-12-28 = 50
-  report changes = never
-
-  [Away]
-  first week = 2026-12-06
-  max nights away = 2
-  link within = 7 days
-  report changes = never
-
-  [Later]
-  first week = 2027-02-07
-  places = hospital
-  report changes = never
-  """
-
 test "two early gaps leave later weeks unknown, and each verdict says why" with scenarios {
   saturday = "2027-01-09"
+  conditions = """
+    [Care]
+    first week = 2026-12-06
+    min hours = 35
+    break weeks = 1 in 26
+    max earnings = 100
+    max earnings from 2026-12-28 = 50
+    report changes = never
+
+    [Away]
+    first week = 2026-12-06
+    max nights away = 2
+    link within = 7 days
+    report changes = never
+
+    [Later]
+    first week = 2027-02-07
+    places = hospital
+    report changes = never
+    """
   entries: List<Str> = [
     "2026-12-08..2027-01-09 --hours 1 --earned 330 --nights home",
     "2026-12-13 --nights holiday --replace",
     "2026-12-27..2026-12-29 --nights holiday --replace",
     "2027-01-03..2027-01-09 --hours 5 --replace",
   ]
-  with_diary(strict_schemes, entries, saturday, () => {
+  with_diary(conditions, entries, saturday, () => {
     expect output_of("weeks", saturday) == """
       Care
         Week of     Care  Earned  Verdict
@@ -732,14 +741,8 @@ test "a warning uses today's time to report, and has to beat the listed deadline
   })
 }
 
-const carer_scheme = """
-  [Carer]
-  first week = 2026-11-01
-  min hours = 35
-  break weeks = 1 in 26
-  """
-
 test "a change in hours or earnings may date from the undecided weeks before it" with scenarios {
+  conditions = hours_scheme("2026-11-01") + "\nbreak weeks = 1 in 26\nmax earnings = 196.00"
   entries: List<Str> = [
     "2026-11-01..2026-11-06 --hours 6",
     "2026-11-01..2026-11-14 --earned 300",
@@ -748,7 +751,7 @@ test "a change in hours or earnings may date from the undecided weeks before it"
     "2026-12-06..2026-12-12 --earned 100",
     "2026-12-13..2026-12-19 --hours 6",
   ]
-  with_diary("{carer_scheme}\nmax earnings = 196.00\nreport changes = 28 days", entries, () => {
+  with_diary(conditions, entries, () => {
     expect output_of("changes", "2026-12-20") == """
       No.  Deadline                  Scheme  Change
         1  2026-12-20  DUE TODAY     Carer   too few care hours from the week of 2026-11-22 (entries are missing: may be due as early as 2026-12-06)
@@ -761,7 +764,8 @@ test "a change in hours or earnings may date from the undecided weeks before it"
 }
 
 test "the break weeks may have run out in the undecided weeks before" with scenarios {
-  conditions = "{carer_scheme}\nreport changes = never\nreport breaks used up = 21 days"
+  reporting = "report changes = never\nreport breaks used up = 21 days"
+  conditions = hours_scheme("2026-11-01", reporting) + "\nbreak weeks = 1 in 26"
   entries: List<Str> = [
     "2026-11-01..2026-11-07 --hours 0",
     "2026-11-08..2026-11-14 --hours 5",
@@ -776,7 +780,7 @@ test "the break weeks may have run out in the undecided weeks before" with scena
   })
 }
 
-const limited_scheme = attendance_scheme + "\nmax nights away = 7\nlink within = 7 days"
+const seven_nights_scheme = attendance_scheme + "\nmax nights away = 7\nlink within = 7 days"
 
 test "unrecorded nights may have passed the limit sooner" with scenarios {
   entries: List<Str> = [
@@ -785,7 +789,7 @@ test "unrecorded nights may have passed the limit sooner" with scenarios {
     "2026-12-09..2026-12-10 --nights home",
     "2026-12-11..2026-12-16 --nights hospital",
   ]
-  with_diary(limited_scheme, entries, () => {
+  with_diary(seven_nights_scheme, entries, () => {
     expect output_of("changes", "2026-12-17") == """
       No.  Deadline                  Scheme      Change
         1  2026-12-17  DUE TODAY     Attendance  a stay in hospital began on 2026-12-03 (entries are missing: may be due as early as 2026-12-14)
@@ -802,7 +806,7 @@ test "a link to a stay before the first week dates a warning from that week" wit
     "2026-11-15..2026-11-28 --nights hospital",
     "2026-12-20..2026-12-27 --nights hospital",
   ]
-  with_diary(limited_scheme, entries, () => {
+  with_diary(seven_nights_scheme, entries, () => {
     expect output_of("changes").ends_with(
       "passed the limit on 2026-12-27 (entries are missing: may be due as early as 2026-12-14)"
         + gap_line("Attendance", "2026-11-30")
@@ -810,11 +814,9 @@ test "a link to a stay before the first week dates a warning from that week" wit
   })
 }
 
-const hours_scheme = "[Carer]\nfirst week = 2026-11-29\nmin hours = 35\n"
-
 test "a gap that may hide a change is named, even with nothing to report" with scenarios {
   entries: List<Str> = ["2026-11-29..2026-12-04 --hours 2"]
-  with_diary("{hours_scheme}report changes = 28 days", entries, () => {
+  with_diary(hours_scheme("2026-11-29"), entries, () => {
     expect output_of(each("changes", "changes --all")) == """
       Nothing in the diary needs reporting.
       Entries are missing for Carer from 2026-12-05, and may hide a change.
@@ -823,13 +825,13 @@ test "a gap that may hide a change is named, even with nothing to report" with s
 }
 
 test "a gap is named unless all of its scheme's `report` lines say never" with scenarios {
-  (lines, is_named) = each(
+  (reporting, is_named) = each(
     ("report changes = never", false),
     ("report changes = never\nreport low hours = never", false),
     ("report changes = never\nreport low hours = 0 days", true),
     ("report changes = 7 days\nreport low hours = never\nreport enough hours = never", true),
   )
-  with_diary("{hours_scheme}{lines}", ["2026-11-29 --hours 5"], () => {
+  with_diary(hours_scheme("2026-11-29", reporting), ["2026-11-29 --hours 5"], () => {
     gap = if is_named { gap_line("Carer", "2026-11-30") } else { "" }
     expect output_of("changes") == "Nothing in the diary needs reporting.{gap}"
   })
@@ -899,13 +901,6 @@ test "the status names each scheme that lacks an entry it needs, before today" w
   })
 }
 
-const earnings_scheme = """
-  [Carer]
-  first week = 2027-01-03
-  max earnings = 196.00
-  report changes = 28 days
-  """
-
 // Starts with pay that was saved in the diary's first layout, which didn't mark corrections.
 fn with_saved_pay(pay: [(Str, Str, Int)], scene: fn()) {
   entries = pay.map(
@@ -917,7 +912,7 @@ fn with_saved_pay(pay: [(Str, Str, Int)], scene: fn()) {
       + "{total}.00"
       + `}, "is_removed": false}`
   )
-  with_diary(earnings_scheme, [], () => {
+  with_diary(earnings_scheme("2027-01-03"), [], () => {
     write_file(
       "diary.json",
       `{"diary": {"entries": [` + entries.join(", ") + `]}, "changes": {"items": []}}`,
@@ -1017,16 +1012,9 @@ test "only corrected extra pay says so, even if there was none to replace" with 
   )
 }
 
-const monthly_scheme = """
-  [Carer]
-  first week = 2026-01-04
-  max earnings = 196.00
-  report changes = 28 days
-  """
-
 test "a monthly rate gives every week the same pay" with scenarios {
   today = "2026-03-04"
-  with_diary(monthly_scheme, [], () => {
+  with_diary(earnings_scheme("2026-01-04"), [], () => {
     expect output_of("add 2026-01-01..2026-03-04 --earned 845 --per month", today)
       == "Added entry 1, 2026-01-01..2026-03-04: earned 845.00 a month (195.00 a week)"
     expect output_of("weeks --from 2026-01-25", today) == """
@@ -1047,7 +1035,7 @@ test "a rate clashes with monthly totals, and corrects them on request" with sce
     "2026-01-01..2026-01-31 --earned 845",
     "2026-02-01..2026-02-28 --earned 845",
   ]
-  with_diary(monthly_scheme, entries, () => {
+  with_diary(earnings_scheme("2026-01-04"), entries, () => {
     before = output_of("weeks")
     expect before.count("earnings over the limit") == 4
 
@@ -1104,15 +1092,8 @@ test "deductions come after pay, and a correction of one names its kind" with sc
   })
 }
 
-const pension_scheme = """
-  [Carer]
-  first week = 2026-11-15
-  max earnings = 196.00
-  deduct tax = 100%
-  deduct pension = 50%
-  pays = 83.30
-  report changes = never
-  """
+const pension_scheme = earnings_scheme("2026-11-15", reporting: "report changes = never")
+  + "\ndeduct tax = 100%\ndeduct pension = 50%\npays = 83.30"
 
 test "a deduction that's entered twice is refused, and doesn't win a lost week" with scenarios {
   today = "2026-12-06"
@@ -1162,29 +1143,28 @@ test "a deduction of 0, or one that's short of an exact repeat, is still added" 
   })
 }
 
-const deducting_schemes = """
-  [Carer]
-  first week = 2026-11-01
-  min hours = 35
-  break weeks = 1 in 26
-  max earnings = 196.00
-  deduct tax = 100%
-  deduct pension = 50%
-  deduct care costs = 100%
-  max care costs = 50%
-  report changes = 28 days
-
-  [Council]
-  first week = 2026-11-01
-  max earnings = 250.00
-  report changes = never
-  """
-
 // This is in the layout from before rates and deductions. Its first week has pay of 420.
 const earlier_diary: [u8] = embed "../test/before_deductions.json"
 
 test "late deductions win a week back, for just the scheme that deducts them" with scenarios {
   today = "2026-11-17"
+  conditions = """
+    [Carer]
+    first week = 2026-11-01
+    min hours = 35
+    break weeks = 1 in 26
+    max earnings = 196.00
+    deduct tax = 100%
+    deduct pension = 50%
+    deduct care costs = 100%
+    max care costs = 50%
+    report changes = 28 days
+
+    [Council]
+    first week = 2026-11-01
+    max earnings = 250.00
+    report changes = never
+    """
   won_back = """
     To report
       No.  Deadline                  Scheme  Change
@@ -1194,7 +1174,7 @@ test "late deductions win a week back, for just the scheme that deducts them" wi
         4  2026-12-06  19 days left  Carer   no break week left for the week of 2026-11-08
       * The diary no longer shows this. If it was a mistake, use `dismiss`.
     """
-  with_diary(deducting_schemes, [], () => {
+  with_diary(conditions, [], () => {
     write_file("diary.json", earlier_diary)
     expect output_of("add 2026-11-01..2026-11-07 --care-costs 250 --pension 16.01 --tax 20", today)
       == """
@@ -1260,22 +1240,16 @@ test "the status measures counted earnings against the limit, even with 0% deduc
     (85, "196.00 counted, 0.00 under"),
     (0, "230.00 counted, 34.00 over"),
   )
-  with_diary("{earnings_scheme}\ndeduct tax = {percent}%", [], () => {
+  with_diary(earnings_scheme("2027-01-03") + "\ndeduct tax = {percent}%", [], () => {
     _ = after_two_weeks("add 2027-01-10..2027-01-16 --earned 230 --tax 40")
     expect after_two_weeks("status").contains("this week: 230.00 recorded, {figures} the limit\n")
   })
 }
 
-const paying_scheme = """
-  [Carer]
-  first week = 2026-11-01
-  min hours = 35
-  pays = 83.30
-  report changes = 28 days
-  """
+fn scheme_paying(amount: Str) -> Text { hours_scheme("2026-11-01") + "\npays = {amount}" }
 
 test "the allowance is under the table, even with nothing lost" with scenarios {
-  with_diary(paying_scheme, ["2026-11-01..2026-11-28 --hours 5"], () => {
+  with_diary(scheme_paying("83.30"), ["2026-11-01..2026-11-28 --hours 5"], () => {
     expect output_of("weeks", "2026-11-28") == """
       Carer
         Week of     Care  Verdict
@@ -1313,7 +1287,7 @@ test "each week in the table is worth the amount in force on its first day" with
   ]
 
   // The changes are numbered as they're found, so the conditions come after the entries.
-  with_diary(paying_scheme, entries, () => {
+  with_diary(scheme_paying("83.30"), entries, () => {
     write_file("schemes.txt", conditions)
     expect output_of("weeks", today) == """
       Carer
@@ -1399,7 +1373,7 @@ test "only a scheme that says what it pays shows an allowance" with scenarios {
 
 test "an unknown week's allowance is neither due nor lost" with scenarios {
   entries = ["2026-11-01..2026-11-17 --hours 5", "2026-11-08 --hours 1 --replace"]
-  with_diary(paying_scheme, entries, () => {
+  with_diary(scheme_paying("83.30"), entries, () => {
     expect output_of("weeks", "2026-11-17") == """
       Carer
         Week of     Care  Verdict
@@ -1414,7 +1388,7 @@ test "an unknown week's allowance is neither due nor lost" with scenarios {
 }
 
 test "a full week isn't due while an earlier gap may have used its break week" with scenarios {
-  conditions = "{paying_scheme}\nbreak weeks = 1 in 26"
+  conditions = scheme_paying("83.30") + "\nbreak weeks = 1 in 26"
   with_diary(conditions, ["2026-11-08..2026-11-14 --hours 1"], () => {
     expect output_of("weeks --from 2026-11-08", "2026-11-14")
       .ends_with("\n  Allowance due: 0.00 (83.30 less 0.00 lost and 83.30 unknown)")
@@ -1422,7 +1396,7 @@ test "a full week isn't due while an earlier gap may have used its break week" w
 }
 
 test "a scheme that pays 0 still shows its allowance" with scenarios {
-  with_diary(paying_scheme.replace("83.30", "0"), ["2026-11-01 --hours 5"], () => {
+  with_diary(scheme_paying("0"), ["2026-11-01 --hours 5"], () => {
     expect output_of("weeks", "2026-11-01")
       .ends_with("\n  Allowance due: 0.00 (0.00 less 0.00 lost)")
   })
