@@ -1,8 +1,12 @@
 // The list of changes: what stays on it, and how one is reported, dismissed or reopened.
 import server/scenarios { run_command, write_file }
 import ../main {
-  attendance_scheme, dated, example_gaps, example_schemes, failure, output_of, with_diary,
-  with_tool,
+  attendance_scheme, dated, example_schemes, failure, gap_line, output_of, with_diary, with_tool,
+}
+
+// The example's two schemes, with a gap on each one's first day.
+fn example_gaps() -> Text {
+  gap_line("Carer's Allowance", "2026-11-29") + gap_line("Attendance Allowance", "2026-11-30")
 }
 
 test "a change stays on the list until it's reported" with scenarios {
