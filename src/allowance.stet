@@ -1,7 +1,8 @@
 // Works out what a scheme's weeks come to.
+import ./amounts { Total }
 import ./calendar { Day }
 import ./changes { Due }
-import ./diary { Records, Total }
+import ./diary { Records }
 import ./leeway
 import ./schemes { Scheme, amount_for_week, amount_in_force }
 import ./weeks { Verdict, Week }

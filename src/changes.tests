@@ -1,5 +1,6 @@
 import random
-import ./diary { Amount, Entry, Fact }
+import ./amounts { Amount }
+import ./diary { Entry, Fact }
 import ./fixtures { entry, records_of }
 import ./scheme_file
 

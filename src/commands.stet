@@ -1,11 +1,12 @@
 // What each command does to the diary, and what it answers. Nothing here uses a port.
 import cli
 import ./absences
+import ./amounts { DailyHours, Money, Per }
 import ./calendar { Day, Span, date_of }
 import ./change_views
 import ./changes { Due }
 import ./checklist
-import ./diary { DailyHours, Diary, Entry, Fact, Money, Per, Place, Records }
+import ./diary { Diary, Entry, Fact, Place, Records }
 import ./schemes { Scheme }
 import ./status_view
 import ./storage { Saved }

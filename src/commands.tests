@@ -1,6 +1,7 @@
 import random
 import time
-import ./diary { Amount, DayRecord, Deduction }
+import ./amounts { Amount }
+import ./diary { DayRecord, Deduction }
 import ./fixtures
 import ./model { Life, Pays, ToReport, TrueDay }
 import ./scheme_file

@@ -1,12 +1,7 @@
 // Her entries, and what they say about each day.
 import json { Json }
-import ./calendar { Day, Span, days_since_monday }
-
-// A number of hours, or an amount of money.
-pub type Amount = Decimal(2)
-pub type Total = Amount where it >= 0
-pub type DailyHours = Amount where 0 <= it <= 24, "has to be from 0 to 24, the hours on each day"
-pub type Money = Amount where 0 <= it <= 1_000_000_000, "has to be from 0 to 1000000000"
+import ./amounts { Amount, DailyHours, Money, Per, Total, part_on, pennies_for }
+import ./calendar { Day, Span }
 
 // Where he spent a night. The list is fixed so that a misspelled place can't go uncounted.
 pub table Place | word: Str   | phrase: Str {
@@ -36,8 +31,6 @@ pub fn Fact.is_money(self) -> Bool { self is not :hours(_) | :nights(_) }
 
 // A day can have several entries of these kinds, or none without any being missing.
 pub fn Fact.adds_up(self) -> Bool { self is :extra(_) | :deduction(_, _) }
-
-pub type Per = week | month
 
 pub data Entry {
   days: Span,
@@ -104,109 +97,16 @@ pub fn Records.on(self, day: Day) -> DayRecord {
   @by_day.get(day) else DayRecord {}
 }
 
-// What `share` has to give, in pennies. `pay_is_spread_evenly` says why that's fair.
-spec fn pennies_on(total: Money, days: Span, day: Int) -> Int {
-  day_count = days.last - days.first + 1
-  total.units * (day + 1 - days.first) / day_count - total.units * (day - days.first) / day_count
-}
-
-spec fn pennies_in(total: Money, days: Span, from: Int, to: Int) -> Int {
-  range_list(from, to).sum(day => pennies_on(total, days, day))
-}
-
-// No penny is lost or made up, and any run of the days, such as a week, is less than a penny from
-// its exact fraction of the total.
-pub proof fn pay_is_spread_evenly(total: Money, days: Span, from: Int, to: Int) {
-  require days.first <= from <= to <= days.last + 1
-
-  spec day_count = days.last - days.first + 1
-  claim pennies_in(total, days, days.first, days.last + 1) == total.units
-  claim -day_count
-    < pennies_in(total, days, from, to) * day_count - total.units * (to - from)
-    < day_count
-
-  // A run's shares add up to the difference of two running totals, each rounded just once.
-  shares_add_up(total, days, from, to)
-  shares_add_up(total, days, days.first, days.last + 1)
-}
-
-proof fn shares_add_up(total: Money, days: Span, from: Int, to: Int) {
-  require from <= to
-  decreases to - from
-
-  spec day_count = days.last - days.first + 1
-  claim pennies_in(total, days, from, to)
-    == total.units * (to - days.first) / day_count - total.units * (from - days.first) / day_count
-
-  if from < to { shares_add_up(total, days, from, to - 1) }
-}
-
-// The part of `total` that falls on `day`. Rounding the running total, and not each day's part,
-// loses no penny and doesn't heap the odd ones into one week.
-fn share(total: Money, days: Span, day: Day) -> Amount {
-  claim result.units == pennies_on(total, days, day)
-
-  days_before = day - days.first
-  through_day = total.units * (days_before + 1) / days.size()
-  Amount.units(through_day - total.units * days_before / days.size())
-}
-
-// A rate's weekly figure, in pennies. A month's is twelve 52nds of it, to the nearest penny.
-spec fn weekly_pennies(rate: Money, per: Per) -> Int {
-  match per {
-    :week => rate.units
-    :month => (12 * rate.units + 26) / 52
-  }
-}
-
-pub fn weekly_figure(rate: Money, per: Per) -> Amount {
-  claim result.units == weekly_pennies(rate, per)
-
-  // Fifty-two weeks of it are as near as they can be to twelve months of the rate.
-  claim per == :week or -26 <= 52 * result.units - 12 * rate.units <= 26
-
-  match per {
-    :week => rate
-    :month => (rate * 12).div(52, :half_up)
-  }
-}
-
-// What `part_on` has to give, in pennies. At a rate, that's a seventh of the weekly figure, and the
-// odd pennies go one each to Monday, Tuesday and so on.
-spec fn pennies_for(amount: Money, per: Per?, days: Span, day: Int) -> Int {
-  period = per else return pennies_on(amount, days, day)
-  weekly = weekly_pennies(amount, period)
-  a_monday = 4  // 1970-01-05
-  weekly / 7 + Int((day - a_monday).floor_mod(7) < weekly % 7)
-}
-
-// Any seven days in a row at one rate come to exactly its weekly figure, whichever entry each of
-// them is from.
-pub proof fn week_at_a_rate_is_exact(rate: Money, per: Per, first: Int, entered_for: [Span; 7]) {
-  claim [0, 1, 2, 3, 4, 5, 6].sum(
-    offset => pennies_for(rate, per, entered_for[offset], first + offset)
-  ) == weekly_pennies(rate, per)
-}
-
-// The part of this entry's `amount` that falls on `day`.
-fn Entry.part_on(self, amount: Money, day: Day) -> Amount {
-  claim result.units == pennies_for(amount, @per, @days, day)
-
-  per = @per else return share(amount, @days, day)
-  pennies = weekly_figure(amount, per).units
-  Amount.units(pennies / 7 + Int(days_since_monday(day) < pennies % 7))
-}
-
 // What `day` holds after this entry, of a kind that adds up.
 fn Entry.added_to(self, earlier: Amount, amount: Money, day: Day) -> Amount {
   kept: Amount = if @replaces_earlier { 0 } else { earlier }
-  kept + @part_on(amount, day)
+  kept + part_on(amount, @per, @days, day)
 }
 
 fn DayRecord.after(self, entry: Entry, day: Day) -> DayRecord {
   match entry.fact {
     :hours(hours) => DayRecord { ..self, hours }
-    :earned(amount) => DayRecord { ..self, earned: entry.part_on(amount, day) }
+    :earned(amount) => DayRecord { ..self, earned: part_on(amount, entry.per, entry.days, day) }
     :extra(amount) => DayRecord { ..self, extra: entry.added_to(@extra, amount, day) }
     :deduction(:tax, amount) => DayRecord { ..self, tax: entry.added_to(@tax, amount, day) }
     :deduction(:pension, amount) => DayRecord {

@@ -1,3 +1,5 @@
+import ./amounts { weekly_figure }
+
 const today = 100
 
 fn span(first: Day, last: Day) -> Span { Span { first, last } }
@@ -82,29 +84,6 @@ test "repeats that are already saved add up, and so does repeated extra pay" {
   var diary = Diary { entries: [pension, pension] }
   for _ in 0..2 { _ = diary.add(span(1, 1), :extra(5), today) }
   expect diary.records().on(1) == DayRecord { extra: 10, pension: 40 }
-}
-
-test "spreading pay loses no penny" (total: Money, last: u8) {
-  days = span(0, last)
-  var sum: Amount = 0
-  for day in 0..=days.last { sum += share(total, days, day) }
-  expect sum == total
-}
-
-test "any seven days of four weeks' pay hold exactly a quarter of it" {
-  first = each(0..22)
-  var sum: Amount = 0
-  for day in first..first + 7 { sum += share(604, span(0, 27), day) }
-  expect sum == 151
-}
-
-test weekly_figure {
-  845, :week            => 845
-  845, :month           => 195
-  100, :month           => 23.08
-  0.02, :month          => 0
-  0.03, :month          => 0.01
-  1_000_000_000, :month => 230_769_230.77
 }
 
 test "a rate's odd pennies go to Monday, Tuesday and so on" {

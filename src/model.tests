@@ -2,7 +2,8 @@
 // program's rules.
 import random
 import time
-import ./diary { Amount, Deduction, Entry, Fact, Place }
+import ./amounts { Amount }
+import ./diary { Deduction, Entry, Fact, Place }
 import ./fixtures { entry }
 import ./schemes { BreakRule, Percent, Scheme }
 import ./weeks { Verdict }

@@ -2,8 +2,9 @@
 //
 // A line that isn't understood is refused, since a skipped condition would make weeks qualify.
 import unicode
+import ./amounts { Amount, Money }
 import ./calendar { parse_day }
-import ./diary { Amount, Deduction, Money, Place }
+import ./diary { Deduction, Place }
 import ./schemes { BreakRule, Count, Event, NewAmount, Percent, Scheme, WeeklyHours }
 
 pub data Mistake { line: Int, problem: Text }

@@ -1,8 +1,9 @@
 // The words and tables that the commands print.
 import printf
 import unicode
+import ./amounts { Amount, Money, weekly_figure }
 import ./calendar { date_of }
-import ./diary { Amount, Diary, Entry, Money, weekly_figure }
+import ./diary { Diary, Entry }
 
 pub fn hours(amount: Amount) -> Text { "{amount.text().without_trailing_zeros()}h" }
 

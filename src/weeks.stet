@@ -1,8 +1,9 @@
 // Decides which of a scheme's weeks qualify.
 import ./absences
+import ./amounts { Amount }
 import ./answers { Answer, both, opposite }
 import ./calendar { Day }
-import ./diary { Amount, Records }
+import ./diary { Records }
 import ./earnings { Payslip }
 import ./rules { Certainty, counted_in_week, hours_in_week, is_filled_in, pay_in_week }
 import ./schemes { BreakRule, Scheme, limit_in_force }
