@@ -1,6 +1,6 @@
 // Joins his nights away into absences, as one scheme counts them.
 import ./calendar { Day }
-import ./diary { Records }
+import ./day_records { Records }
 import ./rules { Certainty, is_night_away, nights_used }
 import ./schemes { Count, Scheme }
 

@@ -1,4 +1,4 @@
-import ./diary { Entry }
+import ./diary_entries { Entry }
 import ./fixtures { entry, records_of }
 
 const attendance = Scheme {

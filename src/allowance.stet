@@ -2,7 +2,7 @@
 import ./amounts { Total }
 import ./calendar { Day }
 import ./changes { Due }
-import ./diary { Records }
+import ./day_records { Records }
 import ./leeway
 import ./schemes { Scheme, amount_for_week, amount_in_force }
 import ./weeks { Verdict, Week }

@@ -4,7 +4,7 @@ import unicode
 import ./calendar { Day, date_of }
 import ./changes { Change, Due }
 import ./checklist { Checklist, Item, State }
-import ./diary { Records }
+import ./day_records { Records }
 import ./gaps
 import ./schemes { Scheme }
 

@@ -3,7 +3,8 @@ import time
 import ./absences
 import ./answers { Answer }
 import ./calendar { Day, date_of }
-import ./diary { Place, Records }
+import ./day_records { DayRecord, Records }
+import ./diary_entries { Place }
 import ./gaps
 import ./rules
 import ./schemes { Event, Scheme }

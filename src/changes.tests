@@ -1,6 +1,6 @@
 import random
 import ./amounts { Amount }
-import ./diary { Entry, Fact }
+import ./diary_entries { Entry, Fact }
 import ./fixtures { entry, records_of }
 import ./scheme_file
 

@@ -6,7 +6,9 @@ import ./calendar { Day, Span, date_of }
 import ./change_views
 import ./changes { Due }
 import ./checklist
-import ./diary { Diary, Entry, Fact, Place, Records }
+import ./day_records { Records }
+import ./diary { Diary }
+import ./diary_entries { Entry, Fact, Place }
 import ./schemes { Scheme }
 import ./status_view
 import ./storage { Saved }

@@ -1,7 +1,8 @@
 import random
 import time
 import ./amounts { Amount }
-import ./diary { DayRecord, Deduction }
+import ./day_records { DayRecord }
+import ./diary_entries { Deduction }
 import ./fixtures
 import ./model { Life, Pays, ToReport, TrueDay }
 import ./scheme_file

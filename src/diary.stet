@@ -1,135 +1,8 @@
-// Her entries, and what they say about each day.
-import json { Json }
-import ./amounts { Amount, DailyHours, Money, Per, Total, part_on, pennies_for }
+// Her list of entries: which ones it takes, and what they come to for each day.
+import ./amounts { Per, pennies_for }
 import ./calendar { Day, Span }
-
-// Where he spent a night. The list is fixed so that a misspelled place can't go uncounted.
-pub table Place | word: Str   | phrase: Str {
-  home          | "home"      | "at home"
-  hospital      | "hospital"  | "in hospital"
-  care_home     | "care-home" | "in a care home"
-  holiday       | "holiday"   | "on holiday"
-  elsewhere     | "elsewhere" | "elsewhere"
-}
-
-// What an office may take off her pay before it compares that with its limit.
-pub table Deduction | words: Str {
-  tax               | "tax"
-  pension           | "pension"
-  care_costs        | "care costs"
-}
-
-// An amount of money is for all of an entry's days together, unless the entry makes it a rate.
-pub type Fact =
-  | hours(DailyHours)  // on each of the days
-  | earned(Money)
-  | extra(Money)  // on top of what was earned
-  | deduction(Deduction, Money)
-  | nights(Place)
-
-pub fn Fact.is_money(self) -> Bool { self is not :hours(_) | :nights(_) }
-
-// A day can have several entries of these kinds, or none without any being missing.
-pub fn Fact.adds_up(self) -> Bool { self is :extra(_) | :deduction(_, _) }
-
-pub data Entry {
-  days: Span,
-  fact: Fact,
-  is_removed: Bool = false,
-  replaces_earlier: Bool = false,  // Only for the kinds that would otherwise add up.
-  per: Per? = none,                // With this, its amount of money is a rate.
-}
-
-// The saved name is from when only extra pay added up.
-pub Entry is Json { replaces_earlier as "replaces_extra" }
-
-pub spec fn Entry.is_for(self, days: Span, fact: Fact, per: Per?, is_correction: Bool) -> Bool {
-  @days == days
-    and @fact == fact
-    and @per == (if fact is :hours(_) | :nights(_) { none } else { per })
-    and not @is_removed
-    and @replaces_earlier == (is_correction and fact is :extra(_) | :deduction(_, _))
-}
-
-// What's known of one day. A none is a missing entry, which is not the same as a zero.
-pub data DayRecord {
-  hours: DailyHours? = none,
-  earned: Total? = none,
-  extra: Total = 0,
-  tax: Total = 0,
-  pension: Total = 0,
-  care_costs: Total = 0,
-  night: Place? = none,
-}
-
-pub spec fn DayRecord.deduction(self, kind: Deduction) -> Total {
-  match kind {
-    :tax => @tax
-    :pension => @pension
-    :care_costs => @care_costs
-  }
-}
-
-// Whether this says all that `before` does, and only adds entries that were missing from it.
-pub spec fn DayRecord.fills_in(self, before: DayRecord) -> Bool {
-  (before.hours is none or @hours == before.hours)
-    and (before.earned is none or @earned == before.earned)
-    and @extra == before.extra
-    and (@tax, @pension, @care_costs) == (before.tax, before.pension, before.care_costs)
-    and (before.night is none or @night == before.night)
-}
-
-// There's one record for each day, however many entries mention it.
-pub data Records { by_day: Map<Day, DayRecord> = Map() }
-
-pub fn Records.on(self, day: Day) -> DayRecord {
-  // Nothing is assumed of a day that has no entry.
-  claim result == (@by_day.get(day) else DayRecord {
-    hours: none,
-    earned: none,
-    extra: 0,
-    tax: 0,
-    pension: 0,
-    care_costs: 0,
-    night: none,
-  })
-
-  @by_day.get(day) else DayRecord {}
-}
-
-// What `day` holds after this entry, of a kind that adds up.
-fn Entry.added_to(self, earlier: Amount, amount: Money, day: Day) -> Amount {
-  kept: Amount = if @replaces_earlier { 0 } else { earlier }
-  kept + part_on(amount, @per, @days, day)
-}
-
-fn DayRecord.after(self, entry: Entry, day: Day) -> DayRecord {
-  match entry.fact {
-    :hours(hours) => DayRecord { ..self, hours }
-    :earned(amount) => DayRecord { ..self, earned: part_on(amount, entry.per, entry.days, day) }
-    :extra(amount) => DayRecord { ..self, extra: entry.added_to(@extra, amount, day) }
-    :deduction(:tax, amount) => DayRecord { ..self, tax: entry.added_to(@tax, amount, day) }
-    :deduction(:pension, amount) => DayRecord {
-      ..self,
-      pension: entry.added_to(@pension, amount, day),
-    }
-    :deduction(:care_costs, amount) => DayRecord {
-      ..self,
-      care_costs: entry.added_to(@care_costs, amount, day),
-    }
-    :nights(place) => DayRecord { ..self, night: place }
-  }
-}
-
-fn DayRecord.clashes_with(self, fact: Fact) -> Bool {
-  match fact {
-    :hours(hours) => @hours is some(known) and known != hours
-    // Even the same pay again may be a second job's, which mustn't be taken for a repeat.
-    :earned(total) => @earned is some(known) and (known != 0 or total != 0)
-    :extra(_) | :deduction(_, _) => false
-    :nights(place) => @night is some(known) and known != place
-  }
-}
+import ./day_records { DayRecord, Records, keeps_other_kinds, only_deducts_more }
+import ./diary_entries { Entry, Fact }
 
 pub type Refusal =
   | in_future(Day)
@@ -184,22 +57,6 @@ spec fn holds_just(record: DayRecord, fact: Fact, per: Per?, days: Span, day: Da
   }
 }
 
-spec fn keeps_other_kinds(before: DayRecord, after: DayRecord, fact: Fact) -> Bool {
-  (fact is :hours(_) or after.hours == before.hours)
-    and (fact is :earned(_) or after.earned == before.earned)
-    and (fact is :extra(_) or after.extra == before.extra)
-    and (fact is :deduction(:tax, _) or after.tax == before.tax)
-    and (fact is :deduction(:pension, _) or after.pension == before.pension)
-    and (fact is :deduction(:care_costs, _) or after.care_costs == before.care_costs)
-    and (fact is :nights(_) or after.night == before.night)
-}
-
-// Whether the two differ only in that `after` may have more of this kind of deduction.
-pub spec fn only_deducts_more(before: DayRecord, after: DayRecord, kind: Deduction) -> Bool {
-  after.deduction(kind) >= before.deduction(kind)
-    and keeps_other_kinds(before, after, :deduction(kind, 0))
-}
-
 // Whether the day can take the entry without a correction: it has none of that kind, or the entry
 // repeats it. Only pay of 0 can be repeated.
 spec fn has_room_for(record: DayRecord, fact: Fact) -> Bool {
@@ -209,11 +66,6 @@ spec fn has_room_for(record: DayRecord, fact: Fact) -> Bool {
     :extra(_) | :deduction(_, _) => true
     :nights(place) => record.night is none or record.night == place
   }
-}
-
-// Whether she has already entered just this, and not removed it.
-spec fn Entry.is_repeated_by(self, days: Span, fact: Fact, per: Per?) -> Bool {
-  @is_for(days, fact, per, false) or @is_for(days, fact, per, true)
 }
 
 spec fn is_refused_as_repeat(entries: [Entry], days: Span, fact: Fact, per: Per?) -> Bool {

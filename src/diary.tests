@@ -1,4 +1,5 @@
-import ./amounts { weekly_figure }
+import ./amounts { Money, weekly_figure }
+import ./diary_entries { Deduction }
 
 const today = 100
 

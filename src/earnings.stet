@@ -1,7 +1,8 @@
 // Works out a week's earnings as one scheme's office counts them.
 import ./amounts { Total }
 import ./calendar { Day }
-import ./diary { Deduction, Records, only_deducts_more }
+import ./day_records { Records, only_deducts_more }
+import ./diary_entries { Deduction }
 import ./rules { counted_in_week, deduction_in_week, pay_in_week }
 import ./schemes { Percent, Scheme }
 

@@ -22,7 +22,7 @@ test counted_with {
 }
 
 test "a kind with no line isn't deducted" {
-  (kind, expected) = each((diary.Deduction.tax, 99), (:pension, 90), (:care_costs, 80))
+  (kind, expected) = each((Deduction.tax, 99), (:pension, 90), (:care_costs, 80))
   scheme = Scheme { ..office, deducts: Map.of_pairs([(kind, 100)]) }
   week = Payslip { pay: 100, tax: 1, pension: 10, care_costs: 20 }
   expect counted(scheme, week).units == 100 * expected

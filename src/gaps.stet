@@ -2,7 +2,7 @@
 import ./absences { Absence }
 import ./answers { Answer }
 import ./calendar { Day }
-import ./diary { Records }
+import ./day_records { Records }
 import ./rules
 import ./schemes { Event, Scheme }
 import ./weeks { Week }

@@ -1,7 +1,7 @@
 // How many break weeks and nights away a scheme still allows.
 import ./absences { Absence, Unrecorded }
 import ./calendar { Day }
-import ./diary { Records }
+import ./day_records { Records }
 import ./rules {
   breaks_before, breaks_taken, could_be_truth, has_no_gaps, is_night_away, nights_used,
 }

@@ -3,7 +3,7 @@
 import random
 import time
 import ./amounts { Amount }
-import ./diary { Deduction, Entry, Fact, Place }
+import ./diary_entries { Deduction, Entry, Fact, Place }
 import ./fixtures { entry }
 import ./schemes { BreakRule, Percent, Scheme }
 import ./weeks { Verdict }

@@ -1,7 +1,8 @@
 // What a scheme's conditions mean, for the claims to judge the code by. Nothing here is built, and
 // nothing here may call the code that it judges, or one slip would change both.
 import ./calendar { Day }
-import ./diary { DayRecord, Deduction, Place, Records }
+import ./day_records { DayRecord, Records }
+import ./diary_entries { Deduction, Place }
 import ./schemes { Event, Scheme, limit_in_force }
 
 part proofs/earliest, proofs/rules

@@ -4,7 +4,7 @@
 import unicode
 import ./amounts { Amount, Money }
 import ./calendar { parse_day }
-import ./diary { Deduction, Place }
+import ./diary_entries { Deduction, Place }
 import ./schemes { BreakRule, Count, Event, NewAmount, Percent, Scheme, WeeklyHours }
 
 pub data Mistake { line: Int, problem: Text }

@@ -1,7 +1,7 @@
 // The conditions of an allowance.
 import ./amounts { Amount, Money }
 import ./calendar { Day }
-import ./diary { Deduction, Place }
+import ./diary_entries { Deduction, Place }
 
 // A number of days, nights or weeks. The bound keeps a date that's moved by one in the calendar.
 pub type Count = Int where 0 <= it <= 9999

@@ -1,6 +1,6 @@
 // A few lines on where she stands with one scheme.
 import ./calendar { Day, date_of }
-import ./diary { Records }
+import ./day_records { Records }
 import ./leeway
 import ./schemes { Scheme }
 import ./views

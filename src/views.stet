@@ -3,7 +3,8 @@ import printf
 import unicode
 import ./amounts { Amount, Money, weekly_figure }
 import ./calendar { date_of }
-import ./diary { Diary, Entry }
+import ./diary { Diary }
+import ./diary_entries { Entry }
 
 pub fn hours(amount: Amount) -> Text { "{amount.text().without_trailing_zeros()}h" }
 

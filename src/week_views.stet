@@ -3,7 +3,7 @@ import unicode
 import ./absences { Absence }
 import ./allowance
 import ./calendar { Day, Span, date_of }
-import ./diary { Records }
+import ./day_records { Records }
 import ./schemes { Scheme }
 import ./views
 import ./weeks { Totals, Verdict, Week }

@@ -3,7 +3,7 @@ import ./absences
 import ./amounts { Amount }
 import ./answers { Answer, both, opposite }
 import ./calendar { Day }
-import ./diary { Records }
+import ./day_records { Records }
 import ./earnings { Payslip }
 import ./rules { Certainty, counted_in_week, hours_in_week, is_filled_in, pay_in_week }
 import ./schemes { BreakRule, Scheme, limit_in_force }

@@ -1,5 +1,5 @@
 import random
-import ./diary { Entry, Fact }
+import ./diary_entries { Entry, Fact }
 import ./fixtures { entry, records_of }
 import ./model { Life, TrueDay }
 

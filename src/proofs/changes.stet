@@ -146,7 +146,7 @@ proof fn nothing_happens_after(scheme: Scheme, records: Records, last_day: Int, 
   require every day, _ in records.by_day { day <= last_day }, each.day > last_day
   claim not rules.happens(scheme, records, each.event, each.day, each.place)
 
-  prove every day in each.day..each.day + 7 { rules.record_on(records, day) == diary.DayRecord {} }
+  prove every day in each.day..each.day + 7 { rules.record_on(records, day) == DayRecord {} }
   prove rules.hours_in_week(records, each.day) == 0
   prove rules.pay_in_week(records, each.day) == 0
 }
