@@ -80,11 +80,11 @@ pub Additions is cli.Cli {
 spec fn Additions.gives(self, fact: Fact) -> Bool {
   match fact {
     :hours(hours) => @hours == hours
-    :earned(total) => @earned == total
-    :extra(total) => @extra == total
-    :deduction(:tax, total) => @tax == total
-    :deduction(:pension, total) => @pension == total
-    :deduction(:care_costs, total) => @care_costs == total
+    :earned(amount) => @earned == amount
+    :extra(amount) => @extra == amount
+    :deduction(:tax, amount) => @tax == amount
+    :deduction(:pension, amount) => @pension == amount
+    :deduction(:care_costs, amount) => @care_costs == amount
     :nights(place) => @nights == place
   }
 }
@@ -96,11 +96,11 @@ fn Additions.facts(self) -> List<Fact> {
 
   var facts = List<Fact>()
   if @hours is some(hours) { facts.push(:hours(hours)) }
-  if @earned is some(total) { facts.push(:earned(total)) }
-  if @extra is some(total) { facts.push(:extra(total)) }
-  if @tax is some(total) { facts.push(:deduction(:tax, total)) }
-  if @pension is some(total) { facts.push(:deduction(:pension, total)) }
-  if @care_costs is some(total) { facts.push(:deduction(:care_costs, total)) }
+  if @earned is some(amount) { facts.push(:earned(amount)) }
+  if @extra is some(amount) { facts.push(:extra(amount)) }
+  if @tax is some(amount) { facts.push(:deduction(:tax, amount)) }
+  if @pension is some(amount) { facts.push(:deduction(:pension, amount)) }
+  if @care_costs is some(amount) { facts.push(:deduction(:care_costs, amount)) }
   if @nights is some(place) { facts.push(:nights(place)) }
   facts
 }

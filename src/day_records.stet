@@ -93,7 +93,7 @@ pub fn DayRecord.clashes_with(self, fact: Fact) -> Bool {
   match fact {
     :hours(hours) => @hours is some(known) and known != hours
     // Even the same pay again may be a second job's, which mustn't be taken for a repeat.
-    :earned(total) => @earned is some(known) and (known != 0 or total != 0)
+    :earned(amount) => @earned is some(known) and (known != 0 or amount != 0)
     :extra(_) | :deduction(_, _) => false
     :nights(place) => @night is some(known) and known != place
   }

@@ -46,14 +46,26 @@ pub fn Diary.records(self) -> Records {
   records
 }
 
-// Whether the day holds just what was entered for that kind, whatever it held before.
-spec fn holds_just(record: DayRecord, fact: Fact, per: Per?, days: Span, day: Day) -> Bool {
+// Whether `after` holds what was entered for that kind and day. Extra pay or a deduction goes on
+// top of what `before` had of its own kind, unless it's a correction.
+spec fn holds_entry(
+  before: DayRecord,
+  after: DayRecord,
+  fact: Fact,
+  per: Per?,
+  is_correction: Bool,
+  days: Span,
+  day: Day,
+) -> Bool {
   match fact {
-    :hours(hours) => record.hours == hours
-    :earned(amount) => record.earned?.units == pennies_for(amount, per, days, day)
-    :extra(amount) => record.extra.units == pennies_for(amount, per, days, day)
-    :deduction(kind, amount) => record.deduction(kind).units == pennies_for(amount, per, days, day)
-    :nights(place) => record.night == place
+    :hours(hours) => after.hours == hours
+    :earned(amount) => after.earned?.units == pennies_for(amount, per, days, day)
+    :extra(amount) => after.extra.units
+      == (if is_correction { 0 } else { before.extra.units }) + pennies_for(amount, per, days, day)
+    :deduction(kind, amount) => after.deduction(kind).units
+      == (if is_correction { 0 } else { before.deduction(kind).units })
+        + pennies_for(amount, per, days, day)
+    :nights(place) => after.night == place
   }
 }
 
@@ -62,7 +74,7 @@ spec fn holds_just(record: DayRecord, fact: Fact, per: Per?, days: Span, day: Da
 spec fn has_room_for(record: DayRecord, fact: Fact) -> Bool {
   match fact {
     :hours(hours) => record.hours is none or record.hours == hours
-    :earned(total) => record.earned is none or record.earned?.units == 0 and total.units == 0
+    :earned(amount) => record.earned is none or record.earned?.units == 0 and amount.units == 0
     :extra(_) | :deduction(_, _) => true
     :nights(place) => record.night is none or record.night == place
   }
@@ -99,7 +111,7 @@ pub fn Diary.add(
   per: Per? = none,
 ) -> Int {
   // A correction is only refused for a day that hasn't come. Any other entry also has to fit with
-  // what each of its days holds, and not repeat a deduction. One that's refused changes nothing.
+  // what each of its days holds, and not repeat a deduction.
   claim if may_replace { fails == (days.last > today) }
   claim if not may_replace and (old self).records() returns before {
     succeeds
@@ -108,37 +120,36 @@ pub fn Diary.add(
         and every day in days.first..=days.last { has_room_for(before.on(day), fact) })
   }
 
-  claim if fails { @entries == old @entries }
-
-  // A correction leaves just what was entered, and so does any entry of hours, earnings or nights.
-  claim if (may_replace or fact is :hours(_) | :earned(_) | :nights(_))
-      and succeeds
-      and @records() returns records {
-    every day in days.first..=days.last { holds_just(records.on(day), fact, per, days, day) }
+  // The new entry is the last, so removing its number leaves those that were there before. One
+  // that's refused changes nothing.
+  claim if succeeds {
+    result == @entries.size
+      and @entries[..result - 1] == old @entries
+      and @entries[result - 1].is_for(days, fact, per, may_replace)
+  } else {
+    @entries == old @entries
   }
 
-  // Without --replace, an entry of hours, earnings or nights only fills in what was missing.
+  // Each of its days then holds what was entered, and no other day or kind is altered.
+  claim if succeeds and @records() returns records {
+    every day in days.first..=days.last {
+      holds_entry((old self).records().on(day), records.on(day), fact, per, may_replace, days, day)
+    }
+  }
+
+  claim every day: Day {
+    (days.has(day) or @records().on(day) == (old self).records().on(day))
+      and keeps_other_kinds((old self).records().on(day), @records().on(day), fact)
+  }
+
+  // The claims above give the rules. The last three rule out a harm in other words, so that a slip
+  // which is in both a rule and the code is still caught.
+
+  // Without --replace, hours, earnings or nights only fill in what was missing, and a deduction
+  // only deducts more. `weeks.verdict_stands` and `earnings.deduction_does_no_harm` start from
+  // that.
   claim if not may_replace and fact is :hours(_) | :earned(_) | :nights(_) {
     every day: Day { @records().on(day).fills_in((old self).records().on(day)) }
-  }
-
-  // Extra pay that isn't a correction goes on top.
-  claim if not may_replace and succeeds and fact is :extra(amount) and @records() returns records {
-    every day in days.first..=days.last {
-      records.on(day).extra.units
-        == (old self).records().on(day).extra.units + pennies_for(amount, per, days, day)
-    }
-  }
-
-  // So does a deduction, on top of its own kind.
-  claim if not may_replace
-      and succeeds
-      and fact is :deduction(kind, amount)
-      and @records() returns records {
-    every day in days.first..=days.last {
-      records.on(day).deduction(kind).units
-        == (old self).records().on(day).deduction(kind).units + pennies_for(amount, per, days, day)
-    }
   }
 
   claim if not may_replace and fact is :deduction(kind, _) {
@@ -147,27 +158,12 @@ pub fn Diary.add(
     }
   }
 
-  // But a deduction that the diary already has is never counted again.
+  // A deduction that the diary already has is never counted again. This leaves out
+  // `is_refused_as_repeat`, so it fails if that ever lets through a repeat which alters a day.
   claim if not may_replace
       and fact is :deduction(_, _)
       and any entry in old @entries { entry.is_repeated_by(days, fact, per) } {
     every day: Day { @records().on(day) == (old self).records().on(day) }
-  }
-
-  // No entry alters another day, or another kind.
-  claim every day: Day {
-    days.has(day) or @records().on(day) == (old self).records().on(day)
-  }
-
-  claim every day: Day {
-    keeps_other_kinds((old self).records().on(day), @records().on(day), fact)
-  }
-
-  // The new entry is the last, so removing its number leaves those that were there before.
-  claim if succeeds {
-    result == @entries.size
-      and @entries[..result - 1] == old @entries
-      and @entries[result - 1].is_for(days, fact, per, may_replace)
   }
 
   if days.last > today { fail Refusal.in_future(days.last) }

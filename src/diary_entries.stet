@@ -51,7 +51,7 @@ pub spec fn Entry.is_for(self, days: Span, fact: Fact, per: Per?, is_correction:
     and @replaces_earlier == (is_correction and fact is :extra(_) | :deduction(_, _))
 }
 
-// Whether she has already entered just this, and not removed it.
+// Whether she has already entered just this, as a correction or not, and hasn't removed it.
 pub spec fn Entry.is_repeated_by(self, days: Span, fact: Fact, per: Per?) -> Bool {
-  @is_for(days, fact, per, false) or @is_for(days, fact, per, true)
+  @is_for(days, fact, per, is_correction: false) or @is_for(days, fact, per, is_correction: true)
 }
