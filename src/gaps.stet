@@ -3,6 +3,7 @@ import ./absences { Absence }
 import ./answers { Answer }
 import ./calendar { Day }
 import ./day_records { Records }
+import ./needs
 import ./rules
 import ./schemes { Event, Scheme }
 import ./weeks { Week }
@@ -28,12 +29,7 @@ pub fn hiding_from(scheme: Scheme, records: Records, today: Day) -> Day? {
 
   if not scheme.asks_for_reports() { return none }
   for day in scheme.start..today {
-    record = records.on(day)
-    if scheme.min_hours is not none and record.hours is none
-        or scheme.max_earnings is not none and record.earned is none
-        or scheme.counts_nights() and record.night is none {
-      return day
-    }
+    if needs.lacks_any(scheme, records.on(day)) { return day }
   }
 
   none

@@ -16,7 +16,7 @@ pub data Breaks {
 
 // Counts for the current week while it lacks entries, and for the next once it's filled in.
 pub fn breaks(scheme: Scheme, all_weeks: [Week]) -> Breaks {
-  is_open = all_weeks.last() is some(current) and not current.totals.is_complete()
+  is_open = all_weeks.last() is some(current) and not current.totals.is_complete
   earlier = if is_open { all_weeks[..all_weeks.size - 1] } else { all_weeks }
   rule = scheme.breaks
   used = weeks.breaks_used(rule, earlier)

@@ -4,6 +4,7 @@ import ./absences { Absence }
 import ./allowance
 import ./calendar { Day, Span, date_of }
 import ./day_records { Records }
+import ./needs { Need }
 import ./schemes { Scheme }
 import ./views
 import ./weeks { Totals, Verdict, Week }
@@ -29,25 +30,20 @@ fn spans_text(days: [Day]) -> Text {
   spans.map(span => span.text()).join(", ")
 }
 
-fn missing_entries(week: Week, records: Records) -> List<Text> {
+fn missing_entries(scheme: Scheme, records: Records, week: Week) -> List<Text> {
   days: List<Day> = List.filled_by(7, offset => week.first + offset)
-  subjects = [
-    ("hours", week.totals.lacks_hours, days.filter(day => records.on(day).hours is none)),
-    ("earnings", week.totals.lacks_earnings, days.filter(day => records.on(day).earned is none)),
-    ("nights", week.totals.lacks_nights, days.filter(day => records.on(day).night is none)),
-  ]
-
   var by_days = Map<Text, List<Text>>()
-  for (subject, is_lacking, gaps) in subjects {
-    if is_lacking { by_days.get_or_insert(spans_text(gaps), []).push(subject) }
+  for need in Need.all {
+    gaps = days.filter(day => needs.lacks(scheme, records.on(day), need))
+    if not gaps.is_empty() { by_days.get_or_insert(spans_text(gaps), []).push(need.words) }
   }
 
   by_days.map((gaps, lacking) => "no {lacking.join(" or ")} for {gaps}")
 }
 
 // Why a week doesn't qualify, or isn't known to.
-fn reasons(week: Week, records: Records) -> List<Text> {
-  var found = missing_entries(week, records)
+fn reasons(scheme: Scheme, records: Records, week: Week) -> List<Text> {
+  var found = missing_entries(scheme, records, week)
   if week.earns_too_much == :yes { found.push("earnings over the limit") }
   if week.is_away_too_long == :yes { found.push("away past the limit") }
   if week.is_out_of_breaks() == :yes { found.push("too few hours, with no break week to use") }
@@ -85,7 +81,7 @@ pub fn weeks_table(scheme: Scheme, records: Records, shown: [Week]) -> Text {
   titles = figures(scheme, first.totals).map(column => copy column.0)
   var rows: List<List<Text>> = [["Week of"] + titles + ["Verdict"]]
   for week in shown {
-    why = reasons(week, records).join("; ")
+    why = reasons(scheme, records, week).join("; ")
     verdict = "{verdict_text(week.verdict())}{if why.is_empty() { "" } else { ": " }}{why}"
     values = figures(scheme, week.totals).map(column => copy column.1)
     rows.push(["{date_of(week.first)}"] + values + [verdict])

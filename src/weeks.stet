@@ -5,24 +5,22 @@ import ./answers { Answer, both, opposite }
 import ./calendar { Day }
 import ./day_records { Records }
 import ./earnings { Payslip }
+import ./needs
 import ./rules { Certainty, counted_in_week, hours_in_week, is_filled_in, pay_in_week }
 import ./schemes { BreakRule, Scheme, limit_in_force }
 
 part proofs/weeks
 
-// What's recorded for a week, and which of the entries that the scheme needs are missing.
+// What's recorded for a week, and whether any entry that the scheme needs is missing.
 pub data Totals {
   hours: Amount,
   most_hours: Amount,  // if she cared around the clock on each day that has no entry
   earned: Amount,
   counted: Amount,  // what's left of that after the scheme's deductions
   nights_away: Int,
-  lacks_hours: Bool,
-  lacks_earnings: Bool,
-  lacks_nights: Bool,
+  is_complete: Bool,
+  lacks_earnings: Bool,  // so that `earned` and `counted` may still rise
 }
-
-pub fn Totals.is_complete(self) -> Bool { not (@lacks_hours or @lacks_earnings or @lacks_nights) }
 
 pub data Week {
   first: Day,
@@ -47,7 +45,7 @@ pub fn Week.uses_break(self) -> Answer { both(@needs_break(), @has_break_left) }
 pub fn Week.is_out_of_breaks(self) -> Answer { both(@is_short_of_hours, opposite(@has_break_left)) }
 
 pub fn Week.verdict(self) -> Verdict {
-  if not @totals.is_complete() { return :unknown }
+  if not @totals.is_complete { return :unknown }
 
   match both(@is_within_limits(), opposite(@is_out_of_breaks())) {
     :no => :lost
@@ -77,10 +75,10 @@ fn breaks_in_last(rule: BreakRule, weeks: [Week], count: Int) -> Bounds {
   last = weeks[weeks.size - 1]
   inside = last.recent_breaks[count - 1]
   before = weeks[weeks.size - count].recent_breaks[min(rule.window, weeks.size) - count]
-  needs = last.needs_break()
+  needs_break = last.needs_break()
   Bounds {
-    least: inside.least + Int(needs == :yes and inside.least + before.most < rule.allowed),
-    most: inside.most + Int(needs != :no and inside.most + before.least < rule.allowed),
+    least: inside.least + Int(needs_break == :yes and inside.least + before.most < rule.allowed),
+    most: inside.most + Int(needs_break != :no and inside.most + before.least < rule.allowed),
   }
 }
 
@@ -89,10 +87,7 @@ fn add_up(scheme: Scheme, records: Records, first: Day) -> Totals {
   claim result.most_hours.units == rules.most_hours_in_week(records, first)
   claim result.earned.units == pay_in_week(records, first)
   claim result.counted.units == counted_in_week(scheme, records, first)
-  claim result.is_complete() == every day in first..first + 7 { is_filled_in(scheme, records, day) }
-  claim result.lacks_hours
-    == (scheme.min_hours is not none
-      and any day in first..first + 7 { rules.record_on(records, day).hours is none })
+  claim result.is_complete == every day in first..first + 7 { is_filled_in(scheme, records, day) }
   claim result.lacks_earnings
     == (scheme.max_earnings is not none
       and any day in first..first + 7 { rules.record_on(records, day).earned is none })
@@ -105,9 +100,8 @@ fn add_up(scheme: Scheme, records: Records, first: Day) -> Totals {
     earned: payslip.pay,
     counted: earnings.counted(scheme, payslip),
     nights_away: days.count(day => day.night is some(place) and scheme.places.has(place)),
-    lacks_hours: scheme.min_hours is not none and days.any(day => day.hours is none),
-    lacks_earnings: scheme.max_earnings is not none and days.any(day => day.earned is none),
-    lacks_nights: scheme.counts_nights() and days.any(day => day.night is none),
+    is_complete: not days.any(day => needs.lacks_any(scheme, day)),
+    lacks_earnings: days.any(day => needs.lacks(scheme, day, :earnings)),
   }
 }
 
@@ -153,7 +147,7 @@ fn LateNights.fall_in_week(self, first: Day) -> Answer {
 // Whether this says just what the rules do about the week with that number.
 pub spec fn Week.follows_rules(self, scheme: Scheme, records: Records, number: Int) -> Bool {
   @first == rules.first_day(scheme, number)
-    and @totals.is_complete() == rules.is_week_filled_in(scheme, records, number)
+    and @totals.is_complete == rules.is_week_filled_in(scheme, records, number)
     and @answers_as_rules(scheme, records, :surely, number)
     and @answers_as_rules(scheme, records, :possibly, number)
     and are_recent_breaks(@recent_breaks, scheme, records, number)
