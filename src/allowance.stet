@@ -4,7 +4,7 @@ import ./calendar { Day }
 import ./changes { Due }
 import ./day_records { Records }
 import ./leeway
-import ./schemes { Scheme, amount_for_week, amount_in_force }
+import ./schemes { Scheme, amount_in_force }
 import ./weeks { Verdict, Week }
 
 // `full` is for all of the weeks, and each of them is in just one of the other figures.
@@ -12,8 +12,8 @@ pub data Allowance { full: Total = 0, due: Total = 0, lost: Total = 0, unknown: 
 
 // In pennies.
 spec fn worth_of(scheme: Scheme, week: Week) -> Int {
-  first_amount = scheme.pays else return 0
-  amount_in_force(first_amount, scheme.new_pays, week.first).units
+  pays = scheme.pays else return 0
+  amount_in_force(pays, week.first).units
 }
 
 spec fn worth_with(scheme: Scheme, shown: [Week], verdict: Verdict) -> Int {
@@ -37,10 +37,10 @@ pub fn add_up(scheme: Scheme, shown: [Week]) -> Allowance? {
     told.due.units == worth_with(scheme, shown, :qualifies) + worth_with(scheme, shown, :break_week)
   }
 
-  first_amount = try scheme.pays
+  pays = try scheme.pays
   var total = Allowance {}
   for week in shown {
-    worth = amount_for_week(first_amount, scheme.new_pays, week.first)
+    worth = pays.for_week(week.first)
     total.full += worth
     match week.verdict() {
       :qualifies | :break_week => total.due += worth
@@ -56,7 +56,7 @@ pub fn add_up(scheme: Scheme, shown: [Week]) -> Allowance? {
 // leeway.
 
 spec fn differ_only_in_pay(scheme: Scheme, other: Scheme) -> Bool {
-  identical(other, Scheme { ..scheme, pays: other.pays, new_pays: other.new_pays })
+  identical(other, Scheme { ..scheme, pays: other.pays })
 }
 
 pub proof fn pay_changes_no_verdict(

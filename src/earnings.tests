@@ -1,7 +1,9 @@
+import ./schemes { Schedule }
+
 const office = Scheme {
   name: "O",
   start: 0,
-  max_earnings: 196,
+  max_earnings: Schedule { first: 196 },
   deducts: Map.of_pairs([(:tax, 50), (:pension, 50), (:care_costs, 100)]),
 }
 

@@ -5,7 +5,7 @@ import time
 import ./amounts { Amount }
 import ./diary_entries { Deduction, Entry, Fact, Place }
 import ./fixtures { entry }
-import ./schemes { BreakRule, Percent, Scheme }
+import ./schemes { BreakRule, Percent, Schedule, Scheme }
 import ./weeks { Verdict }
 
 pub const week_count = 8
@@ -102,7 +102,7 @@ pub fn Life.scheme(self) -> Scheme {
     start: 0,
     min_hours: 35,
     breaks: BreakRule { allowed: @breaks, window: @window },
-    max_earnings: 9,
+    max_earnings: Schedule { first: 9 },
     deducts: @office.percents,
     max_care_costs: @office.cap,
     places: [:hospital, :care_home],

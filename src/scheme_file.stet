@@ -5,7 +5,7 @@ import unicode
 import ./amounts { Amount, Money }
 import ./calendar { parse_day }
 import ./diary_entries { Deduction, Place }
-import ./schemes { BreakRule, Count, Event, NewAmount, Percent, Scheme, WeeklyHours }
+import ./schemes { BreakRule, Count, Event, NewAmount, Percent, Schedule, Scheme, WeeklyHours }
 
 pub data Mistake { line: Int, problem: Text }
 
@@ -111,29 +111,20 @@ fn read_hours(edit section: Section, edit scheme: Scheme) {
   }
 }
 
-// Takes the `NAME from DATE` settings. `first` is the amount for the weeks before them.
-fn read_new_amounts(
-  edit section: Section,
-  name: Str,
-  example: Str,
-  first: Money?,
-) -> List<NewAmount> {
+// Takes the setting `NAME`, and each `NAME from DATE`. The examples are for those two.
+fn read_schedule(edit section: Section, name: Str, example: Str, later_example: Str) -> Schedule? {
+  first = section.extract(name, example, parse_money)
   var later = List<NewAmount>()
   for key in section.settings.keys() {
     if key.strip_prefix("{name} from ") is some(date)
         and parse_day(date) is some(from)
-        and section.extract(key, example, parse_money) is some(amount) {
+        and section.extract(key, later_example, parse_money) is some(amount) {
       if first is none { fail section.lacks("`{name}` for the weeks before {date}") }
       later.push(NewAmount { from, amount })
     }
   }
 
-  later
-}
-
-fn read_earnings(edit section: Section, edit scheme: Scheme) {
-  scheme.max_earnings = section.extract("max earnings", "196.00", parse_money)
-  scheme.new_limits = read_new_amounts(edit section, "max earnings", "204.00", scheme.max_earnings)
+  Schedule { first: try first, later }
 }
 
 fn read_deductions(edit section: Section, edit scheme: Scheme) {
@@ -167,11 +158,6 @@ fn read_nights(edit section: Section, edit scheme: Scheme) {
   }
 }
 
-fn read_pays(edit section: Section, edit scheme: Scheme) {
-  scheme.pays = section.extract("pays", "83.30", parse_money)
-  scheme.new_pays = read_new_amounts(edit section, "pays", "86.45", scheme.pays)
-}
-
 fn read_reporting(edit section: Section, edit scheme: Scheme) {
   usual = section.extract("report changes", "14 days", parse_notice)
     else fail section.lacks("`report changes`, with a number of days or `never`")
@@ -192,10 +178,10 @@ fn read_scheme(take section: Section) -> Scheme {
     else fail section.lacks("`first week`, with the date on which that week begins")
   var scheme = Scheme { name: section.name, start }
   read_hours(edit section, edit scheme)
-  read_earnings(edit section, edit scheme)
+  scheme.max_earnings = read_schedule(edit section, "max earnings", "196.00", "204.00")
   read_deductions(edit section, edit scheme)
   read_nights(edit section, edit scheme)
-  read_pays(edit section, edit scheme)
+  scheme.pays = read_schedule(edit section, "pays", "83.30", "86.45")
   read_reporting(edit section, edit scheme)
 
   if section.settings.entry_list().min_by(left => left.value.line) is some(unknown) {

@@ -26,16 +26,14 @@ test "every condition is read" {
     start: 3,
     min_hours: 35,
     breaks: BreakRule { allowed: 4, window: 26 },
-    max_earnings: 196.5,
-    new_limits: [NewAmount { from: 10, amount: 204 }],
+    max_earnings: Schedule { first: 196.5, later: [NewAmount { from: 10, amount: 204 }] },
     deducts: Map.of_pairs([(:tax, 100), (:pension, 50), (:care_costs, 0)]),
     max_care_costs: 25,
     places: [:hospital, :care_home],
     max_nights: 28,
     link_within: 1,
     has_usual_time: true,
-    pays: 83.3,
-    new_pays: [NewAmount { from: 17, amount: 86.45 }],
+    pays: Schedule { first: 83.3, later: [NewAmount { from: 17, amount: 86.45 }] },
   }
 
   expect scheme.days_to_report.get(:stay_start) == 7
@@ -55,7 +53,7 @@ test "a file from a Windows editor is read" {
 
 test "a comment that ends in a pasted line break doesn't swallow the next condition" {
   scheme = parse(heading + "min hours = 35  # a week\u{2028}max earnings = 196")[0]
-  expect scheme.max_earnings == 196
+  expect scheme.max_earnings == Schedule { first: 196 }
 }
 
 // These are the breaks that Unicode's line breaking algorithm calls mandatory.

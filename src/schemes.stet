@@ -13,6 +13,9 @@ pub data BreakRule { allowed: Count, window: Count } where window >= 1, allowed 
 
 pub data NewAmount { from: Day, amount: Money }
 
+// An amount for a week, which may change on given dates. `later` is in any order.
+pub data Schedule { first: Money, later: List<NewAmount> = [] }
+
 // The kinds of change that a scheme may want to be told of.
 pub table Event  | words: Str {
   stay_start     | "stay start"
@@ -30,17 +33,15 @@ pub data Scheme {
   start: Day,  // the first day of its first week
   min_hours: WeeklyHours? = none,
   breaks: BreakRule = BreakRule { allowed: 0, window: 1 },
-  max_earnings: Money? = none,
-  new_limits: List<NewAmount> = [],  // later values of max_earnings, in any order
+  max_earnings: Schedule? = none,
   deducts: Map<Deduction, Percent> = Map(),
   max_care_costs: Percent? = none,  // of what's left after tax and pension
   places: List<Place> = [],         // where a night counts as away
   max_nights: Count? = none,        // in one linked absence
   link_within: Count = 0,           // the most nights between two stays that are linked
   days_to_report: Map<Event, Count> = Map(),
-  has_usual_time: Bool = false,    // whether `report changes` gives one, even if no event uses it
-  pays: Money? = none,             // for a week
-  new_pays: List<NewAmount> = [],  // later values of pays, in any order
+  has_usual_time: Bool = false,  // whether `report changes` gives one, even if no event uses it
+  pays: Schedule? = none,
 }
 
 // A new amount applies to the weeks that begin on or after its date, until a newer one does.
@@ -48,25 +49,26 @@ spec fn is_in_force(later: [NewAmount], new: NewAmount, week_start: Int) -> Bool
   new.from <= week_start and not any newer in later { new.from < newer.from <= week_start }
 }
 
-pub spec fn amount_in_force(first: Money, later: [NewAmount], week_start: Int) -> Money {
-  later.first_where(new => is_in_force(later, new, week_start))?.amount else first
+pub spec fn amount_in_force(schedule: Schedule, week_start: Int) -> Money {
+  later = schedule.later
+  later.first_where(new => is_in_force(later, new, week_start))?.amount else schedule.first
 }
 
-pub fn amount_for_week(first: Money, later: [NewAmount], week_start: Day) -> Money {
-  claim result == amount_in_force(first, later, week_start)
+pub fn Schedule.for_week(self, week_start: Day) -> Money {
+  claim result == amount_in_force(self, week_start)
 
-  latest = later.filter(new => new.from <= week_start).max_by(new => new.from)
-  latest?.amount else first
+  latest = @later.filter(new => new.from <= week_start).max_by(new => new.from)
+  latest?.amount else @first
 }
 
 pub spec fn limit_in_force(scheme: Scheme, week_start: Int) -> Money? {
-  amount_in_force(try scheme.max_earnings, scheme.new_limits, week_start)
+  amount_in_force(try scheme.max_earnings, week_start)
 }
 
 pub fn Scheme.earnings_limit(self, week_start: Day) -> Money? {
   claim result == limit_in_force(self, week_start)
 
-  amount_for_week(try @max_earnings, @new_limits, week_start)
+  @max_earnings?.for_week(week_start)
 }
 
 pub fn Scheme.has_deductions(self) -> Bool { not @deducts.is_empty() }

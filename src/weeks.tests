@@ -2,13 +2,14 @@ import random
 import ./diary_entries { Entry, Fact }
 import ./fixtures { entry, records_of }
 import ./model { Life, TrueDay }
+import ./schemes { Schedule }
 
 const carers = Scheme {
   name: "C",
   start: 0,
   min_hours: 35,
   breaks: BreakRule { allowed: 1, window: 3 },
-  max_earnings: 100,
+  max_earnings: Schedule { first: 100 },
   places: [:hospital],
   max_nights: 7,
   link_within: 7,
