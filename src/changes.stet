@@ -159,7 +159,7 @@ pub spec fn is_due(scheme: Scheme, records: Records, due: Due) -> Bool {
   change.scheme == scheme.name
     and day >= scheme.start
     and rules.happens(scheme, records, change.event, day, change.place)
-    and scheme.days_to_report.get(change.event) is some(days_allowed)
+    and scheme.reporting?.days_allowed.get(change.event) is some(days_allowed)
     and due.deadline.day_number() == day + days_allowed
     and due.earliest_deadline.day_number()
       == rules.earliest(scheme, records, change.event, day) + days_allowed
@@ -195,7 +195,7 @@ pub fn find(scheme: Scheme, records: Records) -> List<Due> {
     }
 
     Happening { event, day, place } = happening
-    days_allowed = scheme.days_to_report.get(event) else continue
+    days_allowed = scheme.reporting?.days_allowed.get(event) else continue
     if day < scheme.start { continue }
 
     earliest = gaps.earliest_day(scheme, records, all_weeks, longest, event, day)

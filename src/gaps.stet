@@ -12,8 +12,7 @@ part proofs/gaps
 
 // The day from which she has to be told that missing entries may hide a change from this scheme.
 pub fn hiding_from(scheme: Scheme, records: Records, today: Day) -> Day? {
-  claim (result is none)
-    == (not scheme.asks_for_reports() or rules.has_no_gaps(scheme, records, today))
+  claim (result is none) == (scheme.reporting is none or rules.has_no_gaps(scheme, records, today))
   claim if result is some(first) {
     scheme.start <= first < today
       and not rules.is_filled_in(scheme, records, first)
@@ -22,12 +21,12 @@ pub fn hiding_from(scheme: Scheme, records: Records, today: Day) -> Day? {
 
   // She's only left unwarned of a gap if the scheme could have no change to report.
   claim every event: Event {
-    if result is none and scheme.days_to_report.has(event) {
+    if result is none and scheme.reporting?.days_allowed.get(event) is not none {
       rules.has_no_gaps(scheme, records, today)
     }
   }
 
-  if not scheme.asks_for_reports() { return none }
+  if scheme.reporting is none { return none }
   for day in scheme.start..today {
     if needs.lacks_any(scheme, records.on(day)) { return day }
   }

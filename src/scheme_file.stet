@@ -5,7 +5,9 @@ import unicode
 import ./amounts { Amount, Money }
 import ./calendar { parse_day }
 import ./diary_entries { Deduction, Place }
-import ./schemes { BreakRule, Count, Event, NewAmount, Percent, Schedule, Scheme, WeeklyHours }
+import ./schemes {
+  BreakRule, Count, Event, NewAmount, Percent, Reporting, Schedule, Scheme, WeeklyHours,
+}
 
 pub data Mistake { line: Int, problem: Text }
 
@@ -161,16 +163,18 @@ fn read_nights(edit section: Section, edit scheme: Scheme) {
 fn read_reporting(edit section: Section, edit scheme: Scheme) {
   usual = section.extract("report changes", "14 days", parse_notice)
     else fail section.lacks("`report changes`, with a number of days or `never`")
-  scheme.has_usual_time = usual is :within(_)
+  var reporting = Reporting {}
   for event in Event.all {
     own = section.extract("report {event.words}", "14 days", parse_notice)
     :within(days) = (own else usual) else continue
     if scheme.can_have(event) {
-      scheme.days_to_report[event] = days
+      reporting.days_allowed[event] = days
     } else if own is not none {
       fail section.lacks("the condition that `report {event.words}` is about")
     }
   }
+
+  if usual is :within(_) or not reporting.days_allowed.is_empty() { scheme.reporting = reporting }
 }
 
 fn read_scheme(take section: Section) -> Scheme {

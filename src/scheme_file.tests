@@ -21,7 +21,7 @@ test "every condition is read" {
       pays = 83.3
       """
   ) else panic("there's one scheme")
-  expect Scheme { ..scheme, days_to_report: Map() } == Scheme {
+  expect Scheme { ..scheme, reporting: none } == Scheme {
     name: "Care",
     start: 3,
     min_hours: 35,
@@ -32,13 +32,13 @@ test "every condition is read" {
     places: [:hospital, :care_home],
     max_nights: 28,
     link_within: 1,
-    has_usual_time: true,
     pays: Schedule { first: 83.3, later: [NewAmount { from: 17, amount: 86.45 }] },
   }
 
-  expect scheme.days_to_report.get(:stay_start) == 7
-  expect scheme.days_to_report.get(:stay_end) is none
-  expect scheme.days_to_report.get(:low_hours) == 14
+  reporting = scheme.reporting else panic("it asks for reports")
+  expect reporting.days_allowed.get(:stay_start) == 7
+  expect reporting.days_allowed.get(:stay_end) is none
+  expect reporting.days_allowed.get(:low_hours) == 14
 }
 
 test "a night anywhere but home counts, unless places are named" {
@@ -156,7 +156,7 @@ test "each condition by itself makes its own changes reportable" {
     ("link within = 0 days\nmax nights away = 0", "stay_start stay_end nights_used_up"),
   )
   scheme = parse(heading + conditions)[0]
-  reportable = Event.all.filter(event => scheme.days_to_report.get(event) == 14)
+  reportable = Event.all.filter(event => scheme.reporting?.days_allowed.get(event) == 14)
   expect reportable.map(event => event.name).join(" ") == events
 }
 

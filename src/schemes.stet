@@ -28,6 +28,10 @@ pub table Event  | words: Str {
   lower_earnings | "lower earnings"
 }
 
+// The time that she has to report each kind of change. A kind that's left out needs no report. All
+// may be left out, if each has a `never` of its own while `report changes` gives a time.
+pub data Reporting { days_allowed: Map<Event, Count> = Map() }
+
 pub data Scheme {
   name: Text,
   start: Day,  // the first day of its first week
@@ -39,8 +43,7 @@ pub data Scheme {
   places: List<Place> = [],         // where a night counts as away
   max_nights: Count? = none,        // in one linked absence
   link_within: Count = 0,           // the most nights between two stays that are linked
-  days_to_report: Map<Event, Count> = Map(),
-  has_usual_time: Bool = false,  // whether `report changes` gives one, even if no event uses it
+  reporting: Reporting? = none,     // none if all of its `report` lines say `never`
   pays: Schedule? = none,
 }
 
@@ -73,9 +76,6 @@ pub fn Scheme.earnings_limit(self, week_start: Day) -> Money? {
 
 pub fn Scheme.has_deductions(self) -> Bool { not @deducts.is_empty() }
 pub fn Scheme.counts_nights(self) -> Bool { not @places.is_empty() }
-
-// This is false if all of its `report` lines say `never`.
-pub fn Scheme.asks_for_reports(self) -> Bool { @has_usual_time or not @days_to_report.is_empty() }
 
 // Whether the scheme has the condition that this event is about.
 pub fn Scheme.can_have(self, event: Event) -> Bool {
