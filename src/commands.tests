@@ -18,7 +18,7 @@ fn Added.days(self) -> Span { Span { first: @first + 1, last: @first + 1 + @more
 fn Added.command(self) -> Command { :add(@days(), @additions) }
 
 fn saved_after(steps: [Step]) -> Saved {
-  var saved = Saved { diary: Diary {}, changes: checklist.Checklist() }
+  var saved = Saved()
   for step in steps {
     command: Command = match step {
       :add(added) => added.command()

@@ -8,6 +8,8 @@ pub data Saved { diary: Diary, changes: Checklist }
 
 Saved is Json { is_saved = true }
 
+pub fn Saved.new() -> Saved { Saved { diary: Diary {}, changes: Checklist() } }
+
 pub data Damaged { reason: Text }
 pub data Missing {}
 
@@ -25,11 +27,30 @@ fn check_defaulted_fields(file: json.Doc) {
 }
 
 // A damaged file is never taken for an empty one, since the next save would erase it.
-fn decode(contents: [u8]?) -> Saved {
-  bytes = contents else return Saved { diary: Diary {}, changes: Checklist() }
+fn decode(bytes: [u8]) -> Saved {
   saved = json.decode_saved<Saved>(bytes) catch e { fail Damaged { reason: "{e}" } }
   check_defaulted_fields(json.parse(bytes)) catch e { fail Damaged { reason: "{e}" } }
   saved
+}
+
+// What a command starts from. `contents` is none if there's no file at the moment of reading.
+fn load(contents: [u8]?, may_create: Bool) -> Saved {
+  match contents {
+    some(bytes) => decode(bytes)
+    none => if may_create { Saved() } else { fail Missing {} }
+  }
+}
+
+// If the file is changed or moved meanwhile, `io.update` starts again from what's there then.
+fn rewrite<E>(path: Path, may_create: Bool, command: pure fn(edit Saved) -> Text fails E) -> Text {
+  var output = ""
+  io.update(path, contents => {
+    var saved = load(contents, may_create)
+    output = command(edit saved)
+    "{json.pretty(json.encode(saved))}\n".into_bytes()
+  })
+
+  output
 }
 
 // Unlike `io.exists`, this follows a link.
@@ -44,21 +65,14 @@ pub fn update<E>(
   may_create: Bool,
   command: pure fn(edit Saved) -> Text fails E,
 ) -> Text {
-  if not may_create { check_present(path) }
+  if may_create { return rewrite(path, may_create, command) }
 
-  var output = ""
-  io.update(path, contents => {
-    // The diary can be moved at any time, in which case this closure is called again.
-    if contents is none and not may_create { fail Missing {} }
-
-    var saved = decode(contents)
-    output = command(edit saved)
-    "{json.pretty(json.encode(saved))}\n".into_bytes()
-  }) catch io.Error(e) {
-    // Its folder can be moved too.
-    if not may_create { check_present(path) }
+  // `io.update` makes a lock file before it reads, and may wait for it. A mistyped name shouldn't
+  // put a file in some other folder, even for a moment.
+  check_present(path)
+  rewrite(path, may_create, command) catch io.Error(e) {
+    // If the diary's whole folder has just been moved, it's that lock or the save which fails.
+    check_present(path)
     fail e
   }
-
-  output
 }

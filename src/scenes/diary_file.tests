@@ -71,6 +71,28 @@ test "only `add` starts a diary, however the last one went missing" with scenari
   })
 }
 
+test "without a diary, a command puts no file in the folder even for a moment" with scenarios {
+  command = each(commands_but_add)
+  with_tool(() => {
+    before = io.list_names(".")
+    var operation = 1
+    loop {
+      (outcome, listing) = sim.pause_at_file_operation(
+        operation,
+        1m,
+        () => run_command(dated(command)),
+        _ => io.list_names("."),
+      )
+      expect outcome == no_diary()
+      names = listing else break
+      expect names == before
+      operation += 1
+    }
+
+    expect operation > 1
+  })
+}
+
 test "a diary that's moved at any point in a command gives its own answer, or none" with scenarios {
   (command, loss) = (each(commands_but_add), each(Loss.all))
   with_tool(() => {
