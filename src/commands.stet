@@ -172,13 +172,9 @@ spec fn is_due_to_any(conditions: [Scheme], records: Records, due: Due) -> Bool 
   any scheme in conditions { changes.is_due(scheme, records, due) }
 }
 
-fn changes_shown(diary: Diary, conditions: [Scheme]) -> List<Due> {
-  claim diary.records() returns _
-  claim every due: Due {
-    result.has(due) == is_due_to_any(conditions, diary.records(), due)
-  }
+fn changes_shown(conditions: [Scheme], records: Records) -> List<Due> {
+  claim every due: Due { result.has(due) == is_due_to_any(conditions, records, due) }
 
-  records = diary.records()
   conditions.flat_map(scheme => changes.find(scheme, records))
 }
 
@@ -192,7 +188,7 @@ fn apply(edit saved: Saved, conditions: [Scheme], command: Command, today: Day) 
       change_views.summary(saved.changes, number, today)
     }
     :dismiss(number) => {
-      saved.changes.dismiss(number, changes_shown(saved.diary, conditions))
+      saved.changes.dismiss(number, changes_shown(conditions, saved.diary.records()))
       change_views.summary(saved.changes, number, today)
     }
     :reopen(number) => {
@@ -203,25 +199,31 @@ fn apply(edit saved: Saved, conditions: [Scheme], command: Command, today: Day) 
   }
 }
 
-fn to_report(saved: Saved, shown: [Due], today: Day, ending: Str = "") -> Text {
-  views.section("To report", change_views.listing(saved.changes, shown, today) + ending)
-}
+fn to_report(list: Str) -> Text { views.section("To report", list) }
 
-fn show(saved: Saved, conditions: [Scheme], command: Command, shown: [Due], today: Day) -> Text {
+// `records` and `shown` are what the diary comes to after the command's edit.
+fn show(
+  saved: Saved,
+  conditions: [Scheme],
+  command: Command,
+  records: Records,
+  shown: [Due],
+  today: Day,
+) -> Text {
   match command {
     :entries => views.entries(saved.diary)
     :status => {
-      records = saved.diary.records()
+      list = change_views.listing(saved.changes, shown, today)
       show_leeway(conditions, records, today)
-        + to_report(saved, shown, today, change_views.gap_lines(conditions, records, today))
+        + to_report(list + change_views.gap_lines(conditions, records, today))
     }
-    :weeks(period) => show_weeks(conditions, saved.diary.records(), period, today)
-    :absences => show_absences(conditions, saved.diary.records(), today)
+    :weeks(period) => show_weeks(conditions, records, period, today)
+    :absences => show_absences(conditions, records, today)
     :changes(listing) => change_views.listing(saved.changes, shown, today, with_closed: listing.all)
-      + change_views.gap_lines(conditions, saved.diary.records(), today)
+      + change_views.gap_lines(conditions, records, today)
     :add(_, _) | :remove(_) => {
-      has_open = saved.changes.items.any(item => item.state == :open)
-      if has_open { "\n{to_report(saved, shown, today)}" } else { "" }
+      if not saved.changes.items.any(item => item.state == :open) { return "" }
+      "\n" + to_report(change_views.listing(saved.changes, shown, today))
     }
     :reported(_, _) | :dismiss(_) | :reopen(_) => ""
   }
@@ -285,9 +287,10 @@ pub fn run(edit saved: Saved, conditions: [Scheme], command: Command, today: Day
   claim if command is :entries | :status | :weeks(_) | :absences | :changes(_) { succeeds }
 
   done = apply(edit saved, conditions, command, today)
+  records = saved.diary.records()
 
   // Even a command that only shows things does this, since the conditions may have been edited.
-  shown = changes_shown(saved.diary, conditions)
+  shown = changes_shown(conditions, records)
   saved.changes.note(shown)
-  done + show(saved, conditions, command, shown, today)
+  done + show(saved, conditions, command, records, shown, today)
 }
