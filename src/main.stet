@@ -12,6 +12,9 @@ import ./scheme_file
 import ./storage
 import ./views
 
+const default_schemes = "schemes.txt"
+const default_diary = "diary.json"
+
 // Keeps a caregiver's diary against the conditions of her allowances.
 data Options {
   schemes: cli.File?,     // where the conditions are, if not in schemes.txt
@@ -31,8 +34,8 @@ fn local_today() -> Day {
 
 fn run(options: Options) -> Text {
   today = options.today?.day_number() else local_today()
-  conditions = scheme_file.parse(io.read_text(options.schemes?.path() else "schemes.txt"))
-  path = options.diary?.path() else "diary.json"
+  conditions = scheme_file.parse(io.read_text(options.schemes?.path() else default_schemes))
+  path: Path = options.diary?.path() else default_diary
 
   // A mistyped name or a moved file mustn't look like a diary with nothing in it.
   may_create = options.command is :add(_, _)
@@ -55,11 +58,11 @@ fn main() -> u8 {
       diary.Refusal(refusal) => report_error(1, views.entry_refusal(refusal))
       checklist.Refusal(refusal) => report_error(1, change_views.refusal(refusal))
       scheme_file.Mistake(mistake) => {
-        name = options.schemes?.text() else "schemes.txt"
+        name = options.schemes?.text() else default_schemes
         report_error(2, "{name}, line {mistake.line}: {mistake.problem}")
       }
       storage.Missing(_) => {
-        name = options.diary?.text() else "diary.json"
+        name = options.diary?.text() else default_diary
         report_error(2, "there's no diary in {name}. Use `add` to start one")
       }
       storage.Damaged(damaged) => report_error(2, "the diary can't be read: {damaged.reason}")
