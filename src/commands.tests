@@ -4,7 +4,7 @@ import ./amounts { Amount }
 import ./day_records { DayRecord }
 import ./diary_entries { Deduction }
 import ./fixtures
-import ./model { Life, Pays, ToReport, TrueDay }
+import ./model { Kind, Life, Pays, ToReport, TrueDay }
 import ./scheme_file
 
 // There are only six days, so that entries often overlap.
@@ -100,7 +100,7 @@ test "the model's changes are printed once each, with the nearest deadline first
   for change in expected {
     expect rows.count(
       row => row.starts_with("{change.deadline} ")
-        and row.ends_with(" M {change.kind} {date_of(change.day)}")
+        and row.ends_with(" M {change.kind.words} {date_of(change.day)}")
     ) == 1
   }
 }
@@ -148,8 +148,9 @@ fn date_in(text: Str) -> time.Date { time.Date.parse(text) else panic("expected 
 fn read_row(line: Str) -> Row {
   (start, latest_end) = line.cut_text(" (entries are missing: may have ended as late as ")
   (plain, warning) = start.cut_text(" (entries are missing: may be due as early as ")
-  (kind, some(date)) =
+  (words, some(date)) =
     (plain.cut_text("  M  ").1 else "").trim().cut_last(' ') else panic("expected a change")
+  kind = Kind.all.first_where(each => each.words == words) else panic("expected a kind of change")
   deadline = date_in(plain.words().list()[1])
   Row {
     change: ToReport { kind, day: date_in(date).day_number(), deadline },
@@ -173,7 +174,7 @@ test "no change is truly due before the earliest date that's printed for it" (se
   rows = listed_with(life, life.forgetting_runs(edit rng))
   for row in rows {
     // A stay's end is dated from its last recorded night, so the true one may still be to come.
-    if row.change.kind.ends_with("ended on") {
+    if row.change.kind.topic == :stay_end {
       expect life.changes().any(each => each.kind == row.change.kind and each.day >= row.change.day)
       continue
     }
@@ -191,7 +192,7 @@ test "a stay truly ended between the dates that are printed, and could have on e
   life = Life(edit rng)
   entries = life.forgetting_runs(edit rng)
   for row in listed_with(life, entries) {
-    if not row.change.kind.ends_with("ended on") {
+    if row.change.kind.topic != :stay_end {
       expect row.latest_end is none
       continue
     }
@@ -259,7 +260,7 @@ test "the model's warnings are what's printed" (seed: u64) {
   best = life.filled_with(entries, TrueDay { hours: 24, pay: 0, place: :home })
   for row in listed_with(life, entries) {
     // With several gaps, these two aren't the extremes for break weeks. The next test has those.
-    if row.change.kind.starts_with("no break week") { continue }
+    if row.change.kind == :no_break_left { continue }
     expect row.warning == model_warning(row.change, worst, best)
   }
 }

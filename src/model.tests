@@ -236,31 +236,43 @@ pub fn Life.conditions(self) -> Text {
     """
 }
 
-// `kind` is the change's words without their date.
-pub data ToReport { kind: Text, day: Int, deadline: time.Date }
+pub type Topic = stay_start | stay_end | night_limit | hours | breaks | earnings
 
-fn to_report(kind: Str, day: Int, days_allowed: Int) -> ToReport {
-  ToReport { kind, day, deadline: time.Date.from_day_number(day + days_allowed) }
+// Each kind of change, with the time that `Life.conditions` gives to report it, and the words that
+// are printed before its date.
+pub table Kind    | topic: Topic | days_allowed: Int | words: Str {
+  hospital_start  | :stay_start  | 1                 | "a stay in hospital began on"
+  hospital_end    | :stay_end    | 2                 | "a stay in hospital ended on"
+  care_home_start | :stay_start  | 1                 | "a stay in a care home began on"
+  care_home_end   | :stay_end    | 2                 | "a stay in a care home ended on"
+  limit_passed    | :night_limit | 3                 | "nights away passed the limit on"
+  low_hours       | :hours       | 14                | "too few care hours from the week of"
+  enough_hours    | :hours       | 15                | "enough care hours again from the week of"
+  no_break_left   | :breaks      | 0                 | "no break week left for the week of"
+  high_earnings   | :earnings    | 28                | "earnings over the limit from the week of"
+  lower_earnings  | :earnings    | 29                | "earnings within the limit from the week of"
 }
 
-table stay_words(place: Place) -> Str? {
-  :hospital  => "a stay in hospital"
-  :care_home => "a stay in a care home"
-  else       => none
+pub data ToReport { kind: Kind, day: Int, deadline: time.Date }
+
+fn to_report(kind: Kind, day: Int) -> ToReport {
+  ToReport { kind, day, deadline: time.Date.from_day_number(day + kind.days_allowed) }
 }
 
 fn Life.nightly_changes(self) -> List<ToReport> {
   var found = List<ToReport>(), previous = Place.home, has_passed_limit = false, back = 0
   for night, day in @days {
     if day.place != previous {
-      if stay_words(previous) is some(stay) { found.push(to_report("{stay} ended on", night, 2)) }
-      if stay_words(day.place) is some(stay) { found.push(to_report("{stay} began on", night, 1)) }
+      if previous == :hospital { found.push(to_report(:hospital_end, night)) }
+      if previous == :care_home { found.push(to_report(:care_home_end, night)) }
+      if day.place == :hospital { found.push(to_report(:hospital_start, night)) }
+      if day.place == :care_home { found.push(to_report(:care_home_start, night)) }
     }
 
     back = if day.place is :hospital | :care_home { 0 } else { back + 1 }
     if back > @link_within { has_passed_limit = false }
     if @is_past_limit(night) and not has_passed_limit {
-      found.push(to_report("nights away passed the limit on", night, 3))
+      found.push(to_report(:limit_passed, night))
       has_passed_limit = true
     }
 
@@ -286,14 +298,14 @@ fn Life.weekly_changes(self) -> List<ToReport> {
   var found = List<ToReport>(), was_short = false, was_out = false, was_over = false
   for week, lapses in @lapses() {
     Lapses { is_short, is_out, is_over } = lapses
-    for (happens, words, days_allowed) in [
-      (is_short and not was_short, "too few care hours from the week of", 14),
-      (was_short and not is_short, "enough care hours again from the week of", 15),
-      (is_out and not was_out and @breaks > 0, "no break week left for the week of", 0),
-      (is_over and not was_over, "earnings over the limit from the week of", 28),
-      (was_over and not is_over, "earnings within the limit from the week of", 29),
+    for (happens, kind) in [
+      (is_short and not was_short, Kind.low_hours),
+      (was_short and not is_short, Kind.enough_hours),
+      (is_out and not was_out and @breaks > 0, Kind.no_break_left),
+      (is_over and not was_over, Kind.high_earnings),
+      (was_over and not is_over, Kind.lower_earnings),
     ] {
-      if happens { found.push(to_report(words, 7 * week, days_allowed)) }
+      if happens { found.push(to_report(kind, 7 * week)) }
     }
 
     was_short = is_short
@@ -314,14 +326,26 @@ pub fn Life.forgetting_hours(self, day: Int) -> (List<Entry>, Life, Life) {
   (@entries().filter(each => each.days.first != day or each.fact is not :hours(_)), worst, best)
 }
 
-// The entries for this life if she forgets a few runs of days, each for one kind of entry.
+// What an entry is about, if it's of a kind that can be missing.
+type Subject = hours | nights | pay
+
+table subject_of(fact: Fact) -> Subject? {
+  :hours(_)               => :hours
+  :nights(_)              => :nights
+  :earned(_) or :extra(_) => :pay
+  :deduction(_, _)        => none
+}
+
+// The entries for this life if she forgets a few runs of days, each for one subject.
 pub fn Life.forgetting_runs(self, edit rng: random.Rng) -> List<Entry> {
   var entries = @entries()
   for _ in 0..8 {
     first = rng.below(@days.size)
     end = first + 1 + rng.below(9)
-    kind = rng.below(3)
-    entries.retain(each => not (first <= each.days.first < end and kind_of(each.fact) == kind))
+    subject = Subject.all[rng.below(3)]
+    entries.retain(
+      each => not (first <= each.days.first < end and subject_of(each.fact) == subject)
+    )
   }
 
   entries
@@ -330,19 +354,12 @@ pub fn Life.forgetting_runs(self, edit rng: random.Rng) -> List<Entry> {
 // The first day of this life for which the entries don't give hours, pay and a night.
 pub fn Life.first_gap(self, entries: [Entry]) -> Int? {
   for day in 0..@days.size {
-    if entries.count(each => each.days.first == day and each.fact is not :deduction(_, _)) < 3 {
-      return day
-    }
+    entered =
+      entries.filter(each => each.days.first == day).filter_map(each => subject_of(each.fact))
+    if not Subject.all.all(subject => entered.has(subject)) { return day }
   }
 
   none
-}
-
-table kind_of(fact: Fact) -> Int {
-  :hours(_)               => 0
-  :nights(_)              => 1
-  :earned(_) or :extra(_) => 2
-  :deduction(_, _)        => 3
 }
 
 // When the stay, the time past the limit or the run of weeks that `change` falls in truly began.
@@ -373,35 +390,31 @@ pub fn Life.filled_with(self, entries: [Entry], day: TrueDay) -> Life {
   filled
 }
 
+// The first day of the run of weeks before `day` in which the two lives disagree on a lapse.
+fn first_undecided(day: Int, worst: Life, best: Life, has_lapse: fn(Lapses) -> Bool) -> Int {
+  (at_worst, at_best) = (worst.lapses(), best.lapses())
+  var first = day
+  while first > 0 and has_lapse(at_worst[first / 7 - 1]) != has_lapse(at_best[first / 7 - 1]) {
+    first -= 7
+  }
+
+  first
+}
+
 // A change's earliest day, given the two extremes that the entries allow. Whatever those two
 // disagree on is undecided.
 pub fn earliest_day(change: ToReport, worst: Life, best: Life) -> Int {
-  var day = change.day
-  if change.kind.ends_with("ended on") { return day }
-  if change.kind.starts_with("nights away") {
-    return worst.beginning_of(change)?.day else panic("more nights away still pass the limit")
-  }
-
-  if change.kind.ends_with("began on") {
-    while day > 0 and worst.days[day - 1].place != best.days[day - 1].place { day -= 1 }
-    return day
-  }
-
-  (at_worst, at_best) = (worst.lapses(), best.lapses())
-  while day > 0
-      and at_worst[day / 7 - 1].bears_on(change) != at_best[day / 7 - 1].bears_on(change) {
-    day -= 7
-  }
-
-  day
-}
-
-fn Lapses.bears_on(self, change: ToReport) -> Bool {
-  if change.kind.contains("care hours") {
-    @is_short
-  } else if change.kind.contains("earnings") {
-    @is_over
-  } else {
-    @is_out
+  match change.kind.topic {
+    :stay_start => {
+      var day = change.day
+      while day > 0 and worst.days[day - 1].place != best.days[day - 1].place { day -= 1 }
+      day
+    }
+    :stay_end => change.day
+    :night_limit =>
+      worst.beginning_of(change)?.day else panic("more nights away still pass the limit")
+    :hours => first_undecided(change.day, worst, best, week => week.is_short)
+    :breaks => first_undecided(change.day, worst, best, week => week.is_out)
+    :earnings => first_undecided(change.day, worst, best, week => week.is_over)
   }
 }
