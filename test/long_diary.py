@@ -1,5 +1,6 @@
 #!/usr/bin/env python3
-# Runs each command on forty years of daily entries, with one night in hospital every week.
+# Runs the built program on forty years of entries, with the largest amounts that it allows. Each
+# check writes its own diary and names its own conditions, so none depends on another.
 import datetime
 import json
 import os
@@ -7,85 +8,130 @@ import pathlib
 import subprocess
 
 WEEKS = 40 * 52
-SCHEMES = pathlib.Path(__file__).parent.parent / "example" / "schemes.txt"
-days = [datetime.date(2026, 11, 29) + datetime.timedelta(n) for n in range(7 * WEEKS)]
+DAYS = [datetime.date(2026, 11, 29) + datetime.timedelta(n) for n in range(7 * WEEKS)]
+WEDNESDAYS, SATURDAYS = DAYS[3::7], DAYS[6::7]
+ALL_DAYS = f"{DAYS[0]}..{DAYS[-1]}"
+LARGEST = "1000000000"
 
-entries = [
-    {"days": str(day), "fact": fact, "is_removed": False}
-    for day in days
-    for fact in [{"hours": 5}, {"earned": 20}, {"nights": "hospital" if day.weekday() == 2 else "home"}]
-]
-saved = {"diary": {"entries": entries}, "changes": {"items": []}}
-pathlib.Path("diary.json").write_text(json.dumps(saved))
-
-
-def run(*arguments):
-    command = [os.environ["PROGRAM"], "--schemes", SCHEMES, "--today", str(days[-1]), *arguments]
-    return subprocess.check_output(command, text=True, timeout=60)
-
-
-assert f"Weeks: {WEEKS} qualifying, 0 not qualifying, 0 unknown" in run("status")
-assert run("weeks").count("away past the limit") == WEEKS - 28
-assert f"{WEEKS} of 28" in run("absences")
-assert len(run("entries").splitlines()) == len(entries)
-assert run("changes").count("a stay in hospital began") == WEEKS
-
-run("reported", "1")
-run("add", f"{days[0]}..{days[-1]}", "--nights", "home", "--replace")
-assert run("changes").count("a stay in hospital began") == WEEKS - 1
-
-run("add", f"{days[0]}..{days[-1]}", "--extra", "1000000000")
-assert run("weeks").count("earnings over the limit") == WEEKS
-run("add", f"{days[0]}..{days[-1]}", "--extra", str(7 * WEEKS), "--replace")
-assert run("weeks").count("147.00  qualifies") == WEEKS
-
-# A rate and the largest deductions cover all forty years. The cap leaves half of 390.00 a week.
-SCHEMES = pathlib.Path("deducting.txt")
-SCHEMES.write_text(
-    "[S]\nfirst week = 2026-11-29\nmax earnings = 196\nreport changes = 14 days\n"
-    "deduct tax = 100%\ndeduct pension = 50%\ndeduct care costs = 100%\nmax care costs = 50%"
-)
-years = f"{days[0]}..{days[-1]}"
-run("add", years, "--earned", "1690", "--extra", "0", "--per", "month", "--replace")
-run("add", years, "--care-costs", "1000000000", "--per", "week")
-assert run("weeks").count("390.00   195.00  qualifies") == WEEKS
-run("add", years, "--tax", "1000000000", "--pension", "1000000000", "--per", "week")
-assert "390.00 recorded, 0.00 counted, 196.00 under the limit" in run("status")
-
-# The last of all those entries is found when it's repeated.
-repeat = [os.environ["PROGRAM"], "--schemes", SCHEMES, "--today", str(days[-1]), "add", years]
-refused = subprocess.run(
-    [*repeat, "--pension", "1000000000", "--per", "week"], capture_output=True, text=True, timeout=60
-)
-assert refused.returncode == 1 and f"entry {len(entries) + 8} already has" in refused.stderr
-
-# The amount rises by a penny every week, and ends at the largest that's allowed.
-SCHEMES = pathlib.Path("paying.txt")
-pennies = [100_000_000_000 - WEEKS + 1 + week for week in range(WEEKS)]
-money = lambda amount: f"{amount // 100}.{amount % 100:02}"
-SCHEMES.write_text(
-    "[S]\nfirst week = 2026-11-29\nmin hours = 35\nreport changes = never\npays = 0\n"
-    + "".join(f"pays from {day} = {money(amount)}\n" for day, amount in zip(days[::7], pennies))
-)
-run("add", str(days[0]), "--hours", "0", "--replace")
-due, full, lost = money(sum(pennies[1:])), money(sum(pennies)), money(pennies[0])
-assert run("weeks").endswith(f"  Allowance due: {due} ({full} less {lost} lost)\n")
-
-# With only the nights in hospital recorded, every stay follows a gap, and each passes the limit.
-saved["diary"]["entries"] = [each for each in entries if each["fact"] == {"nights": "hospital"}]
-pathlib.Path("diary.json").write_text(json.dumps(saved))
-SCHEMES = pathlib.Path("strict.txt")
-SCHEMES.write_text(
+EXAMPLE = (pathlib.Path(__file__).parent.parent / "example" / "schemes.txt").read_text()
+NO_NIGHTS_ALLOWED = (
     "[S]\nfirst week = 2026-11-29\nmax nights away = 0\nlink within = 0 days\nreport changes = 14 days"
 )
-listed = run("changes")
-assert listed.count("(entries are missing: ") == 2 * WEEKS
-assert listed.count("as early as 2026-12-13)") == WEEKS + 1
-assert listed.endswith("Entries are missing for S from 2026-11-29, and may hide a change.\n")
 
-# With each Saturday night at home too, every stay also ends in a gap.
-saved["diary"]["entries"] += [
-    {"days": str(day), "fact": {"nights": "home"}, "is_removed": False} for day in days[6::7]
-]
-pathlib.Path("diary.json").write_text(json.dumps(saved))
-assert run("status").count("may have ended as late as") == WEEKS
+
+def attempt(conditions, *arguments):
+    pathlib.Path("schemes.txt").write_text(conditions)
+    command = [os.environ["PROGRAM"], "--today", str(DAYS[-1]), *arguments]
+    return subprocess.run(command, capture_output=True, text=True, timeout=60)
+
+
+def run(conditions, *arguments):
+    """Returns the output of a command that has to succeed."""
+    outcome = attempt(conditions, *arguments)
+    assert outcome.returncode == 0, outcome.stderr
+    return outcome.stdout
+
+
+def entry(day, **fact):
+    return {"days": str(day), "fact": fact, "is_removed": False}
+
+
+def write_diary(entries):
+    saved = {"diary": {"entries": entries}, "changes": {"items": []}}
+    pathlib.Path("diary.json").write_text(json.dumps(saved))
+
+
+def start_full_diary():
+    """Enters every day, with each Wednesday night in hospital, and gets those stays listed."""
+    entries = []
+    for day in DAYS:
+        place = "hospital" if day.weekday() == 2 else "home"
+        entries += [entry(day, hours=5), entry(day, earned=20), entry(day, nights=place)]
+
+    write_diary(entries)
+    assert run(EXAMPLE, "changes").count("a stay in hospital began") == WEEKS
+    return entries
+
+
+def check_each_view():
+    entries = start_full_diary()
+    assert f"Weeks: {WEEKS} qualifying, 0 not qualifying, 0 unknown" in run(EXAMPLE, "status")
+    assert run(EXAMPLE, "weeks").count("away past the limit") == WEEKS - 28
+    assert f"{WEEKS} of 28" in run(EXAMPLE, "absences")
+    assert len(run(EXAMPLE, "entries").splitlines()) == len(entries)
+
+
+def check_unreported_stays_outlast_a_correction():
+    start_full_diary()
+    run(EXAMPLE, "reported", "1")
+    run(EXAMPLE, "add", ALL_DAYS, "--nights", "home", "--replace")
+    assert run(EXAMPLE, "changes").count("a stay in hospital began") == WEEKS - 1
+
+
+def check_largest_extra_pay_and_its_correction():
+    start_full_diary()
+    run(EXAMPLE, "add", ALL_DAYS, "--extra", LARGEST)
+    assert run(EXAMPLE, "weeks").count("earnings over the limit") == WEEKS
+    run(EXAMPLE, "add", ALL_DAYS, "--extra", str(7 * WEEKS), "--replace")
+    assert run(EXAMPLE, "weeks").count("147.00  qualifies") == WEEKS
+
+
+def check_rates_and_largest_deductions():
+    conditions = (
+        "[S]\nfirst week = 2026-11-29\nmax earnings = 196\nreport changes = 14 days\n"
+        "deduct tax = 100%\ndeduct pension = 50%\ndeduct care costs = 100%\nmax care costs = 50%"
+    )
+    entries = start_full_diary()
+
+    # A rate of 390.00 a week takes the place of both kinds of pay, and the cap leaves half of it.
+    run(conditions, "add", ALL_DAYS, "--extra", LARGEST)
+    run(conditions, "add", ALL_DAYS, "--earned", "1690", "--extra", "0", "--per", "month", "--replace")
+    run(conditions, "add", ALL_DAYS, "--care-costs", LARGEST, "--per", "week")
+    assert run(conditions, "weeks").count("390.00   195.00  qualifies") == WEEKS
+    run(conditions, "add", ALL_DAYS, "--tax", LARGEST, "--pension", LARGEST, "--per", "week")
+    assert "390.00 recorded, 0.00 counted, 196.00 under the limit" in run(conditions, "status")
+
+    # The pension is the sixth entry that was added here, and the last of all.
+    repeat = attempt(conditions, "add", ALL_DAYS, "--pension", LARGEST, "--per", "week")
+    assert repeat.returncode == 1 and f"entry {len(entries) + 6} already has" in repeat.stderr
+
+
+def money(pennies):
+    return f"{pennies // 100}.{pennies % 100:02}"
+
+
+def check_allowance_that_rises_weekly_to_the_largest():
+    pennies = [100 * int(LARGEST) - WEEKS + 1 + week for week in range(WEEKS)]
+    conditions = "[S]\nfirst week = 2026-11-29\nmin hours = 35\nreport changes = never\npays = 0\n"
+    for day, amount in zip(DAYS[::7], pennies):
+        conditions += f"pays from {day} = {money(amount)}\n"
+
+    start_full_diary()
+    run(conditions, "add", str(DAYS[0]), "--hours", "0", "--replace")
+    due, full, lost = money(sum(pennies[1:])), money(sum(pennies)), money(pennies[0])
+    assert run(conditions, "weeks").endswith(f"  Allowance due: {due} ({full} less {lost} lost)\n")
+
+
+def check_stays_that_begin_in_gaps():
+    write_diary([entry(day, nights="hospital") for day in WEDNESDAYS])
+
+    # Each stay also passes the limit, so it brings two warnings.
+    listed = run(NO_NIGHTS_ALLOWED, "changes")
+    assert listed.count("(entries are missing: ") == 2 * WEEKS
+    assert listed.count("as early as 2026-12-13)") == WEEKS + 1
+    assert listed.endswith("Entries are missing for S from 2026-11-29, and may hide a change.\n")
+
+
+def check_stays_that_end_in_gaps():
+    stays = [entry(day, nights="hospital") for day in WEDNESDAYS]
+    write_diary(stays + [entry(day, nights="home") for day in SATURDAYS])
+    assert run(NO_NIGHTS_ALLOWED, "status").count("may have ended as late as") == WEEKS
+
+
+check_each_view()
+check_unreported_stays_outlast_a_correction()
+check_largest_extra_pay_and_its_correction()
+check_rates_and_largest_deductions()
+check_allowance_that_rises_weekly_to_the_largest()
+check_stays_that_begin_in_gaps()
+check_stays_that_end_in_gaps()
