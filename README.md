@@ -161,8 +161,10 @@ Each scheme starts with its `[Name]`, and `#` starts a comment. It needs `first 
 - Nor does it wait for deductions, so one that you enter late can win a week back. If that week is short of hours, it may then take a later week's break week, and the later week no longer qualifies.
 - Don't go back to an older version of `carediary` once you've used `--per`. It would take each rate for a total, and save it as one.
 - A star means that the diary no longer shows a change, and lets you `dismiss` it if it's open. After you delete or rename a scheme, or move its first week, a starred change may be real and still need reporting.
-- A deadline is never put off, even by correcting a mistyped time to report.
-- Renaming a scheme lists its changes again, even those that you've reported.
+- A shorter time to report brings listed deadlines forward, and a deadline is never put off again, even if that time was mistyped. Any command may save this, so even one run with trial conditions can bring a deadline forward for good. Try them on a copy of the diary, which you name with `--diary`.
+- Renaming a scheme lists its changes again, even those that you've reported. Changing only the capitals in its name renames it too.
+- `absences` lists only recorded nights, and doesn't mention gaps. So it can show nights to spare when `status`, which allows for gaps, says that none is left for certain.
+- `entries` doesn't mark a correction of hours, pay or nights, as it does one of extra pay or a deduction. Such a correction can look like a slip, but removing it brings back what it replaced.
 
 ## What you can rely on
 
