@@ -1,23 +1,23 @@
 # Caregiver Allowance Diary
 
-`carediary` keeps your diary of care hours, earnings and nights away against the conditions of your allowances. It tells you which weeks qualify, how much leeway remains and what you haven't yet reported. It only knows the conditions that you give it.
+`carediary` is for someone who cares for a relative, and receives allowances that depend on their hours of care, their earnings and the relative's nights away from home. You copy the conditions of each allowance, or *scheme*, into a file, and add diary entries whenever you can. It tells you which weeks qualify, how much leeway remains, and which changes you still have to report and by when. It only knows the conditions that you give it, and it sends no report for you.
 
 ## Getting started
 
-Build it, and make a folder for the diary:
+From the top of this project, build the program and make a folder for the diary:
 
     stet build -o tmp/carediary
     export PATH="$PWD/tmp:$PATH"
     mkdir data && cp example/schemes.txt data && cd data
 
-Put your schemes' conditions in schemes.txt. Then add entries whenever you can, in any order:
+The example's schemes.txt has two schemes. One needs 35 hours of care a week and limits your earnings, and the other limits nights in hospital or a care home. These commands enter a week at home, a week in hospital and three more days at home, and then ask where you stand:
 
     carediary add 2026-11-29..2026-12-05 --hours 6 --earned 150 --nights home
     carediary add 2026-12-06..2026-12-12 --hours 1 --earned 150 --nights hospital
     carediary add 2026-12-13..2026-12-15 --hours 7 --nights home
     carediary status --today 2026-12-16
 
-The last command prints this. Leave out `--today` to use the real date.
+The last command prints this:
 
     Carer's Allowance
       Weeks: 2 qualifying (with 1 break week), 0 not qualifying, 1 unknown
@@ -38,7 +38,13 @@ The last command prints this. Leave out `--today` to use the real date.
         3  2027-01-10  25 days left  Attendance Allowance  a stay in hospital ended on 2026-12-13
       Entries are missing for Carer's Allowance from 2026-12-13, and may hide a change.
 
+Once you've told the office of change 2, `carediary reported 2` takes it off the list.
+
+For your own diary, start in a new folder, and write your own schemes.txt as "The conditions" describes. Add entries in any order, and leave out `--today` to use the real date.
+
 ## Commands
+
+DATES is one date, or a range such as `2026-11-29..2026-12-05`. No entry or report can be dated after today, so enter pay for a period that hasn't ended for just its days so far.
 
 | Command | What it does |
 |-|-|
@@ -47,10 +53,10 @@ The last command prints this. Leave out `--today` to use the real date.
 | `add DATES --extra 50` | Adds a bonus or a second job's pay on top. |
 | `add DATES --tax 20` | Records tax for the days. `--pension` and `--care-costs` record the other two deductions. Each adds up, as extra pay does, but an exact repeat is refused. |
 | `add DATES --earned 845 --per month` | Makes every amount of money in the command a **rate**, per `week` or `month`, over any run of days. |
-| `add DATES --nights hospital` | Records where he spent the night **after** each day: `home`, `hospital`, `care-home`, `holiday` or `elsewhere`. |
+| `add DATES --nights hospital` | Records where your relative spent the night **after** each day: `home`, `hospital`, `care-home`, `holiday` or `elsewhere`. |
 | `entries`, `remove N` | List the entries, and take one out. Removing it again is refused. |
 | `status` | Shows the leeway, and what to report. |
-| `weeks [--from DATE]` | Shows which weeks qualify, what an unknown week is missing, and what the allowance comes to. |
+| `weeks [--from DATE]` | Shows which weeks qualify, what an unknown week is missing, and what the allowance comes to. With `--from`, it starts with the whole week that has that date in it. |
 | `absences` | Shows which stays count as one. |
 | `changes [--all]` | Lists what's unreported, or every change. |
 | `reported N [--on DATE]` | Records that you've reported change N. If that's already recorded, only `--on` alters its date. |
@@ -61,13 +67,21 @@ One `add` can take several of its options. To correct days that already have an 
 
 With `--replace`, the amount of `--extra` takes the place of all extra pay entered earlier for those days, and 0 clears it. Other days keep their shares, and a later `--extra` without `--replace` adds on top. The same goes for each kind of deduction.
 
-The files are schemes.txt and diary.json in the current folder, unless `--schemes` or `--diary` names another. The exit code is 1 if a command was refused, and 2 for a bad command line or file. A diary that can't be read is left untouched. Only `add` starts a diary, through a link too. Any other command either answers from the real diary, or says that there's none and exits with 2, even if it's moved meanwhile. A command saves before it prints, so it has taken effect even if its output is lost.
+The files are schemes.txt and diary.json in the current folder, unless `--schemes` or `--diary` names another. The exit code is 1 if a command was refused, in which case it saves nothing, and 2 for a bad command line or file. A diary that can't be read is left untouched. Only `add` starts a diary, through a link too. Any other command either answers from the real diary, or says that there's none and exits with 2, even if it's moved meanwhile. A command saves before it prints, so it has taken effect even if its output is lost.
+
+## How a week is judged
+
+A week needs an entry for every day, but only of the kinds that its scheme has a condition on. Neither `--extra` nor a deduction stands in for `--earned`. While an entry is missing, the week is **unknown**.
+
+A filled-in week **qualifies** if it meets every condition. If it's only short of hours and the scheme has a break week left, it qualifies as a **break week**. It **doesn't qualify** if it's over a limit, or is short with no break week left. It's still unknown if earlier gaps may have used its break week, or linked its nights past the limit.
+
+`status` shows how many break weeks and nights away are left, as a range if missing entries leave that in doubt. A break week comes back when the oldest one that was surely used stops counting, which for `4 in 26` is 26 weeks after it began. The count of nights starts afresh once the last night that may have been away is too far back to link to a new stay.
 
 ## Rates and deductions
 
-Say that December's payslip shows pay of 910.00, tax of 26.00 and a pension payment of 104.00. Enter the pay before deductions:
+Say that December's payslip shows pay of 910.00, tax of 26.00 and a pension payment of 104.00. Enter the pay before deductions. This example uses a diary of its own, since the one above already has pay for some of those days:
 
-    carediary add 2026-12-01..2026-12-31 --earned 910 --tax 26 --pension 104 --per month
+    carediary --diary payslip.json add 2026-12-01..2026-12-31 --earned 910 --tax 26 --pension 104 --per month
 
 That prints:
 
@@ -155,6 +169,7 @@ Each scheme starts with its `[Name]`, and `#` starts a comment. It needs `first 
 
 ## Things to watch for
 
+- A change that's dated before a scheme's first week isn't listed, even if there's still time to report it.
 - Unrecorded nights before a scheme's first week count as at home, so enter any recent stay from before then.
 - Even one forgotten night can leave a later week unknown whose verdict is the same however you fill it in, since a night bears on both the limit and the break weeks. So can gaps in several weeks. Either can also make the range of break weeks too wide, hold back "no break week left" or make its warning too early. This errs toward unknown, and filling in the entries settles it.
 - A week doesn't wait for extra pay, so a bonus that you enter later can lose a week that qualified.
@@ -168,58 +183,28 @@ Each scheme starts with its `[Name]`, and `#` starts a comment. It needs `first 
 
 ## What you can rely on
 
-Proved, about entries:
+Some promises are proved, which means that they've been checked for every possible diary. The rest are only tested, on examples and on random diaries.
 
-- Each of `add`'s amounts or places becomes one entry, for the days that it names.
-- An entry leaves each of its days with just what was entered: the hours, the place, or that day's share of the money. Without `--replace`, extra pay or a deduction adds on top of its own kind instead.
-- No entry alters another day, or another kind.
-- An entry is refused if it names a day after today. Without `--replace`, it's also refused if a day already has other hours, another place, or earnings (unless the old and the new are both 0), or if it exactly repeats a deduction above 0. It's refused for no other reason.
-- Without `--replace`, a deduction that the diary already has alters no day.
-- A total is spread with no penny lost or added, and any run of its days is less than a penny from its exact share.
-- Any seven days in a row at one rate come to exactly its weekly figure, however they're split among entries. A monthly rate's weekly figure is right to the nearest penny.
-- Removing an entry leaves every day as if it had never been added. It's only refused if there's no such entry, or it has been removed already.
-- Only `add` and `remove` alter the entries.
+### What's proved
 
-Proved, about weeks and money:
+- **No week is assumed to qualify.** A week that lacks an entry is unknown, and any other verdict stands whatever the missing entries turn out to say. A correction, a removal, extra pay, a deduction, a night away from before the scheme's first week, or an edit to the conditions can still change it.
+- **Every week gets the verdict that its conditions give it,** as "How a week is judged" says. You're never given more break weeks than the scheme allows, and only the weeks that qualify count toward the allowance that's due, once each.
+- **Each night away counts once within a scheme,** and stays are linked exactly when they're close enough.
+- **The break weeks and nights that you have left are counted correctly.** The true number is always in the range that's worked out, and with no entry missing, that range is one number.
+- **A change stays on the list until you close it.** After any command that succeeds, every reportable change that the entries show is open or reported, with a deadline no later than its scheme gives it. No command removes a change or puts off its deadline. This doesn't cover a change from before the scheme's first week, or one that missing entries leave in doubt.
 
-- A week's counted earnings follow the three steps above, and they're what is compared with the limit everywhere. With no `deduct` line, they're just its pay.
-- Adding a deduction never raises a week's counted earnings or takes them below 0. It leaves them as they were for a scheme that doesn't deduct its kind. Correcting or removing one can raise them.
-- Every week is judged, from a scheme's first to today's. It's unknown if any of its days lacks an entry that the scheme needs. It's never unknown once it and all earlier weeks are filled in.
-- A filled-in week qualifies if it meets every condition, or is only short of hours and has a break week left. It's lost if it's over a limit, or is short with no break week left. Where earlier gaps leave that in doubt, it's unknown.
-- A week never qualifies with a night past the limit, with counted earnings over the limit that's in force on its first day, or with too few recorded hours unless it's a break week.
-- No run of weeks has more break weeks than the scheme allows.
-- A verdict other than unknown stands, whatever the missing entries turn out to say. A correction, a removal, extra pay, a deduction, or a night away from before the scheme's first week can still change it.
-- `weeks` picks each week once. With `--from`, it starts at the week which has that date in it, and takes that week whole.
-- The allowance counts each week once, at the amount in force on its first day. What's due is for just the weeks that qualify, including break weeks. The rest is lost or unknown, as each week's verdict says.
-- What a scheme pays changes no verdict, no change to report or its dates, and neither the break weeks nor the nights that are left.
+The working behind those promises is proved too. An entry or a correction alters only its own days and its own kind, and removing it restores them. A total is spread over its days with no penny lost, and any seven days in a row at one rate come to exactly its weekly figure. Counted earnings follow the three steps above, and adding a deduction never raises them. Without `--replace`, an exact repeat of a deduction is never counted again. What a scheme pays changes no verdict and no change to report.
 
-Proved, about leeway:
+The dates under "When entries are missing" are proved to be as that section says. However you fill in the gaps, a stay ended between its two dates, and a change is never due before its earliest date, unless it proves to continue an earlier change.
 
-- Each night away is counted exactly once in a scheme's absences, and stays are linked exactly when they're close enough.
-- With entries missing, the break weeks and nights left are each worked out as a range, and the true number is always in it. With none missing, each is one number.
-- A break week is said to come back when the oldest one that was surely used stops counting: 26 weeks after it began, for `4 in 26`.
-- The count of nights is said to start afresh once the last night that may have been away is too far back to link.
+These proofs start from the command, the conditions and the diary as they were read, and end before anything is printed or saved. They cover the commands that finish, and don't rule out a crash. They judge the code by a separate statement of the rules, most of it in src/rules.stet, and `stet prove --list-claims` lists all that they say.
 
-Proved, about changes to report:
+### What's only tested
 
-- After any command that succeeds, every reportable change that the entries show is open or reported, with a deadline no later than the scheme gives it. **A change isn't listed if it's dated before the scheme's first week, or while missing entries leave it in doubt.**
-- A change is only added to the list if the entries show it. A stay or a run of weeks that carries on after a gap is listed as a new one.
-- Each change that the entries show has the earliest date that "When entries are missing" gives it. However those entries turn out, it's never due before that date, unless it proves to continue an earlier change. With no entry missing before it, that date is just its deadline.
-- Each end of a stay that the entries show has the next recorded night as its latest date. However the missing entries turn out, the stay ended between its listed date and that one.
-- The day from which a scheme's gaps may hide a change is the first that lacks an entry which it needs, from its first week through yesterday. There's only no such day if there's no such gap, or the scheme asks to be told of nothing.
-- No command removes a change or puts off its deadline. It stays open until `reported` or `dismiss` names it, and only `reported` marks it as reported. A report keeps its date until `reopen` or `reported --on` names it.
+- **Keeping your diary safe is only tested.** The tests check that it survives a crash, a power cut or two commands at once, that a refused command saves nothing, and that a damaged diary is left as it is. They also check that a missing diary is never taken for an empty one, and that only `add` creates one. The exception is a diary that's moved in the last instant of a save, which is then saved under its old name too.
+- **Reading is only tested.** That covers the command line, today's date, the conditions and the saved diary, including one from an earlier version, and handing them to the proved code. It includes which kinds of change a scheme asks to be told of.
+- **All that's printed is only tested,** such as that each warning is beside its own change, that each scheme with a gap is named, and that an allowance is for the weeks in its table.
+- **It's only tested that the proved rules are the ones that were meant.** Verdicts, leeway, allowances, changes and warnings are compared with a second, simpler version of the rules. Tests also check that a rate's first odd penny goes to the calendar's Monday.
+- **How much a gap leaves in doubt is only tested.** If all that's missing is one day's hours or pay, just its own week and those that depend on it are unknown. That doesn't hold for a forgotten night or for several gaps, as "Things to watch for" says.
 
-All of these proofs start from the command, the conditions and the diary as they were read, and end before anything is printed or saved. They cover the commands that finish, and don't rule out a crash. They judge the code by a separate statement of the rules, most of it in src/rules.stet. It's also proved that all saving is done by one piece of code, but that code is only tested.
-
-Only tested:
-
-- That those rules are the ones that were meant. Verdicts, leeway, changes and warnings are compared with a second, simpler version of the rules. That's done with and without missing entries for verdicts and leeway, in a full diary for changes, and in one with gaps for warnings.
-- How much a gap leaves in doubt. A short or overpaid week is listed once no missing entry in it could undo that. If all that's missing is one day's hours or pay, just its own week and those that depend on it are unknown. That doesn't hold for a forgotten night or for several gaps, as "Things to watch for" says.
-- Reading the command line, today's date, the conditions and the saved diary, including one from an earlier version, and handing them to the proved code. That includes which kinds of change a scheme asks to be told of.
-- All that's printed, including that each warning is beside its own change, that `changes` and `status` name each scheme with a gap, and that the allowance under a table is for that table's weeks. The printed weeks, allowances, leeway, changes and warnings are compared with the simpler version too.
-- That what a scheme pays, or a deduction that it doesn't make, changes nothing else that's printed about it, such as this week's leeway in hours and earnings.
-- That the day which gets a rate's first odd penny is the calendar's Monday, and the order of one command's entries.
-- That a refused command saves nothing, that a damaged diary is refused and left as it is, and that the diary survives a crash, a power cut or two commands at once.
-- That a missing diary is never taken for an empty one, and that only `add` creates one. A move in the last instant of a save goes unnoticed, so the real diary is then saved under its old name too.
-
-Numbers and dates are checked as they're read. Arithmetic that isn't proved safe is checked at run time.
+To check all of this yourself, run `stet prove --thorough` and then `stet test --thorough --scripts`.
