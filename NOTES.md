@@ -16,37 +16,31 @@
 13. Only `add` creates a diary. The one exception is when another program moves the diary in the instant between a save's last look at it and its rename. The real diary, with that command's change, is then saved under the old name too. It's never an empty one, and a command with nothing to save never does this.
 
 ## Other rules
-- A week needs an entry for every day, but only of the kinds that its scheme has a condition on. Neither `--extra` nor a deduction stands in for `--earned`.
-- A week with a missing entry is unknown even if it's already over a limit. That's shown beside it, and the change is listed at once.
-- A week with hours missing is listed as short once 24 hours on each missing day couldn't make it up.
-- A full week is unknown too if earlier gaps may have used its break week, or linked its nights past the limit. With a night missing, or several weeks in doubt, this errs toward unknown, and a warning on "no break week left" errs toward an earlier date.
-- Break weeks go to the earliest short weeks.
-- A break week excuses only a shortfall in care hours. It doesn't excuse earnings or nights over their limits, and a week that's lost to those uses no break week.
-- Before a scheme's first week, no break weeks were used. Nights away from then that are in the diary count toward a linked absence. Unrecorded nights from then, extra pay and deductions aren't missing entries under rules 1, 5 and 6.
-- Without `--per`, an amount of money is spread evenly over the days that it's entered for. With it, a day's part depends only on the rate and the day of the week.
-- `--per` leaves the hours and nights in the same command as they'd be without it.
-- A week's counted earnings are what's compared with the limit everywhere, even while it has gaps. What its earnings can't absorb of a deduction isn't carried to another week.
-- A `deduct` line of 0% still brings the counted figure into `weeks` and `status`.
-- A `deduct`, `max care costs` or `pays from` line that lacks the line it needs is refused at the scheme's heading, as `break weeks` without `min hours` is.
-- An unknown week's allowance is neither due nor lost, even if the week is already over a limit. The unknown figure is left out when it's 0.00.
-- `pays = 0` still brings the "Allowance due" line into `weeks`.
-- No entry or report can be dated after today, so pay for a period that hasn't ended is entered for the days so far.
+
+### Entries
 - Hours or a place can be entered again unchanged. Pay can't, unless it's 0, since it might be a second job's. That goes by the amount as it's typed, even for a rate that rounds to 0.00 a week.
 - A refused `add` gives only its first reason, in the order of hours, pay, tax, pension, care costs and nights. So with two repeated deductions, the entry that it names is the earliest for the first of them.
-- Removing a correction restores the days, but a change that it put on the list stays there, as rule 4 says.
 - The text of an entry made with `--extra` and `--replace` ends with ", replacing earlier extra pay", even if there was none to replace, and a deduction's ends likewise with its own kind. Saved extra pay or deductions without those words add up.
-- A run of short weeks, or of weeks over the earnings limit, is one change. After a gap in the entries, the run or the stay is listed as a new one.
-- A scheme's gap is named even if no way of filling it in would show a change. That includes a scheme whose `report changes` gives a time, while each of its kinds of change has a `never` of its own.
-- Filling a gap can list a change again, with an earlier deadline.
-- A warning uses the scheme's present time to report, even if the listed deadline came from a shorter one.
+
+### Weeks
+- A week with a missing entry is unknown even if its counted earnings or its nights are already over a limit. That's shown beside it and the change is listed at once, but its allowance isn't yet lost.
+- A week with hours missing is listed as short once 24 hours on each missing day couldn't make it up.
+- Break weeks go to the earliest short weeks, and a week that's lost to earnings or nights uses none.
+- Before a scheme's first week, no break weeks were used. Nights away from then that are in the diary count toward a linked absence. Unrecorded nights from then, extra pay and deductions aren't missing entries under rules 1, 5 and 6.
+- What a week's earnings can't absorb of a deduction isn't carried to another week.
+- The "Allowance due" line leaves out the unknown figure when it's 0.00. The line itself is there even with `pays = 0`.
+
+### Changes to report
+- A run of short weeks, or of weeks over the earnings limit, is one change, and the time to report it starts on its first week's first day. The same goes for the week that ends the run.
 - A move between two places that count ends one stay and starts another. A stay ends on the day after its last recorded night.
-- A change is known by its scheme's name, its kind, its date and its place. If a correction alters one of those, it's listed as a new change, and the old one stays too.
-- A change that came from a typing mistake stays on the list after the correction, marked as no longer shown by the diary. Only then can it be dismissed. The footnote only suggests that if a starred change in the list is open.
-- The time to report a week's hours or earnings starts on the week's first day.
-- A shorter time to report brings listed deadlines forward.
-- A dismissed change reopens if the diary shows it again.
-- Changes from before a scheme's first week aren't listed.
-- Any command may save newly found changes.
+- After a gap in the entries, a run or a stay is listed as a new one.
+- A change is known by its scheme's name, its kind, its date and its place. If a correction or a filled gap alters one of those, it's listed as a new change, which may have an earlier deadline, and the old one stays too.
+- The footnote on stars only suggests `dismiss` if a starred change in the list is open. A dismissed change reopens if the diary shows it again.
+- A warning uses the scheme's present time to report, even if the listed deadline came from a shorter one.
+- A scheme's gap is named even if no way of filling it in would show a change. That includes a scheme whose `report changes` gives a time, while each of its kinds of change has a `never` of its own.
+
+### Files
+- A `deduct`, `max care costs`, `pays from` or `break weeks` line that lacks the line it needs is refused at the scheme's heading.
 - If the diary is moved while `add` runs, it may start a new one with just that command's entries.
 - A diary is damaged if it has lost any field that every released version writes, such as its list of entries or an entry's `is_removed`, or a deduction's `replaces_extra`. A whole entry or change that's cut from its list, a lost `per`, or another entry's lost `replaces_extra`, can't be noticed.
 - Dates have to be before the year 9000, counts in the conditions at most 9999, and an amount of money at most a billion.
