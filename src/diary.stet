@@ -146,8 +146,7 @@ pub fn Diary.add(
   // which is in both a rule and the code is still caught.
 
   // Without --replace, hours, earnings or nights only fill in what was missing, and a deduction
-  // only deducts more. `weeks.verdict_stands` and `earnings.deduction_does_no_harm` start from
-  // that.
+  // only deducts more. `weeks.verdict_stands` and `earnings.deduction_does_no_harm` rely on that.
   claim if not may_replace and fact is :hours(_) | :earned(_) | :nights(_) {
     every day: Day { @records().on(day).fills_in((old self).records().on(day)) }
   }
@@ -158,8 +157,8 @@ pub fn Diary.add(
     }
   }
 
-  // A deduction that the diary already has is never counted again. This leaves out
-  // `is_refused_as_repeat`, so it fails if that ever lets through a repeat which alters a day.
+  // A deduction that the diary already has is never counted again. The claims above only
+  // imply that if `is_refused_as_repeat` is right, so this one doesn't use it.
   claim if not may_replace
       and fact is :deduction(_, _)
       and any entry in old @entries { entry.is_repeated_by(days, fact, per) } {
