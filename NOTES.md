@@ -34,6 +34,7 @@
 - A run of short weeks, or of weeks over the earnings limit, is one change, and the time to report it starts on its first week's first day. The same goes for the week that ends the run.
 - A move between two places that count ends one stay and starts another. A stay ends on the day after its last recorded night.
 - After a gap in the entries, a run or a stay is listed as a new one.
+- Any command may save newly found changes.
 - A change is known by its scheme's name, its kind, its date and its place. If a correction or a filled gap alters one of those, it's listed as a new change, which may have an earlier deadline, and the old one stays too.
 - The footnote on stars only suggests `dismiss` if a starred change in the list is open. A dismissed change reopens if the diary shows it again.
 - A warning uses the scheme's present time to report, even if the listed deadline came from a shorter one.
